@@ -1,0 +1,87 @@
+// Fits a message to the braille display. What doesn't fit goes on a further page, so nothing is
+// ever cut off.
+import unicode
+import extra/tui
+
+// The shortest braille displays have 12 cells.
+pub type Width = Size where it >= 12
+
+// Words that belong together, such as a name or "5 min left". They share a page if they fit on one.
+// If the phrase `is_whole`, as a room number is, they share a page even if they don't fit.
+pub data Phrase { text: Text, is_whole: Bool = false }
+
+pub fn phrase(text: Str) -> Phrase { Phrase { text } }
+
+// The pieces of text on one page. A piece is never divided.
+type Page = List<Text>
+
+const more_mark = " >"
+
+pub fn has_digit(text: Str) -> Bool { text.bytes.any(byte => byte.is_digit()) }
+
+// Returns the text of each page. All but the last end in a mark that says there's more.
+pub fn lay_out(message: [Phrase], width: Width) -> List<Text> {
+  pages = paginate(message, width)
+  var lines = List<Text>()
+  for number, page in pages {
+    lines.push(page.join(" ") + if number + 1 < pages.size { more_mark } else { "" })
+  }
+
+  lines
+}
+
+fn paginate(message: [Phrase], width: Width) -> List<Page> {
+  texts = message.map(part => copy part.text)
+  if cells(texts) <= width { return [texts] }
+  pack(message.flat_map(part => split_phrase(part, width - more_mark.size)), width)
+}
+
+// How many cells the pieces take, with a space between each two.
+fn cells(pieces: [Text]) -> Size { tui.display_width(pieces.join(" ")) }
+
+fn split_phrase(part: Phrase, room: Size) -> List<Text> {
+  if part.is_whole or tui.display_width(part.text) <= room { return [part.text] }
+  part.text.words().list().flat_map(word => split_word(word, room))
+}
+
+// A word with a digit in it may be a time or a room number, even in the middle of a client's name.
+fn split_word(word: Str, room: Size) -> List<Text> {
+  if has_digit(word) or tui.display_width(word) <= room { return [word] }
+
+  var pieces = List<Text>(), piece = ""
+  for letter in unicode.graphemes(word) {
+    if not piece.is_empty() and tui.display_width("{piece}{letter}-") > room {
+      pieces.push("{piece}-")
+      piece.clear()
+    }
+
+    piece.add(letter)
+  }
+
+  pieces + [piece]
+}
+
+fn pack(pieces: [Text], width: Width) -> List<Page> {
+  var pages = List<Page>(), from = 0
+  while from < pieces.size {
+    count = first_page_size(pieces[from..], width)
+    pages.push(copy pieces[from..from + count])
+    from += count
+  }
+
+  pages
+}
+
+// Returns how many pieces go on the first page. One that's too wide gets a page to itself.
+fn first_page_size(pieces: [Text], width: Width) -> Size {
+  require not pieces.is_empty()
+
+  var fitting = 1
+  for count in 2..=pieces.size {
+    used = cells(pieces[..count])
+    if used > width { break }
+    if count == pieces.size or used + more_mark.size <= width { fitting = count }
+  }
+
+  fitting
+}
