@@ -1,0 +1,117 @@
+// Reads the day's appointment file. The desk edits it while the board runs, so a mistake in one row
+// mustn't cost the others.
+import csv
+import ./appointment { Appointment, Booking, Length, Status, parse_time }
+import ./plain
+
+// The rows that could be read, and what was wrong with the first one that couldn't.
+pub data Reading { appointments: List<Appointment> = [], problem: Text? = none }
+
+type Column = id | start | minutes | room | therapist | client | status
+
+type Mistake { message: Text }
+
+pub fn parse(contents: [u8]) -> Reading {
+  // A name in another encoding loses its accents, but its timer still runs.
+  written = contents.utf8_lossy()
+  separator = csv.guess_separator(written)
+  leniency = csv.Leniency { quotes: :allow_bare, trim_around_quotes: true, allow_lone_cr: true }
+  text = csv.repair(written, separator, leniency)
+
+  var reading = Reading {}, reader = csv.reader(text, separator)
+  reading.read_rows(edit reader) catch e {
+    match e {
+      Mistake(mistake) => reading.note(mistake.message)
+      csv.ParseError(error) => reading.note("line {error.line}: {error.kind.message()}")
+    }
+  }
+
+  reading
+}
+
+// Returns the day's appointments, given those that were known before. While the file has a problem,
+// one that's missing may only be mistyped, so it's kept as it was.
+pub fn Reading.applied_to(self, before: [Appointment]) -> List<Appointment> {
+  if @problem is none { return @appointments }
+  ids = Set.of(@appointments.map(found => copy found.booking.id))
+  @appointments + before.filter(known => not ids.has(known.booking.id))
+}
+
+fn Reading.note(edit self, problem: Str) {
+  if @problem is none { @problem = problem }
+}
+
+fn Reading.read_rows(edit self, edit reader: csv.Reader) {
+  if not reader.next() { fail Mistake { message: "it's empty" } }
+  header = reader.row.map(name => plain.tidy(name).lower_ascii())
+  for column in Column.all {
+    if header.count(name => name == column.name) != 1 {
+      fail Mistake { message: "needs one {column.name} column" }
+    }
+  }
+
+  var ids = Set<Text>()
+  while reader.next() {
+    row = Row { header, cells: reader.row.map(cell => plain.tidy(cell)) }
+    if row.cells.all(cell => cell.is_empty()) { continue }
+
+    found = row.to_appointment() catch mistake {
+      @note("line {reader.line}: {mistake.message}")
+      continue
+    }
+
+    if ids.add(found.booking.id) {
+      @appointments.push(found)
+    } else {
+      @note("line {reader.line}: id used twice")
+    }
+  }
+}
+
+type Row { header: [Text], cells: List<Text> }
+
+// A row may leave off empty cells at its end.
+fn Row.cell(self, column: Column) -> Str {
+  position = @header.find_where(name => name == column.name) else panic("the header was checked")
+  if position < @cells.size { @cells[position] } else { "" }
+}
+
+fn Row.required(self, column: Column) -> Text {
+  if @cell(column).is_empty() { fail Mistake { message: "no {column.name}" } }
+  @cell(column)
+}
+
+fn Row.to_appointment(self) -> Appointment {
+  if @cells.size > @header.size { fail Mistake { message: "too many cells" } }
+  booking = Booking {
+    id: @required(:id),
+    start: parse_time(@required(:start)) else fail Mistake { message: "bad start" },
+    length: parse_length(@required(:minutes)) else fail Mistake { message: "bad minutes" },
+    room: without_room_word(@required(:room)),
+    therapist: @required(:therapist),
+    client: @required(:client),
+  }
+
+  status = parse_status(@cell(:status), booking) else fail Mistake { message: "bad status" }
+  Appointment { booking, status }
+}
+
+fn parse_length(text: Str) -> Length? { Length.of(try text.to_int()) }
+
+// The board says "Room" itself.
+fn without_room_word(room: Str) -> Text {
+  if room.cut(' ') is (first, some(rest)) and first.equals_no_case_ascii("room") { return rest }
+  room
+}
+
+fn parse_status(text: Str, booking: Booking) -> Status? {
+  match text.lower_ascii().words().list() {
+    [] | ["booked"] => :booked
+    ["arrived"] => :arrived
+    ["started"] => :started(booking.start)
+    ["started", at] => :started(try parse_time(at))
+    ["done"] => :done
+    ["cancelled"] | ["canceled"] => :cancelled
+    else => none
+  }
+}

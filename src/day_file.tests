@@ -1,0 +1,69 @@
+import ./samples { at, header, lee }
+
+fn only(status: Status) -> Reading {
+  Reading { appointments: [Appointment { booking: lee(), status }] }
+}
+
+test "each status is read" {
+  (text, status) = each(
+    ("", Status.booked),
+    (",", Status.booked),
+    (",booked", Status.booked),
+    (", Arrived ", Status.arrived),
+    (",started", Status.started(at("10:00"))),
+    (",started 10:07", Status.started(at("10:07"))),
+    (",done", Status.done),
+    (",cancelled", Status.cancelled),
+    (",canceled", Status.cancelled),
+  )
+  expect parse("{header}1,10:00,60,2,Ana,Mrs Lee{text}") == only(status)
+}
+
+test "a spreadsheet's file is read, with its own order and extra columns" {
+  text = "\u{feff}Client;Phone;Status;Therapist;Room;Minutes;Start;ID\r\n"
+    + ";;;;;;;\r\n"
+    + "\"Mrs\r\nLee\";555;done;Ana;Room 2;60;10:00:00;1\r\n"
+  expect parse(text) == only(:done)
+}
+
+test "a bad row is reported, and the rows around it are kept" {
+  (row, problem) = each(
+    (",11:00,60,2,Ana,Bo,", "no id"),
+    ("1,11:00,60,2,Ana,Bo,", "id used twice"),
+    ("2,25:00,60,2,Ana,Bo,", "bad start"),
+    ("2,11:00,0,2,Ana,Bo,", "bad minutes"),
+    ("2,11:00,1441,2,Ana,Bo,", "bad minutes"),
+    ("2,11:00,60,,Ana,Bo,", "no room"),
+    ("2,11:00,60,2", "no therapist"),
+    ("2,11:00,60,2,Ana,Bo,here", "bad status"),
+    ("2,11:00,60,2,Ana,Bo,started soon", "bad status"),
+    ("2,11:00,60,2,Ana,Bo, Jr,done", "too many cells"),
+  )
+  reading = parse("{header}1,10:00,60,2,Ana,Mrs Lee,\n{row}\n3,12:00,30,1,Ben,Cy \"Doc\" Ode,\n")
+  expect reading.problem == "line 3: {problem}"
+  expect reading.appointments.map(found => copy found.booking.client) == ["Mrs Lee", `Cy "Doc" Ode`]
+}
+
+test "a file that can't be followed to its end says why" {
+  expect parse("").problem == "it's empty"
+  expect parse("id,start,room\n").problem == "needs one minutes column"
+  expect parse("{header}1,10:00,60,2,Ana,Mrs Lee,\n2,\"11:00")
+    == Reading { ..only(:booked), problem: "line 3: a quote isn't closed" }
+}
+
+test "a name that isn't UTF-8 doesn't lose its row" {
+  reading = parse(concat([header, "1,10:00,60,2,Ana,Zo", [0xeb], ",done"]))
+  expect reading.problem is none and reading.appointments[0].booking.client == "Zo\u{fffd}"
+}
+
+test "an appointment is only taken away by a file with no problems" {
+  before = only(:started(at("10:00"))).appointments
+  expect parse(each("", "{header}1,10:00,60,2,Ana,Mrs Lee,dnoe")).applied_to(before) == before
+  expect parse("{header}1,10:00,60,2,Ana,Mrs Lee,done\n2").applied_to(before)
+    == only(:done).appointments
+  expect parse(header).applied_to(before).is_empty()
+}
+
+test "any bytes can be read" (contents: List<u8>) {
+  _ = parse(concat([each("", header), contents]))
+}

@@ -1,0 +1,13 @@
+// Values that several modules' tests share.
+import ./appointment { Booking, Minute }
+
+pub const header = "id,start,minutes,room,therapist,client,status\n"
+
+pub fn at(time: Str) -> Minute {
+  appointment.parse_time(time) else panic("{time} isn't a time")
+}
+
+// The booking in the row "1,10:00,60,2,Ana,Mrs Lee".
+pub fn lee() -> Booking {
+  Booking { id: "1", start: 600, length: 60, room: "2", therapist: "Ana", client: "Mrs Lee" }
+}
