@@ -1,0 +1,104 @@
+// What there is to tell, and how urgent it is.
+import ./appointment { Appointment, Booking, Minute, minutes_per_day }
+
+const warning_minutes = 5
+const late_after_minutes = 5
+const reminder_minutes = 5
+
+// Where an appointment stands. `overran` is an overrun that has ended, and `removed` is an
+// appointment whose row has gone from the file.
+pub type Stage =
+  | booked
+  | late
+  | missed
+  | arrived
+  | started(ends: Minute)
+  | ending(minutes_left: Int)
+  | time_up
+  | overrun(minutes: Int)
+  | overran(minutes: Int)
+  | done
+  | cancelled
+  | removed
+
+// `was` is the booking before a change that nobody has read yet.
+pub data Update { stage: Stage, booking: Booking, was: Booking? = none }
+
+pub type Notice = update(Update) | trouble(problem: Text)
+
+// A notice's successor is the next one with the same topic. An overrun has a topic of its own, so
+// that no other news replaces it, even if the desk gives its id to another client.
+pub type Topic = file | appointment(id: Text) | overrun(id: Text, client: Text)
+
+pub fn Update.topic(self) -> Topic {
+  if @stage is :overrun(_) | :overran(_) { return :overrun(@booking.id, @booking.client) }
+  :appointment(@booking.id)
+}
+
+pub fn Notice.topic(self) -> Topic {
+  match self {
+    :update(update) => update.topic()
+    :trouble(_) => :file
+  }
+}
+
+pub fn Notice.is_overrun(self) -> Bool { @topic() is :overrun(_, _) }
+
+// The lowest rank is the most urgent.
+pub fn Notice.rank(self) -> Int {
+  :update(update) = self else return 2
+  match update.stage {
+    :overrun(_) => 0
+    :overran(_) => 1
+    :time_up | :ending(_) => 3
+    :arrived => 4
+    :late => 5
+    :cancelled | :removed => 6
+    :booked => 7
+    :missed | :started(_) | :done => if update.was is none { 8 } else { 7 }
+  }
+}
+
+// A timer that has only ticked isn't news, so that it doesn't come back each minute after it's
+// been read. An overrun does come back, every few minutes.
+pub fn Update.is_same_news(self, other: Update) -> Bool {
+  @booking == other.booking and match (@stage, other.stage) {
+    (:ending(_), :ending(_)) => true
+    (:overrun(a), :overrun(b)) => a / reminder_minutes == b / reminder_minutes
+    else => @stage == other.stage
+  }
+}
+
+pub fn Notice.is_same_news(self, other: Notice) -> Bool {
+  if self is :update(mine) and other is :update(theirs) { return mine.is_same_news(theirs) }
+  self == other
+}
+
+pub fn stage_of(current: Appointment, now: Minute) -> Stage {
+  booking = current.booking
+  match current.status {
+    :booked if now >= booking.start + booking.length => :missed
+    :booked if now >= booking.start + late_after_minutes => :late
+    :booked => :booked
+    :arrived => :arrived
+    :started(at) => match minutes_left(at, booking, now) {
+      0 => :time_up
+      left if left < 0 => :overrun(-left)
+      left if left <= warning_minutes => :ending(left)
+      else => :started(end_time(at, booking))
+    }
+    :done => :done
+    :cancelled => :cancelled
+  }
+}
+
+pub fn end_time(started: Minute, booking: Booking) -> Minute {
+  (started + booking.length) % minutes_per_day
+}
+
+// This is negative for an overrun. A session that seems to start over half a day from now began
+// before midnight.
+pub fn minutes_left(started: Minute, booking: Booking, now: Minute) -> Int {
+  began = if started - now > minutes_per_day / 2 { started - minutes_per_day } else { started }
+  began + booking.length - now
+}
