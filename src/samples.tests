@@ -1,5 +1,7 @@
 // Values that several modules' tests share.
 import ./appointment { Booking, Minute }
+import ./day_file { Reading }
+import ./layout { Phrase }
 
 pub const header = "id,start,minutes,room,therapist,client,status\n"
 
@@ -11,3 +13,7 @@ pub fn at(time: Str) -> Minute {
 pub fn lee() -> Booking {
   Booking { id: "1", start: 600, length: 60, room: "2", therapist: "Ana", client: "Mrs Lee" }
 }
+
+pub fn file_of(rows: Str) -> Reading { day_file.parse("{header}{rows}") }
+
+pub fn joined(message: [Phrase]) -> Text { message.map(part => copy part.text).join(" ") }

@@ -1,8 +1,8 @@
 import ./notice { Stage }
-import ./samples { at, lee }
+import ./samples { at, joined, lee }
 
 fn said(stage: Stage, was: Booking? = none) -> Text {
-  describe(:update(Update { stage, booking: lee(), was })).map(part => copy part.text).join(" ")
+  joined(describe(:update(Update { stage, booking: lee(), was })))
 }
 
 test "each stage has its words" {

@@ -1,0 +1,110 @@
+import ./samples { at, file_of, joined }
+import ./wording
+
+const lee = "1,10:00,60,2,Ana,Mrs Lee"
+
+fn opened(rows: Str, now: Str) -> Newsroom { Newsroom.new(file_of(rows), at(now)) }
+
+fn Newsroom.told(self) -> List<Text> { @inbox.ranked().map(news => joined(wording.describe(news))) }
+
+fn Newsroom.save(edit self, rows: Str) { @follow(file_of(rows), @now) }
+
+fn Newsroom.wait_until(edit self, now: Str) { @follow(none, at(now)) }
+
+fn Newsroom.read_all(edit self) {
+  for news in @inbox.ranked() { @mark_read(news) }
+}
+
+test "at the start, only what needs someone is news" {
+  rows = [
+    "1,8:00,30,1,Ana,Al,done",
+    "2,8:30,30,1,Ana,Bo,",
+    "3,9:00,30,1,Ana,Cy,cancelled",
+    "4,9:50,30,1,Ana,Di,",
+    "5,10:15,30,2,Ben,Ed,arrived",
+    "6,9:00,58,2,Ben,Flo,started",
+    "7,9:30,60,3,Cat,Gus,started",
+    "8,14:00,60,3,Cat,Hal,",
+  ]
+  expect opened(rows.join("\n"), "10:00").told()
+    == ["Overrun 2 min Room 2 Ben Flo", "Arrived Ben 10:15 Room 2 Ed", "Late Ana 9:50 Room 1 Di"]
+}
+
+test "each step of a visit replaces the one before" {
+  var desk = opened(lee, "10:00")
+  desk.wait_until("10:05")
+  expect desk.told() == ["Late Ana 10:00 Room 2 Mrs Lee"]
+  desk.save("{lee},arrived")
+  expect desk.told() == ["Arrived Ana 10:00 Room 2 Mrs Lee"]
+  desk.save("{lee},started 10:05")
+  expect desk.told() == ["Started Room 2 Ana Mrs Lee ends 11:05"]
+  desk.wait_until("11:00")
+  desk.wait_until("11:02")
+  expect desk.told() == ["3 min left Room 2 Ana Mrs Lee"]
+  desk.wait_until("11:06")
+  expect desk.told() == ["Overrun 1 min Room 2 Ana Mrs Lee"]
+}
+
+test "an unread overrun outlasts whatever happens to its row" {
+  var desk = opened("{lee},started", "11:07")
+  (row, successor) = each(
+    ("{lee},done", "Done Room 2 Ana Mrs Lee"),
+    ("{lee},cancelled", "Cancelled Ana 10:00 Room 2 Mrs Lee"),
+    ("", "Removed Ana 10:00 Room 2 Mrs Lee"),
+    ("{lee},started 10:30", "Started Room 2 Ana Mrs Lee ends 11:30"),
+    ("1,12:00,60,2,Ana,Bo", "Changed Ana 12:00 Room 2 Bo was at 10:00 Mrs Lee"),
+  )
+  desk.save(row)
+  desk.wait_until("11:20")
+  expect desk.told() == ["Overran 7 min Room 2 Ana Mrs Lee", successor]
+}
+
+test "another client's overrun under the same id doesn't replace it" {
+  var desk = opened("{lee},started", "11:07")
+  desk.save("{lee},done")
+  desk.save("1,10:00,65,1,Ben,Bo,started")
+  expect desk.told() == ["Overrun 2 min Room 1 Ben Bo", "Overran 7 min Room 2 Ana Mrs Lee"]
+}
+
+test "an overrun that was read comes back every five minutes, until it's done" {
+  var desk = opened("{lee},started", "11:01")
+  desk.read_all()
+  desk.wait_until("11:04")
+  expect desk.told().is_empty()
+  desk.wait_until("11:05")
+  expect desk.told() == ["Overrun 5 min Room 2 Ana Mrs Lee"]
+  desk.read_all()
+  desk.save("{lee},done")
+  expect desk.told() == ["Done Room 2 Ana Mrs Lee"]
+}
+
+test "unread changes merge with each other, and with an arrival" {
+  var desk = opened(lee, "9:00")
+  desk.save("1,10:30,60,2,Ana,Mrs Lee")
+  desk.save("1,11:00,60,2,Ben,Mrs Lee")
+  expect desk.told() == ["Changed Ben 11:00 Room 2 Mrs Lee was Ana at 10:00"]
+  desk.save("1,11:00,60,2,Ben,Mrs Lee,arrived")
+  expect desk.told() == ["Arrived Ben 11:00 Room 2 Mrs Lee was Ana at 10:00"]
+}
+
+test "a new booking is news, and tidying the file isn't" {
+  var desk = opened("{lee},started\n2,12:00,30,1,Ben,Bo", "10:30")
+  desk.save("{lee},done\n2,12:00,30,1,Ben,Bo,cancelled")
+  desk.save("3,13:00,30,1,Ben,Cy")
+  expect desk.told() == ["Cancelled Ben 12:00 Room 1 Bo", "Booked Ben 13:00 Room 1 Cy"]
+}
+
+test "a mistyped row is reported until it's mended, and its timer keeps running" {
+  var desk = opened("{lee},started", "10:30")
+  desk.save("{lee},strated")
+  desk.wait_until("11:01")
+  expect desk.told() == ["Overrun 1 min Room 2 Ana Mrs Lee", "File problem: line 2: bad status"]
+  desk.save("{lee},started")
+  expect desk.told() == ["Overrun 1 min Room 2 Ana Mrs Lee"]
+}
+
+test "midnight doesn't announce yesterday's bookings again" {
+  var desk = opened(lee, "23:59")
+  desk.wait_until("0:00")
+  expect desk.told().is_empty()
+}
