@@ -1,0 +1,76 @@
+import ./samples { at, file_of }
+
+const lee = "1,10:00,60,2,Ana,Mrs Lee"
+
+// A board with a clock, which is followed every second.
+type Desk { board: Board, opened: Minute, now: Duration = 0s }
+
+fn open(rows: Str, time: Str, width: Width = 40, short_forms: Str = "") -> Desk {
+  newsroom = Newsroom.new(file_of(rows), at(time))
+  Desk { board: Board.new(newsroom, abbreviations.parse(short_forms), width), opened: at(time) }
+}
+
+fn Desk.text(self) -> Str { @board.line.text() }
+
+fn Desk.time_of_day(self) -> Minute { (@opened + @now.seconds() / 60) % 1440 }
+
+fn Desk.save(edit self, rows: Str) { @board.follow(file_of(rows), @time_of_day(), @now) }
+
+fn Desk.wait(edit self, time: Duration) {
+  for _ in 0..time.seconds() {
+    @now += 1s
+    @board.follow(none, @time_of_day(), @now)
+  }
+}
+
+fn Desk.press(edit self, command: Command) -> ignorable Bool { @board.obey(command, @now) }
+
+test "with no news, the line shows the timers" {
+  var desk = open("{lee},started", "10:20")
+  expect desk.text() == "Room 2: 40 min"
+  desk.wait(1m)
+  expect desk.text() == "Room 2: 39 min"
+}
+
+test "even an overrun waits until the line has been still for five seconds" {
+  var desk = open("{lee},arrived", "11:10")
+  desk.save("{lee},started")
+  desk.wait(4s)
+  expect desk.text() == "Arrived Ana 10:00 Room 2 Mrs Lee"
+  desk.wait(1s)
+  expect desk.text() == "Overrun 10 min Room 2 Ana Mrs Lee"
+}
+
+test "news is shown at once on a line that has long been still" {
+  var desk = open(lee, "9:50")
+  desk.wait(21s)
+  desk.save("{lee},arrived")
+  expect desk.text() == "Arrived Ana 10:00 Room 2 Mrs Lee"
+}
+
+test "a held line outlasts news, time and keys, and catches up once it's let go" {
+  var desk = open("{lee},arrived", "10:00", 20)
+  desk.press(:hold)
+  desk.save("{lee},started")
+  desk.wait(62m)
+  expect desk.press(:hold) and not desk.press(:turn_page(:forward))
+  desk.press(:release)
+  desk.wait(2s)
+  expect desk.text() == "Arrived Ana 10:00 >"
+  desk.wait(1s)
+  expect desk.text() == "Overrun 2 min >"
+}
+
+test "a later page stays for a while, and then the notice starts again" {
+  var desk = open("{lee},arrived", "10:00", 20)
+  desk.press(:turn_page(:forward))
+  desk.wait(14s)
+  expect desk.text() == "Room 2 Mrs Lee"
+  if each(true, false) { desk.wait(1s) } else { desk.press(:release) }
+  expect desk.text() == "Arrived Ana 10:00 >"
+}
+
+test "abbreviations bring a notice onto one short line" {
+  desk = open("{lee},arrived", "10:00", 20, "arrived = arr\nAna = A\nRoom = r\nMrs Lee = ML")
+  expect desk.text() == "arr A 10:00 r 2 ML"
+}
