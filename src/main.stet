@@ -1,41 +1,120 @@
-// session-board
+// session-board FILE
 //
-// Shows one line of plain text, for a braille display.
+// Follows the day's appointment file, and shows its news on one line of plain text, for a braille
+// display.
 import cli
 import io
 import screen_io { ScreenIo }
+import system
 import terminal
+import time
+import zone { Zone }
 import extra/term_ui as ui
+import ./abbreviations { Abbreviations }
+import ./appointment { Minute }
+import ./board { Board }
+import ./day_file
+import ./follower { Follower, Look }
+import ./layout { Width }
+import ./newsroom { Newsroom }
 import ./view
 
 // Shows room timers and arriving clients on one short line.
-data Options is cli.Cli {}
+data Options {
+  file: cli.File,            // the day's appointments, as CSV
+  width: Width = 40,         // the number of cells on the braille display
+  abbreviations: cli.File?,  // a file of lines such as "Room = Rm"
+  clock: time.TimeOfDay?,    // start the board's clock at this time, for practice
+}
+
+Options is cli.Cli {
+  file as "FILE",
+  width as "-w --width CELLS",
+  abbreviations as "-a --abbreviations FILE",
+  clock as "--clock HH:MM"
+}
+
+const look_interval = 250ms
 
 // How long the program has to finish after a signal such as SIGTERM.
 const time_to_stop = 5s
 
-// Takes over the terminal, runs the view until it ends, and then puts the terminal back.
-fn run_on_screen(edit line: Text) -> ui.Ending {
-  (ending, received) = terminal.full_screen(time_to_stop, screen => with ScreenIo = screen.io() {
-    ui.run(
-      edit line,
-      ui.Options { uses_mouse: false },
-      (edit draft, edit provider) => with ui.View = edit provider { view.show(draft) },
-    )
-  })
+type Failure { message: LogLine }
 
-  // If a signal stopped the program, it exits by that signal once main has returned.
+type State { board: Board, follower: Follower }
+
+type BoardClock = local(Zone) | practice(from: time.TimeOfDay, since: MonotonicTime)
+
+fn BoardClock.new(practice_time: time.TimeOfDay?) -> BoardClock {
+  if practice_time is some(from) { return :practice(from, Clock.monotonic()) }
+  :local(zone.local(system.time_zone()) catch e { fail Failure { message: "{e}" } })
+}
+
+fn BoardClock.time_of_day(self) -> Minute {
+  appointment.minute_of(match self {
+    :local(here) => here.to_local(Clock.now()).time
+    :practice(from, since) => from.plus(Clock.monotonic() - since)
+  })
+}
+
+fn load_abbreviations(file: cli.File?) -> Abbreviations {
+  named = file else return Abbreviations.new()
+  abbreviations.parse(io.read_text(named.path())) catch e {
+    reason: LogLine = match e {
+      io.Error(error) => "{error}"
+      abbreviations.BadLine(bad) => "line {bad.number}: {bad.mistake.message}"
+    }
+
+    fail Failure { message: "can't use the abbreviations: {reason}" }
+  }
+}
+
+fn load(options: Options, clock: BoardClock) -> State {
+  contents = io.read(options.file.path()) catch e {
+    fail Failure { message: "can't read the appointments: {e}" }
+  }
+
+  newsroom = Newsroom.new(day_file.parse(contents), clock.time_of_day())
+  State {
+    board: Board.new(newsroom, load_abbreviations(options.abbreviations), options.width),
+    follower: Follower.new(:contents(contents)),
+  }
+}
+
+fn look_at(path: Path) -> Look {
+  :contents(io.read(path) catch e { return :unreadable("{e.reason}") })
+}
+
+fn follow(edit state: State, path: Path, clock: BoardClock) {
+  if ui.every("look", look_interval) {
+    reading = state.follower.observe(look_at(path))
+    state.board.follow(reading, clock.time_of_day(), ui.elapsed())
+  }
+}
+
+fn run(options: Options) -> ui.Ending {
+  clock = BoardClock.new(options.clock)
+  path = options.file.path()
+  var state = load(options, clock)
+
+  settings = ui.Options { uses_mouse: false, uses_alt: false }
+  (ending, received) = terminal.full_screen(time_to_stop, screen => with ScreenIo = screen.io() {
+    ui.run(edit state, settings, (edit draft, edit provider) => with ui.View = edit provider {
+      follow(edit draft, path, clock)
+      view.show(edit draft.board)
+    })
+  }) catch e {
+    fail Failure { message: "can't use the terminal: {e}" }
+  }
+
+  // This takes effect when main returns.
   if received is some(signal) { Signals.exit_with_signal(signal) }
   ending
 }
 
 fn main() -> u8 {
-  _ = cli.read<Options>("session-board") catch e { return cli.report(e) }
-  var line = "No sessions running"
-  ending = run_on_screen(edit line) catch e {
-    return io.report(1, "session-board: can't use the terminal: {e}")
-  }
-
+  options = cli.read<Options>("session-board") catch e { return cli.report(e) }
+  ending = run(options) catch failure { return io.report(1, "session-board: {failure.message}") }
   match ending {
     :quit => 0
     :interrupted => 130  // as a shell reports Ctrl-C

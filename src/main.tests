@@ -1,37 +1,103 @@
-// These tests run the real main on a fake terminal. Time is simulated, so waiting takes no time.
-import sockets { FakeSignals }
-import system { FakeEnv, FakeLog, FakeStdin, FakeStdout }
-import unix { FakeTerminal }
+// These tests run the real main on a simulated machine, where waiting takes no time.
+import extra/tui
+import server/scenarios { HostProcess, becomes_true, consistently, remove_file, run_command }
+import server/scenarios { start_command, wait, write_file }
+import ./samples { header }
 
-with Env = FakeEnv.new(),
-  Log = FakeLog.new(),
-  Signals = FakeSignals.new(),
-  Stdin = FakeStdin { input: [], stays_open: true },
-  Stdout, Console = FakeStdout.new(),
-  Terminal = FakeTerminal.new()
+const lee = "1,10:00,60,2,Ana,Mrs Lee"
 
-test "q quits, and the terminal is put back" {
-  // If the q were lost, the program would rightly keep running.
-  run_as_written()
-  Stdin.after(2s, "q")
-  expect main() == 0 and Terminal.mode is :normal
-  expect Stdout.out.contains("sessions")
+fn save(rows: Str) { write_file("day.csv", "{header}{rows}") }
+
+fn start(options: Str) -> HostProcess { start_command("day.csv {options}", has_terminal: true) }
+
+// Everything on the screen.
+fn screen(app: HostProcess) -> Text {
+  var pane = tui.Pane.new(80, 24, 0)
+  _ = pane.push(app.terminal_output().bytes)
+  pane.frame(0).text().trim_end()
 }
 
-test "Ctrl-C isn't a success" {
-  run_as_written()
-  Stdin.after(1s, "\x03")
-  expect main() == 130
+fn expect_line(app: HostProcess, text: Str, within: Duration = 1s) {
+  _ = becomes_true(within, () => screen(app) == text)
+  expect screen(app) == text
 }
 
-test "the terminal is put back after SIGTERM" {
-  run_as_written()  // If the signal were lost, the program would rightly keep running.
-  Signals.after(1s, :term)
-  _ = main()
-  expect Terminal.mode is :normal and Signals.exit_signal == :term
+fn quit(app: HostProcess) {
+  app.type_text("q")
+  expect app.wait_for_exit(1s) == 0
 }
 
-test "it says so if there's no terminal" {
-  Terminal.attached = false
-  expect main() == 1 and Log.lines.any(line => line.contains("can't use the terminal"))
+test "the line follows the file and the clock" with scenarios {
+  scenarios.run(main, autostart: false, () => {
+    save(lee)
+    app = start("--clock 10:00")
+    expect_line(app, "No sessions running")
+    save("{lee},arrived")
+    expect_line(app, "Arrived Ana 10:00 Room 2 Mrs Lee", 6s)
+    save("{lee},started 9:01")
+    expect_line(app, "1 min left Room 2 Ana Mrs Lee", 6s)
+    expect_line(app, "Time up Room 2 Ana Mrs Lee", 1m)
+    quit(app)
+  })
+}
+
+test "nothing is sent to the terminal while the line is held, but a bell for a key" with scenarios {
+  scenarios.run(main, autostart: false, () => {
+    save("{lee},arrived")
+    write_file("short.txt", "Arrived = Arr\nRoom = R")
+    app = start("--clock 10:00 --width 14 --abbreviations short.txt")
+    expect_line(app, "Arr Ana >")
+    app.type_text(".")
+    expect_line(app, "10:00 R 2 >")
+    app.type_text(" ")
+    wait(1s)
+    before = app.terminal_output()
+    save("{lee},started")
+    wait(20s)
+    app.type_text(".")
+    wait(1s)
+    expect app.terminal_output() == "{before}\x07"
+    app.type_text("\r")
+    expect_line(app, "Started R 2 >", 4s)
+    quit(app)
+  })
+}
+
+test "a file that goes missing is reported until it's back" with scenarios {
+  scenarios.run(main, autostart: false, () => {
+    save("{lee},started")
+    app = start("--clock 10:20")
+    expect_line(app, "Room 2: 40 min")
+    remove_file("day.csv")
+    expect_line(app, "File problem: no such file or folder", 6s)
+    save("{lee},started")
+    expect_line(app, "Room 2: 40 min", 6s)
+    quit(app)
+  })
+}
+
+test "Ctrl-C isn't a success" with scenarios {
+  scenarios.run(main, autostart: false, () => {
+    save("")
+    app = start("")
+    expect_line(app, "No sessions running")
+    app.type_text("\x03")
+    expect app.wait_for_exit(1s) == 130
+  })
+}
+
+test "it says why it can't start" with scenarios {
+  scenarios.run(main, autostart: false, () => {
+    save(lee)
+    write_file("short.txt", "Room = R\n10:30 = half")
+    for (arguments, code, message) in [
+      ("other.csv", 1, "can't read the appointments"),
+      ("day.csv -a short.txt", 1, "line 2: times and numbers can't be abbreviated"),
+      ("day.csv --width 11", 2, "--width"),
+      ("day.csv", 1, "can't use the terminal"),
+    ] {
+      result = run_command(arguments)
+      expect result.exit_code == code and result.stderr.contains(message)
+    }
+  })
 }

@@ -1,12 +1,32 @@
 // Draws the line, and says what each key does.
+import screen_io { ScreenIo }
 import extra/term_ui as ui
 import extra/tui
+import ./board { Board, Command }
+
+table command_for(key: tui.Key) -> Command? {
+  :char(' ')           => :hold
+  :enter or :escape    => :release
+  :right or :char('.') => :turn_page(:forward)
+  :left or :char(',')  => :turn_page(:back)
+  else                 => none
+}
 
 // This runs again after every key or timer, so change the state only inside a handler.
-pub fn show(line: Str) {
+pub fn show(edit desk: Board) {
   if ui.is_pressed(:char('q')) { ui.quit() }
-  ui.canvas((edit frame) => draw(edit frame, line))
+  ui.on_event(event => {
+    :key(key, :plain) = event else return false
+    command = command_for(key) else return false
+    if not desk.obey(command, ui.elapsed()) { ring_bell() }
+    true
+  })
+
+  ui.canvas((edit frame) => draw(edit frame, desk.line.text()))
 }
+
+// The bell is the only way to answer without changing the line.
+fn ring_bell() { ScreenIo.write("\x07") }
 
 fn draw(edit frame: tui.Frame, line: Str) {
   // The line takes one row, unless the terminal is too narrow for it. Clipping it there could leave
