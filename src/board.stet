@@ -3,23 +3,29 @@ import ./abbreviations { Abbreviations }
 import ./appointment { Minute }
 import ./day_file { Reading }
 import ./layout { Phrase, Width, phrase }
-import ./line { Direction, Line, news_pause }
+import ./line { Direction, Line, key_pause, news_pause }
 import ./newsroom { Newsroom }
 import ./notice { Notice }
 import ./reports
 import ./wording
+
+// Nobody can have read a notice that has been on the line for less than this. A key that comes
+// sooner was meant for the one before, or is repeating because it's held down.
+const shortest_reading = 1s
 
 pub type Board {
   pub readonly newsroom: Newsroom,
   pub readonly line: Line = Line.new(),
   abbreviations: Abbreviations,
   width: Width,
+  shown: Subject = :timers,
+  can_mark_from: Duration = 0s,
 }
 
-pub type Command = hold | release | turn_page(Direction)
+pub type Command = hold | release | turn_page(Direction) | step(Direction) | mark_read | show_timers
 
 // What a line can be about.
-type Subject = notice(Notice) | timers
+type Subject = notice(Notice) | no_notices | timers
 
 pub fn Board.new(newsroom: Newsroom, abbreviations: Abbreviations, width: Width) -> Board {
   var board = Board { newsroom, abbreviations, width }
@@ -41,28 +47,62 @@ pub fn Board.obey(edit self, command: Command, now: Duration) -> Bool {
     _ if @line.is_held => return false
     :release => @show_news(now)
     :turn_page(direction) => return @line.turn_page(direction, now)
+    :step(direction) => @show(@neighbor(direction), now, key_pause)
+    :mark_read => return @mark_read(now)
+    :show_timers => @show(:timers, now, key_pause)
   }
 
   true
+}
+
+fn Board.mark_read(edit self, now: Duration) -> Bool {
+  :notice(seen) = @shown else return false
+  if now < @can_mark_from {
+    @can_mark_from = now + shortest_reading
+    return false
+  }
+
+  @newsroom.mark_read(seen)
+  @show_news(now)
+  true
+}
+
+// The unread notice after or before the one that's shown, going round at the ends. From anything
+// else, it's the most urgent.
+fn Board.neighbor(self, direction: Direction) -> Subject {
+  ranked = @newsroom.inbox.ranked()
+  if ranked.is_empty() { return :no_notices }
+  position = ranked.find_where(news => @shown is :notice(seen) and seen.is_same_news(news))
+    else return :notice(ranked[0])
+  offset = if direction is :forward { 1 } else { -1 }
+  :notice(ranked[(position + offset).floor_mod(ranked.size)])
 }
 
 fn Board.top_subject(self) -> Subject {
   if @newsroom.inbox.most_urgent() is some(news) { :notice(news) } else { :timers }
 }
 
-fn Board.show_news(edit self, now: Duration) { @show(@top_subject(), now + news_pause) }
+fn Board.show_news(edit self, now: Duration) { @show(@top_subject(), now, news_pause) }
 
-fn Board.show(edit self, subject: Subject, still_until: Duration) {
-  @line.show(@pages_for(subject), still_until)
+fn Board.show(edit self, subject: Subject, now: Duration, pause: Duration) {
+  @line.show(@pages_for(subject), now + pause)
+  @shown = subject
+  @can_mark_from = now + shortest_reading
 }
 
 fn Board.pages_for(self, subject: Subject) -> List<Text> {
   message = match subject {
     :notice(news) => wording.describe(news)
+    :no_notices => [phrase("No unread notices")]
     :timers => @with_warning(reports.timers(@newsroom.appointments, @newsroom.now))
   }
 
-  layout.lay_out(message.map(part => @abbreviations.shorten(part)), @width)
+  var pages = layout.lay_out(message.map(part => @abbreviations.shorten(part)), @width)
+  if subject is :notice(_) and @newsroom.inbox.unread.size > 1 {
+    layout.add_if_room(edit pages, "+{@newsroom.inbox.unread.size - 1}", @width)
+  }
+
+  pages
 }
 
 // A report may be out of date for as long as the file has a problem, even if its notice was read.

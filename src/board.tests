@@ -74,3 +74,69 @@ test "abbreviations bring a notice onto one short line" {
   desk = open("{lee},arrived", "10:00", 20, "arrived = arr\nAna = A\nRoom = r\nMrs Lee = ML")
   expect desk.text() == "arr A 10:00 r 2 ML"
 }
+
+const busy = "{lee},started\n2,11:00,30,1,Ben,Bo,arrived\n3,10:50,30,3,Cat,Cy,"
+
+test "stepping goes round the unread notices by rank, and leaves them unread" {
+  var desk = open(busy, "11:02")
+  for (direction, text) in [
+    (Direction.forward, "Arrived Ben 11:00 Room 1 Bo +2"),
+    (Direction.forward, "Late Cat 10:50 Room 3 Cy +2"),
+    (Direction.forward, "Overrun 2 min Room 2 Ana Mrs Lee +2"),
+    (Direction.back, "Late Cat 10:50 Room 3 Cy +2"),
+  ] {
+    desk.press(:step(direction))
+    expect desk.text() == text
+  }
+
+  desk.wait(15s)
+  expect desk.text() == "Overrun 2 min Room 2 Ana Mrs Lee +2"
+}
+
+test "the count of other notices never takes a page of its own" {
+  expect open(busy, "11:02", 35).text() == "Overrun 2 min Room 2 Ana Mrs Lee +2"
+  expect open(busy, "11:02", 34).text() == "Overrun 2 min Room 2 Ana Mrs Lee"
+}
+
+test "marking a notice read brings up the next, and in the end the timers" {
+  var desk = open(busy, "11:02")
+  for text in ["Arrived Ben 11:00 Room 1 Bo +1", "Late Cat 10:50 Room 3 Cy", "Room 2: 2 min over"] {
+    desk.wait(1s)
+    expect desk.press(:mark_read) and desk.text() == text
+  }
+
+  desk.wait(1s)
+  expect not desk.press(:mark_read)
+  expect desk.press(:step(:forward)) and desk.text() == "No unread notices"
+}
+
+test "a key that was meant for the last notice doesn't dismiss an overrun" {
+  var desk = open("{lee},arrived", "11:10")
+  desk.save("{lee},started")
+  desk.wait(5s)
+
+  // Nor does the key's repeating, however long it's held down.
+  for _ in 0..100 {
+    expect not desk.press(:mark_read)
+    desk.now += 100ms
+  }
+
+  expect desk.text() == "Overrun 10 min Room 2 Ana Mrs Lee"
+}
+
+test "marking what was held doesn't dismiss the overrun that came meanwhile" {
+  var desk = open("{lee},started", "10:58")
+  desk.press(:hold)
+  desk.wait(4m)
+  expect not desk.press(:mark_read)
+  desk.press(:release)
+  expect desk.text() == "2 min left Room 2 Ana Mrs Lee"
+  expect desk.press(:mark_read) and desk.text() == "Overrun 2 min Room 2 Ana Mrs Lee"
+}
+
+test "the timers can be asked for, and warn of a problem with the file" {
+  var desk = open("{lee},started\n2,oops", "10:20")
+  expect desk.text() == "File problem: line 3: bad start"
+  desk.press(:show_timers)
+  expect desk.text() == "Check file. Room 2: 40 min"
+}

@@ -30,6 +30,13 @@ pub fn lay_out(message: [Phrase], width: Width) -> List<Text> {
   lines
 }
 
+// Adds a word that isn't worth a page of its own to the last one.
+pub fn add_if_room(edit pages: List<Text>, word: Str, width: Width) {
+  if edit pages.last() is some(last) and tui.display_width("{last} {word}") <= width {
+    last.add(" {word}")
+  }
+}
+
 fn paginate(message: [Phrase], width: Width) -> List<Page> {
   texts = message.map(part => copy part.text)
   if cells(texts) <= width { return [texts] }

@@ -9,6 +9,10 @@ table command_for(key: tui.Key) -> Command? {
   :enter or :escape    => :release
   :right or :char('.') => :turn_page(:forward)
   :left or :char(',')  => :turn_page(:back)
+  :down or :char('n')  => :step(:forward)
+  :up or :char('p')    => :step(:back)
+  :char('r')           => :mark_read
+  :char('t')           => :show_timers
   else                 => none
 }
 
