@@ -22,10 +22,17 @@ pub type Board {
   can_mark_from: Duration = 0s,
 }
 
-pub type Command = hold | release | turn_page(Direction) | step(Direction) | mark_read | show_timers
+pub type Command =
+  | hold
+  | release
+  | turn_page(Direction)
+  | step(Direction)
+  | mark_read
+  | show_timers
+  | show_next_hour(initial: Char?)
 
 // What a line can be about.
-type Subject = notice(Notice) | no_notices | timers
+type Subject = notice(Notice) | no_notices | timers | next_hour(therapist: Text)
 
 pub fn Board.new(newsroom: Newsroom, abbreviations: Abbreviations, width: Width) -> Board {
   var board = Board { newsroom, abbreviations, width }
@@ -50,6 +57,10 @@ pub fn Board.obey(edit self, command: Command, now: Duration) -> Bool {
     :step(direction) => @show(@neighbor(direction), now, key_pause)
     :mark_read => return @mark_read(now)
     :show_timers => @show(:timers, now, key_pause)
+    :show_next_hour(initial) => {
+      therapist = @next_therapist(initial) else return false
+      @show(:next_hour(therapist), now, key_pause)
+    }
   }
 
   true
@@ -78,6 +89,15 @@ fn Board.neighbor(self, direction: Direction) -> Subject {
   :notice(ranked[(position + offset).floor_mod(ranked.size)])
 }
 
+// Asking again moves on to the next therapist who has that initial.
+fn Board.next_therapist(self, initial: Char?) -> Text? {
+  names = reports.therapists(@newsroom.appointments, initial)
+  position = names.find_where(
+    name => @shown is :next_hour(last) and reports.is_same_name(name, last)
+  ) else return names.first()
+  names[(position + 1) % names.size]
+}
+
 fn Board.top_subject(self) -> Subject {
   if @newsroom.inbox.most_urgent() is some(news) { :notice(news) } else { :timers }
 }
@@ -95,6 +115,8 @@ fn Board.pages_for(self, subject: Subject) -> List<Text> {
     :notice(news) => wording.describe(news)
     :no_notices => [phrase("No unread notices")]
     :timers => @with_warning(reports.timers(@newsroom.appointments, @newsroom.now))
+    :next_hour(name) =>
+      @with_warning(reports.next_hour(@newsroom.appointments, name, @newsroom.now))
   }
 
   var pages = layout.lay_out(message.map(part => @abbreviations.shorten(part)), @width)

@@ -140,3 +140,21 @@ test "the timers can be asked for, and warn of a problem with the file" {
   desk.press(:show_timers)
   expect desk.text() == "Check file. Room 2: 40 min"
 }
+
+test "asking again goes round the therapists who share an initial" {
+  var desk = open("{lee},arrived\n2,12:00,30,1,Ben,Bo\n3,9:00,30,3,Amir,Cy,done", "9:55")
+  for text in [
+    "Amir: nothing more today",
+    "Ana: 10:00 Room 2 Mrs Lee here",
+    "Amir: nothing more today",
+  ] {
+    expect desk.press(:show_next_hour('A')) and desk.text() == text
+  }
+
+  expect not desk.press(:show_next_hour('Z')) and desk.text() == "Amir: nothing more today"
+  desk.press(:show_next_hour(none))
+  desk.press(:show_next_hour(none))
+  expect desk.text() == "Ben: free until 12:00"
+  desk.wait(15s)
+  expect desk.text() == "Arrived Ana 10:00 Room 2 Mrs Lee"
+}

@@ -101,3 +101,28 @@ test "it says why it can't start" with scenarios {
     }
   })
 }
+
+test "each key does its job" with scenarios {
+  scenarios.run(main, autostart: false, () => {
+    save("{lee},started\n2,11:00,30,1,Ben,Bo,arrived\n3,10:50,30,3,Cat,Cy,")
+    app = start("--clock 11:02")
+    expect_line(app, "Overrun 2 min Room 2 Ana Mrs Lee +2")
+    for (key, text) in [
+      ("n", "Arrived Ben 11:00 Room 1 Bo +2"),
+      ("\x1b[B", "Late Cat 10:50 Room 3 Cy +2"),
+      ("p", "Arrived Ben 11:00 Room 1 Bo +2"),
+      ("\x1b[A", "Overrun 2 min Room 2 Ana Mrs Lee +2"),
+      ("r", "Arrived Ben 11:00 Room 1 Bo +1"),
+      ("B", "Ben: 11:00 Room 1 Bo here"),
+      ("\t", "Cat: 10:50 Room 3 Cy late"),
+      ("t", "Room 2: 2 min over"),
+      ("\x1b", "Arrived Ben 11:00 Room 1 Bo +1"),
+    ] {
+      app.type_text(key)
+      wait(1500ms)
+      expect screen(app) == text
+    }
+
+    quit(app)
+  })
+}

@@ -1,10 +1,21 @@
 // Draws the line, and says what each key does.
 import screen_io { ScreenIo }
+import unicode
 import extra/term_ui as ui
 import extra/tui
 import ./board { Board, Command }
 
-table command_for(key: tui.Key) -> Command? {
+// A capital letter is a therapist's initial, and so is a letter of a script that has no capitals.
+fn command_for(key: tui.Key) -> Command? {
+  if key is :char(letter) and unicode.is_letter(letter) and not unicode.is_lower(letter) {
+    return :show_next_hour(letter)
+  }
+
+  fixed_command(key)
+}
+
+// The arrows have stand-ins, for a braille keyboard.
+table fixed_command(key: tui.Key) -> Command? {
   :char(' ')           => :hold
   :enter or :escape    => :release
   :right or :char('.') => :turn_page(:forward)
@@ -13,6 +24,7 @@ table command_for(key: tui.Key) -> Command? {
   :up or :char('p')    => :step(:back)
   :char('r')           => :mark_read
   :char('t')           => :show_timers
+  :tab                 => :show_next_hour(none)
   else                 => none
 }
 
