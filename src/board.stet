@@ -13,6 +13,19 @@ import ./wording
 // sooner was meant for the one before, or is repeating because it's held down.
 const shortest_reading = 1s
 
+const key_help: List<Text> = [
+  "Right: more,",
+  "Left: back,",
+  "Space: hold,",
+  "Enter: let go,",
+  "n: next,",
+  "p: previous,",
+  "r: mark read,",
+  "t: timers,",
+  "Tab or capital initial: next hour,",
+  "q: quit",
+]
+
 pub type Board {
   pub readonly newsroom: Newsroom,
   pub readonly line: Line = Line.new(),
@@ -30,9 +43,10 @@ pub type Command =
   | mark_read
   | show_timers
   | show_next_hour(initial: Char?)
+  | show_help
 
 // What a line can be about.
-type Subject = notice(Notice) | no_notices | timers | next_hour(therapist: Text)
+type Subject = notice(Notice) | no_notices | timers | next_hour(therapist: Text) | help
 
 pub fn Board.new(newsroom: Newsroom, abbreviations: Abbreviations, width: Width) -> Board {
   var board = Board { newsroom, abbreviations, width }
@@ -57,6 +71,7 @@ pub fn Board.obey(edit self, command: Command, now: Duration) -> Bool {
     :step(direction) => @show(@neighbor(direction), now, key_pause)
     :mark_read => return @mark_read(now)
     :show_timers => @show(:timers, now, key_pause)
+    :show_help => @show(:help, now, key_pause)
     :show_next_hour(initial) => {
       therapist = @next_therapist(initial) else return false
       @show(:next_hour(therapist), now, key_pause)
@@ -113,6 +128,7 @@ fn Board.show(edit self, subject: Subject, now: Duration, pause: Duration) {
 fn Board.pages_for(self, subject: Subject) -> List<Text> {
   message = match subject {
     :notice(news) => wording.describe(news)
+    :help => key_help.map(text => phrase(text))
     :no_notices => [phrase("No unread notices")]
     :timers => @with_warning(reports.timers(@newsroom.appointments, @newsroom.now))
     :next_hour(name) =>

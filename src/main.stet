@@ -19,7 +19,7 @@ import ./layout { Width }
 import ./newsroom { Newsroom }
 import ./view
 
-// Shows room timers and arriving clients on one short line.
+// Shows room timers and arriving clients on one short line. Press ? there for the keys.
 data Options {
   file: cli.File,            // the day's appointments, as CSV
   width: Width = 40,         // the number of cells on the braille display

@@ -116,6 +116,11 @@ test "each key does its job" with scenarios {
       ("B", "Ben: 11:00 Room 1 Bo here"),
       ("\t", "Cat: 10:50 Room 3 Cy late"),
       ("t", "Room 2: 2 min over"),
+      ("?", "Right: more, Left: back, Space: hold, >"),
+      ("\x1b[C", "Enter: let go, n: next, p: previous, >"),
+      (".", "r: mark read, t: timers, >"),
+      (",", "Enter: let go, n: next, p: previous, >"),
+      ("\x1b[D", "Right: more, Left: back, Space: hold, >"),
       ("\x1b", "Arrived Ben 11:00 Room 1 Bo +1"),
     ] {
       app.type_text(key)

@@ -25,6 +25,7 @@ table fixed_command(key: tui.Key) -> Command? {
   :char('r')           => :mark_read
   :char('t')           => :show_timers
   :tab                 => :show_next_hour(none)
+  :char('?')           => :show_help
   else                 => none
 }
 
