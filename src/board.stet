@@ -81,6 +81,16 @@ pub fn Board.obey(edit self, command: Command, now: Duration) -> Bool {
   true
 }
 
+// Whether a hold, which someone may have walked away from, is keeping an overrun off the line.
+pub fn Board.is_hiding_overrun(self) -> Bool {
+  @line.is_held
+    and @newsroom.inbox.unread.any((_, news) => news.is_overrun() and not @is_showing(news))
+}
+
+fn Board.is_showing(self, news: Notice) -> Bool {
+  @shown is :notice(seen) and seen.is_same_news(news)
+}
+
 fn Board.mark_read(edit self, now: Duration) -> Bool {
   :notice(seen) = @shown else return false
   if now < @can_mark_from {
@@ -98,8 +108,7 @@ fn Board.mark_read(edit self, now: Duration) -> Bool {
 fn Board.neighbor(self, direction: Direction) -> Subject {
   ranked = @newsroom.inbox.ranked()
   if ranked.is_empty() { return :no_notices }
-  position = ranked.find_where(news => @shown is :notice(seen) and seen.is_same_news(news))
-    else return :notice(ranked[0])
+  position = ranked.find_where(news => @is_showing(news)) else return :notice(ranked[0])
   offset = if direction is :forward { 1 } else { -1 }
   :notice(ranked[(position + offset).floor_mod(ranked.size)])
 }

@@ -12,6 +12,8 @@ pub data Phrase { text: Text, is_whole: Bool = false }
 
 pub fn phrase(text: Str) -> Phrase { Phrase { text } }
 
+pub fn joined(message: [Phrase]) -> Text { message.map(part => copy part.text).join(" ") }
+
 // The pieces of text on one page. A piece is never divided.
 type Page = List<Text>
 

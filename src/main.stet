@@ -18,6 +18,7 @@ import ./follower { Follower, Look }
 import ./layout { Width }
 import ./newsroom { Newsroom }
 import ./view
+import ./wording
 
 // Shows room timers and arriving clients on one short line. Press ? there for the keys.
 data Options {
@@ -92,6 +93,14 @@ fn follow(edit state: State, path: Path, clock: BoardClock) {
   }
 }
 
+fn print_unread_overruns(desk: Board) {
+  for news in desk.newsroom.inbox.ranked() {
+    if news.is_overrun() {
+      Console.print("Unread: {layout.joined(wording.describe(news))}")
+    }
+  }
+}
+
 fn run(options: Options) -> ui.Ending {
   clock = BoardClock.new(options.clock)
   path = options.file.path()
@@ -106,6 +115,8 @@ fn run(options: Options) -> ui.Ending {
   }) catch e {
     fail Failure { message: "can't use the terminal: {e}" }
   }
+
+  print_unread_overruns(state.board)
 
   // This takes effect when main returns.
   if received is some(signal) { Signals.exit_with_signal(signal) }

@@ -131,3 +131,33 @@ test "each key does its job" with scenarios {
     quit(app)
   })
 }
+
+test "an unread overrun is printed however the board is stopped" with scenarios {
+  scenarios.run(main, autostart: false, () => {
+    save("{lee},started")
+    app = start("--clock 11:07")
+    expect_line(app, "Overrun 7 min Room 2 Ana Mrs Lee")
+    save("{lee},done")
+    expect_line(app, "Overran 7 min Room 2 Ana Mrs Lee +1", 6s)
+    if each("q", "\x03", none) is some(key) { app.type_text(key) } else { app.signal(:term) }
+    expect app.wait_for_exit(1s) is not none
+
+    // The board's own screen has been put away.
+    expect screen(app) == "Unread: Overran 7 min Room 2 Ana Mrs Lee"
+  })
+}
+
+test "the bell rings while a hold keeps an overrun off the line" with scenarios {
+  scenarios.run(main, autostart: false, () => {
+    save("{lee},started")
+    app = start("--clock 11:00")
+    expect_line(app, "Time up Room 2 Ana Mrs Lee")
+    app.type_text(" ")
+    before = app.terminal_output()
+    wait(85s)
+    expect app.terminal_output() == before
+    wait(40s)
+    expect app.terminal_output() == "{before}\x07\x07"
+    quit(app)
+  })
+}

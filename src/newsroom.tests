@@ -1,4 +1,5 @@
-import ./samples { at, file_of, joined }
+import ./layout { joined }
+import ./samples { at, file_of }
 import ./wording
 
 const lee = "1,10:00,60,2,Ana,Mrs Lee"

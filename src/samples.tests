@@ -1,7 +1,6 @@
 // Values that several modules' tests share.
 import ./appointment { Booking, Minute }
 import ./day_file { Reading }
-import ./layout { Phrase }
 
 pub const header = "id,start,minutes,room,therapist,client,status\n"
 
@@ -15,5 +14,3 @@ pub fn lee() -> Booking {
 }
 
 pub fn file_of(rows: Str) -> Reading { day_file.parse("{header}{rows}") }
-
-pub fn joined(message: [Phrase]) -> Text { message.map(part => copy part.text).join(" ") }

@@ -5,6 +5,8 @@ import extra/term_ui as ui
 import extra/tui
 import ./board { Board, Command }
 
+const reminder_interval = 30s
+
 // A capital letter is a therapist's initial, and so is a letter of a script that has no capitals.
 fn command_for(key: tui.Key) -> Command? {
   if key is :char(letter) and unicode.is_letter(letter) and not unicode.is_lower(letter) {
@@ -39,6 +41,7 @@ pub fn show(edit desk: Board) {
     true
   })
 
+  if desk.is_hiding_overrun() and ui.every("reminder", reminder_interval) { ring_bell() }
   ui.canvas((edit frame) => draw(edit frame, desk.line.text()))
 }
 

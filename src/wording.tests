@@ -1,5 +1,6 @@
 import ./notice { Stage }
-import ./samples { at, joined, lee }
+import ./layout { joined }
+import ./samples { at, lee }
 
 fn said(stage: Stage, was: Booking? = none) -> Text {
   joined(describe(:update(Update { stage, booking: lee(), was })))
