@@ -60,6 +60,9 @@ pub fn Board.follow(edit self, reading: Reading?, time_of_day: Minute, now: Dura
   if @line.is_free(now) and not @line.is_at_start_of(@pages_for(@top_subject())) { @show_news(now) }
 }
 
+// What's on the line keeps its pages until the line next changes.
+pub fn Board.set_width(edit self, width: Width) { @width = width }
+
 // Returns false if the command was refused.
 pub fn Board.obey(edit self, command: Command, now: Duration) -> Bool {
   match command {

@@ -70,6 +70,12 @@ fn load_abbreviations(file: cli.File?) -> Abbreviations {
   }
 }
 
+// The braille display can only show what the terminal has room for.
+fn line_width(cells: Width) -> Width {
+  :ok(columns, _) = Terminal.size(:output) else return cells
+  columns.clamp(layout.min_width, cells)
+}
+
 fn load(options: Options, clock: BoardClock) -> State {
   contents = io.read(options.file.path()) catch e {
     fail Failure { message: "can't read the appointments: {e}" }
@@ -77,7 +83,11 @@ fn load(options: Options, clock: BoardClock) -> State {
 
   newsroom = Newsroom.new(day_file.parse(contents), clock.time_of_day())
   State {
-    board: Board.new(newsroom, load_abbreviations(options.abbreviations), options.width),
+    board: Board.new(
+      newsroom,
+      load_abbreviations(options.abbreviations),
+      line_width(options.width),
+    ),
     follower: Follower.new(:contents(contents)),
   }
 }
@@ -86,9 +96,10 @@ fn look_at(path: Path) -> Look {
   :contents(io.read(path) catch e { return :unreadable("{e.reason}") })
 }
 
-fn follow(edit state: State, path: Path, clock: BoardClock) {
+fn follow(edit state: State, path: Path, cells: Width, clock: BoardClock) {
   if ui.every("look", look_interval) {
     reading = state.follower.observe(look_at(path))
+    state.board.set_width(line_width(cells))
     state.board.follow(reading, clock.time_of_day(), ui.elapsed())
   }
 }
@@ -109,7 +120,7 @@ fn run(options: Options) -> ui.Ending {
   settings = ui.Options { uses_mouse: false, uses_alt: false }
   (ending, received) = terminal.full_screen(time_to_stop, screen => with ScreenIo = screen.io() {
     ui.run(edit state, settings, (edit draft, edit provider) => with ui.View = edit provider {
-      follow(edit draft, path, clock)
+      follow(edit draft, path, options.width, clock)
       view.show(edit draft.board)
     })
   }) catch e {

@@ -139,8 +139,9 @@ test "an unread overrun is printed however the board is stopped" with scenarios 
     expect_line(app, "Overrun 7 min Room 2 Ana Mrs Lee")
     save("{lee},done")
     expect_line(app, "Overran 7 min Room 2 Ana Mrs Lee +1", 6s)
-    if each("q", "\x03", none) is some(key) { app.type_text(key) } else { app.signal(:term) }
-    expect app.wait_for_exit(1s) is not none
+    (typed, exit_code) = each((some("q"), 0), (some("\x03"), 130), (none, 143))
+    if typed is some(key) { app.type_text(key) } else { app.signal(:term) }
+    expect app.wait_for_exit(1s) == exit_code
 
     // The board's own screen has been put away.
     expect screen(app) == "Unread: Overran 7 min Room 2 Ana Mrs Lee"
@@ -158,6 +159,17 @@ test "the bell rings while a hold keeps an overrun off the line" with scenarios 
     expect app.terminal_output() == before
     wait(40s)
     expect app.terminal_output() == "{before}\x07\x07"
+    quit(app)
+  })
+}
+
+test "a terminal that's narrower than the display gets shorter pages" with scenarios {
+  scenarios.run(main, autostart: false, () => {
+    save("{lee},arrived")
+    app = start("--clock 10:00")
+    expect_line(app, "Arrived Ana 10:00 Room 2 Mrs Lee")
+    app.resize(22, 24)
+    expect_line(app, "Arrived Ana 10:00 >", 6s)
     quit(app)
   })
 }
