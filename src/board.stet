@@ -2,6 +2,7 @@
 import ./abbreviations { Abbreviations }
 import ./appointment { Minute }
 import ./day_file { Reading }
+import ./inbox { changes_only, keeps_overruns }
 import ./layout { Phrase, Width, phrase }
 import ./line { Direction, Line, key_pause, news_pause }
 import ./newsroom { Newsroom }
@@ -56,6 +57,9 @@ pub fn Board.new(newsroom: Newsroom, abbreviations: Abbreviations, width: Width)
 
 // Takes in the time of day, and the file if it has changed. The line follows once it's free to.
 pub fn Board.follow(edit self, reading: Reading?, time_of_day: Minute, now: Duration) {
+  claim if old @line.is_held { @line.is_held and @line.text() == (old @line).text() }
+  claim keeps_overruns(old @newsroom.inbox, @newsroom.inbox)
+
   @newsroom.follow(reading, time_of_day)
   if @line.is_free(now) and not @line.is_at_start_of(@pages_for(@top_subject())) { @show_news(now) }
 }
@@ -65,6 +69,16 @@ pub fn Board.set_width(edit self, width: Width) { @width = width }
 
 // Returns false if the command was refused.
 pub fn Board.obey(edit self, command: Command, now: Duration) -> Bool {
+  claim if old @line.is_held { @line.text() == (old @line).text() }
+  claim @line.is_held == (command is :hold or (old @line.is_held and command is not :release))
+
+  // The only notice that a key takes away is the one that's on the line.
+  claim if command is :mark_read and old @shown is :notice(seen) {
+    changes_only(seen.topic(), old @newsroom.inbox, @newsroom.inbox)
+  } else {
+    identical(@newsroom.inbox, old @newsroom.inbox)
+  }
+
   match command {
     :hold => @line.hold()
     :release if @line.is_held => @line.release(now)
@@ -95,6 +109,8 @@ fn Board.is_showing(self, news: Notice) -> Bool {
 }
 
 fn Board.mark_read(edit self, now: Duration) -> Bool {
+  proved require not @line.is_held
+
   :notice(seen) = @shown else return false
   if now < @can_mark_from {
     @can_mark_from = now + shortest_reading
@@ -129,9 +145,15 @@ fn Board.top_subject(self) -> Subject {
   if @newsroom.inbox.most_urgent() is some(news) { :notice(news) } else { :timers }
 }
 
-fn Board.show_news(edit self, now: Duration) { @show(@top_subject(), now, news_pause) }
+fn Board.show_news(edit self, now: Duration) {
+  proved require not @line.is_held
+
+  @show(@top_subject(), now, news_pause)
+}
 
 fn Board.show(edit self, subject: Subject, now: Duration, pause: Duration) {
+  proved require not @line.is_held
+
   @line.show(@pages_for(subject), now + pause)
   @shown = subject
   @can_mark_from = now + shortest_reading

@@ -2,11 +2,28 @@
 import ./notice { Notice, Topic, Update }
 
 pub type Inbox { pub readonly unread: Map<Topic, Notice> = Map() }
+  claim every topic, news in @unread { news.topic() == topic }
+
+pub spec fn keeps_overruns(before: Inbox, after: Inbox) -> Bool {
+  every topic, news in before.unread {
+    if news.is_overrun() { after.unread.get(topic) is some(kept) and kept.is_overrun() }
+  }
+}
+
+pub spec fn changes_only(topic: Topic, before: Inbox, after: Inbox) -> Bool {
+  every other: Topic {
+    other == topic or after.unread.get(other) == before.unread.get(other)
+  }
+}
 
 pub fn Inbox.new() -> Inbox { Inbox {} }
 
 // Adds a notice, in place of the one that it overtakes.
 pub fn Inbox.post(edit self, news: Notice) {
+  claim @unread.get(news.topic()) is some(kept) and kept.is_same_news(news)
+  claim changes_only(news.topic(), old self, self)
+  claim keeps_overruns(old self, self)
+
   topic = news.topic()
   @unread[topic] = match (@unread.get(topic), news) {
     (some(:update(earlier)), :update(later)) => :update(merged(earlier, later))
@@ -24,6 +41,9 @@ fn merged(earlier: Update, later: Update) -> Update {
 // Says that a topic has nothing to report any more. Its notice goes, unless it's an overrun, which
 // stays in the past tense.
 pub fn Inbox.close(edit self, topic: Topic) {
+  claim changes_only(topic, old self, self)
+  claim keeps_overruns(old self, self)
+
   last = @unread.get(topic) else return
   if topic is not :overrun(_, _) { return @remove(topic) }
   if last is :update(update) and update.stage is :overrun(minutes) {
@@ -33,6 +53,11 @@ pub fn Inbox.close(edit self, topic: Topic) {
 
 // A successor that has arrived since the reader got `seen` stays unread.
 pub fn Inbox.mark_read(edit self, seen: Notice) {
+  claim changes_only(seen.topic(), old self, self)
+  claim if (old @unread).get(seen.topic()) is some(latest) {
+    @unread.has(seen.topic()) == not latest.is_same_news(seen)
+  }
+
   if @unread.get(seen.topic()) is some(latest) and latest.is_same_news(seen) {
     @remove(seen.topic())
   }
@@ -44,4 +69,16 @@ fn Inbox.remove(edit self, topic: Topic) { @unread.retain((other, _) => other !=
 // Of two that rank the same, the one that has waited longer comes first.
 pub fn Inbox.ranked(self) -> List<Notice> { @unread.values().sorted_by(news => news.rank()) }
 
-pub fn Inbox.most_urgent(self) -> Notice? { try @ranked().first() }
+pub fn Inbox.most_urgent(self) -> Notice? {
+  claim (result is none) == @unread.is_empty()
+  claim if result is some(top) {
+    @unread.get(top.topic()) == top and every _, news in @unread { top.rank() <= news.rank() }
+  }
+
+  // However the ranks are chosen, no other news may stand in an overrun's way.
+  claim every _, news in @unread {
+    if news.is_overrun() { result is some(top) and top.is_overrun() }
+  }
+
+  try @ranked().first()
+}

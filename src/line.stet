@@ -13,6 +13,10 @@ pub type Line {
   pub readonly is_held: Bool = false,
   still_until: Duration = 0s,
 } where page < pages.size
+  // Nothing changes a held line, and nor does letting it go.
+  claim every method {
+    if (old self).is_held { @text() == (old self).text() }
+  }
 
 pub type Direction = forward | back
 
@@ -26,14 +30,15 @@ pub fn Line.is_free(self, now: Duration) -> Bool { not @is_held and now >= @stil
 pub fn Line.is_at_start_of(self, pages: [Text]) -> Bool { @page == 0 and @pages == pages }
 
 pub fn Line.show(edit self, take pages: List<Text>, still_until: Duration) {
-  require not @is_held, not pages.is_empty()
+  proved require not @is_held
+  require not pages.is_empty()
 
   self = Line { pages, still_until }
 }
 
 // Returns false if there's no such page.
 pub fn Line.turn_page(edit self, direction: Direction, now: Duration) -> Bool {
-  require not @is_held
+  proved require not @is_held
 
   page = if direction is :forward { @page + 1 } else { @page - 1 }
   if not 0 <= page < @pages.size { return false }

@@ -1,7 +1,7 @@
 // Follows the appointments and the clock, and turns each change into a notice.
 import ./appointment { Appointment, Minute }
 import ./day_file { Reading }
-import ./inbox { Inbox }
+import ./inbox { Inbox, changes_only, keeps_overruns }
 import ./notice { Notice, Update, stage_of }
 
 pub type Newsroom {
@@ -26,6 +26,8 @@ pub fn Newsroom.new(reading: Reading, now: Minute) -> Newsroom {
 
 // `reading` is none if the file hasn't changed.
 pub fn Newsroom.follow(edit self, reading: Reading?, now: Minute) {
+  claim keeps_overruns(old @inbox, @inbox)
+
   if reading is none and now == @now { return }
   @now = now
   if reading is some(changed) {
@@ -37,17 +39,27 @@ pub fn Newsroom.follow(edit self, reading: Reading?, now: Minute) {
   @review()
 }
 
-pub fn Newsroom.mark_read(edit self, seen: Notice) { @inbox.mark_read(seen) }
+pub fn Newsroom.mark_read(edit self, seen: Notice) {
+  claim changes_only(seen.topic(), old @inbox, @inbox)
+
+  @inbox.mark_read(seen)
+}
 
 fn Newsroom.review(edit self) {
+  claim keeps_overruns(old @inbox, @inbox)
+
   var standing = Map<Text, Update>()
   for current in @appointments {
+    invariant keeps_overruns(old @inbox, @inbox)
+
     update = Update { stage: stage_of(current, @now), booking: current.booking }
     report(edit @inbox, @standing.get(current.booking.id), update)
     standing[current.booking.id] = update
   }
 
   for id, last in @standing {
+    invariant keeps_overruns(old @inbox, @inbox)
+
     if not standing.has(id) { report_removal(edit @inbox, last) }
   }
 
@@ -59,6 +71,8 @@ fn report_problem(edit box: Inbox, problem: Text?) {
 }
 
 fn report(edit box: Inbox, before: Update?, update: Update) {
+  claim keeps_overruns(old box, box)
+
   if before is some(last) and last.topic() != update.topic() { box.close(last.topic()) }
 
   // An unread notice is brought up to date even by a change that isn't news.
@@ -85,6 +99,8 @@ fn is_rebooking(last: Update, update: Update) -> Bool {
 }
 
 fn report_removal(edit box: Inbox, last: Update) {
+  claim keeps_overruns(old box, box)
+
   match last.stage {
     // Tidying the file isn't news, but an unread cancellation still is.
     :done | :missed => box.close(last.topic())
