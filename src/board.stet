@@ -58,6 +58,7 @@ pub fn Board.new(newsroom: Newsroom, abbreviations: Abbreviations, width: Width)
 // Takes in the time of day, and the file if it has changed. The line follows once it's free to.
 pub fn Board.follow(edit self, reading: Reading?, time_of_day: Minute, now: Duration) {
   claim if old @line.is_held { @line.is_held and @line.text() == (old @line).text() }
+  claim if now < old @line.still_until { @line.text() == (old @line).text() }
   claim keeps_overruns(old @newsroom.inbox, @newsroom.inbox)
 
   @newsroom.follow(reading, time_of_day)

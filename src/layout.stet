@@ -42,6 +42,12 @@ pub fn add_if_room(edit pages: List<Text>, word: Str, width: Width) {
 }
 
 fn paginate(message: [Phrase], width: Width) -> List<Page> {
+  claim every part in message {
+    if part.is_whole {
+      any page in result { page.has(part.text) }
+    }
+  }
+
   texts = message.map(part => copy part.text)
   if cells(texts) <= width { return [texts] }
   pack(message.flat_map(part => split_phrase(part, width - more_mark.size)), width)
@@ -51,12 +57,16 @@ fn paginate(message: [Phrase], width: Width) -> List<Page> {
 fn cells(pieces: [Text]) -> Size { tui.display_width(pieces.join(" ")) }
 
 fn split_phrase(part: Phrase, room: Size) -> List<Text> {
+  claim if part.is_whole { result == [part.text] }
+
   if part.is_whole or tui.display_width(part.text) <= room { return [part.text] }
   part.text.words().list().flat_map(word => split_word(word, room))
 }
 
 // A word with a digit in it may be a time or a room number, even in the middle of a client's name.
 fn split_word(word: Str, room: Size) -> List<Text> {
+  claim if any byte in word.bytes { '0' <= byte <= '9' } { result == [word] }
+
   if has_digit(word) or tui.display_width(word) <= room { return [word] }
 
   var pieces = List<Text>(), piece = ""
@@ -73,8 +83,12 @@ fn split_word(word: Str, room: Size) -> List<Text> {
 }
 
 fn pack(pieces: [Text], width: Width) -> List<Page> {
+  claim result.flat_map(page => page) == pieces
+
   var pages = List<Page>(), from = 0
   while from < pieces.size {
+    invariant from <= pieces.size and pages.flat_map(page => page) == pieces[..from]
+
     count = first_page_size(pieces[from..], width)
     pages.push(copy pieces[from..from + count])
     from += count

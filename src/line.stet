@@ -11,7 +11,7 @@ pub type Line {
   pages: List<Text> = [""],
   page: Size = 0,
   pub readonly is_held: Bool = false,
-  still_until: Duration = 0s,
+  pub readonly still_until: Duration = 0s,
 } where page < pages.size
   // Nothing changes a held line, and nor does letting it go.
   claim every method {

@@ -42,7 +42,11 @@ pub fn Notice.topic(self) -> Topic {
   }
 }
 
-pub fn Notice.is_overrun(self) -> Bool { @topic() is :overrun(_, _) }
+pub fn Notice.is_overrun(self) -> Bool {
+  claim result == (self is :update(update) and update.stage is :overrun(_) | :overran(_))
+
+  @topic() is :overrun(_, _)
+}
 
 // The lowest rank is the most urgent.
 pub fn Notice.rank(self) -> Int {
@@ -75,6 +79,14 @@ pub fn Notice.is_same_news(self, other: Notice) -> Bool {
 }
 
 pub fn stage_of(current: Appointment, now: Minute) -> Stage {
+  // A session that began earlier today is an overrun exactly when it has passed its length.
+  claim if current.status is :started(at) and at <= now {
+    (result == :overrun(now - at - current.booking.length)) == (now - at > current.booking.length)
+  }
+
+  // Nobody is accused of an overrun who isn't in a session.
+  claim if result is :overrun(minutes) { current.status is :started(_) and minutes > 0 }
+
   booking = current.booking
   match current.status {
     :booked if now >= booking.start + booking.length => :missed
