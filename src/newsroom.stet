@@ -75,6 +75,9 @@ fn report(edit box: Inbox, before: Update?, update: Update) {
 
   if before is some(last) and last.topic() != update.topic() { box.close(last.topic()) }
 
+  // An overrun overtakes the appointment's other news, even from before its row was last deleted.
+  if update.stage is :overrun(_) { box.close(:appointment(update.booking.id)) }
+
   // An unread notice is brought up to date even by a change that isn't news.
   if is_news(before, update) or box.unread.has(update.topic()) {
     was = if before is some(last) and is_rebooking(last, update) { last.booking } else { none }

@@ -67,6 +67,14 @@ test "another client's overrun under the same id doesn't replace it" {
   expect desk.told() == ["Overrun 2 min Room 1 Ben Bo", "Overran 7 min Room 2 Ana Mrs Lee"]
 }
 
+test "a row that's deleted and comes back as an overrun is no longer said to be gone" {
+  var desk = opened(lee, "11:07")
+  desk.save(each("{lee},cancelled", "{lee},arrived"))
+  desk.save("")
+  desk.save("{lee},started")
+  expect desk.told() == ["Overrun 7 min Room 2 Ana Mrs Lee"]
+}
+
 test "an overrun that was read comes back every five minutes, until it's done" {
   var desk = opened("{lee},started", "11:01")
   desk.read_all()
