@@ -6,7 +6,7 @@ import extra/tui
 // The shortest braille displays have 12 cells.
 pub const min_width = 12
 
-pub type Width = Size where it >= min_width
+pub type Width = Int where it >= min_width
 
 // Words that belong together, such as a name or "5 min left". They share a page if they fit on one.
 // If the phrase `is_whole`, as a room number is, they share a page even if they don't fit.

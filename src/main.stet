@@ -7,11 +7,10 @@ import io
 import screen_io { ScreenIo }
 import system
 import terminal
-import time
 import zone { Zone }
 import extra/term_ui as ui
 import ./abbreviations { Abbreviations }
-import ./appointment { Minute }
+import ./appointment { Minute, minutes_per_day }
 import ./board { Board }
 import ./day_file
 import ./follower { Follower, Look }
@@ -25,7 +24,7 @@ data Options {
   file: cli.File,            // the day's appointments, as CSV
   width: Width = 40,         // the number of cells on the braille display
   abbreviations: cli.File?,  // a file of lines such as "Room = Rm"
-  clock: time.TimeOfDay?,    // start the board's clock at this time, for practice
+  clock: PracticeTime?,      // start the board's clock at this time, for practice
 }
 
 Options is cli.Cli {
@@ -33,6 +32,19 @@ Options is cli.Cli {
   width as "-w --width CELLS",
   abbreviations as "-a --abbreviations FILE",
   clock as "--clock HH:MM"
+}
+
+// This is written as the appointment file writes its times.
+data PracticeTime { minute: Minute }
+
+PracticeTime is Shown {
+  fn text(self) -> Text { appointment.time_text(@minute) }
+}
+
+PracticeTime is FromText {
+  misfit = "must be a time of day, such as 9:30"
+
+  fn read(text: Str) -> PracticeTime? { PracticeTime { minute: try appointment.parse_time(text) } }
 }
 
 const look_interval = 250ms
@@ -44,18 +56,18 @@ type Failure { message: LogLine }
 
 type State { board: Board, follower: Follower }
 
-type BoardClock = local(Zone) | practice(from: time.TimeOfDay, since: MonotonicTime)
+type BoardClock = local(Zone) | practice(from: Minute, since: MonotonicTime)
 
-fn BoardClock.new(practice_time: time.TimeOfDay?) -> BoardClock {
-  if practice_time is some(from) { return :practice(from, Clock.monotonic()) }
+fn BoardClock.new(practice_time: PracticeTime?) -> BoardClock {
+  if practice_time is some(from) { return :practice(from.minute, Clock.monotonic()) }
   :local(zone.local(system.time_zone()) catch e { fail Failure { message: "{e}" } })
 }
 
 fn BoardClock.time_of_day(self) -> Minute {
-  appointment.minute_of(match self {
-    :local(here) => here.to_local(Clock.now()).time
-    :practice(from, since) => from.plus(Clock.monotonic() - since)
-  })
+  match self {
+    :local(here) => appointment.minute_of(here.to_local(Clock.now()).time)
+    :practice(from, since) => (from + (Clock.monotonic() - since).seconds() / 60) % minutes_per_day
+  }
 }
 
 fn load_abbreviations(file: cli.File?) -> Abbreviations {

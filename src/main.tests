@@ -1,4 +1,5 @@
 // These tests run the real main on a simulated machine, where waiting takes no time.
+import time
 import extra/tui
 import server/scenarios { HostProcess, becomes_true, consistently, remove_file, run_command }
 import server/scenarios { start_command, wait, write_file }
@@ -94,6 +95,7 @@ test "it says why it can't start" with scenarios {
       ("other.csv", 1, "can't read the appointments"),
       ("day.csv -a short.txt", 1, "line 2: times and numbers can't be abbreviated"),
       ("day.csv --width 11", 2, "--width"),
+      ("day.csv --clock 24:00", 2, "such as 9:30"),
       ("day.csv", 1, "can't use the terminal"),
     ] {
       result = run_command(arguments)
@@ -170,6 +172,25 @@ test "a terminal that's narrower than the display gets shorter pages" with scena
     expect_line(app, "Arrived Ana 10:00 Room 2 Mrs Lee")
     app.resize(22, 24)
     expect_line(app, "Arrived Ana 10:00 >", 6s)
+    quit(app)
+  })
+}
+
+test "the practice clock can be written with one digit for the hour" with scenarios {
+  scenarios.run(main, autostart: false, () => {
+    save("{lee},started 9:00")
+    app = start("--clock 9:30")
+    expect_line(app, "Room 2: 30 min")
+    quit(app)
+  })
+}
+
+test "without a practice clock, it goes by local time" with scenarios {
+  scenarios.run(main, autostart: false, settings: ["TZ=JST-9"], () => {
+    began = appointment.minute_of(time.time_of_day(Clock.now() + 9h - 20m))
+    save("{lee},started {appointment.time_text(began)}")
+    app = start("")
+    expect_line(app, "Room 2: 40 min")
     quit(app)
   })
 }
