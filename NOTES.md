@@ -14,3 +14,23 @@
 5. When the board chooses what to show, it chooses the most urgent unread notice.
 6. Everything is plain text on one line. Nothing depends on color.
 7. A mistake in the appointment file is reported, and doesn't stop a running timer.
+
+## Other rules
+- The line stays still for 5 seconds after it changes by itself, 15 after a key asks for something, and 3 after a hold. Even an overrun waits. A report isn't updated during its pause, and then gives way to the news.
+- `r` is refused until the notice has been on the line for a second, and a refusal starts that second again. So a key that's held down, or was meant for the notice before, dismisses nothing.
+- `r` doesn't mark a successor that arrived after the notice on the line.
+- An overrun that was read comes back at each fifth minute until the session is done.
+- A refused key rings the bell. So does a hold, every 30 seconds, while it keeps an unread overrun off the line.
+- Among notices of one rank, the appointment that has had unread news longest comes first.
+- Unread changes to one appointment merge, and "was" gives the values from before the first. A change that's undone is still told.
+- At the start, bookings, running sessions and finished ones aren't announced.
+- Deleting the row of an appointment that's done, missed or cancelled isn't news.
+- A change to the file counts once two looks, a quarter of a second apart, agree on it.
+- While the file has a problem, the first one is a notice, reports begin with "Check file.", and appointments that can't be read keep their last good state. Of two rows with one id, the first counts.
+- The board won't start if it can't open the appointment file, or if the abbreviations have a mistake.
+- Abbreviations are always used, even where the long form would fit, so that a word always feels the same.
+- The count of other notices is left out if the last page has no room for it.
+- A word that's too long for a page is hyphenated. A room number or a word with a digit never is, and gets a page of its own even if that's wider than the display.
+- In a terminal that's narrower than `--width`, pages fit the terminal, down to 12 columns. Text that's still too wide, as when a held line's terminal shrinks, continues on the next row.
+- A next hour has the therapist's running sessions, late clients, and appointments that start within 60 minutes.
+- Times are today's, by the wall clock. A running session whose start is more than 12 hours ahead is taken to have begun yesterday.

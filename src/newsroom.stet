@@ -16,11 +16,12 @@ pub type Newsroom {
 // At the start, only what someone has to act on is news.
 pub fn Newsroom.new(reading: Reading, now: Minute) -> Newsroom {
   var newsroom = Newsroom { now }
-  newsroom.follow(reading, now)
-  for _, update in newsroom.standing {
-    if update.stage is :booked | :started(_) { newsroom.inbox.close(update.topic()) }
+  for current in reading.appointments {
+    update = Update { stage: stage_of(current, now), booking: current.booking }
+    if update.stage is :booked | :started(_) { newsroom.standing[current.booking.id] = update }
   }
 
+  newsroom.follow(reading, now)
   newsroom
 }
 

@@ -1,19 +1,35 @@
 // Types into the built program, PROGRAM, on a terminal of its own, and checks what it draws.
 //
-// Keep this to starting, a key or two and quitting. Test whole screens with a ui.Session.
+// The day is far larger than any real one.
 import exec
 import io
 import net
 import settings
+import system
 import tasks
+import zone
 import extra/tui
 
 // Plays the program's output on `screen`, which is a terminal emulator, until that shows `text`.
 fn wait_for(terminal: net.Conn, edit screen: tui.Pane, text: Str) {
   while not screen.frame(0).text().contains(text) {
-    output = tasks.limit_waits(10s, () => terminal.next()) catch _ { none }
+    output = tasks.limit_waits(30s, () => terminal.next()) catch _ { none }
     _ = screen.push(output else panic("it didn't show {text}, but {screen.frame(0).text()}"))
   }
+}
+
+const appointment_count = 20_000
+
+fn time_ago(how_long: Duration) -> Text {
+  zone.local(system.time_zone()).format("%H:%M", Clock.now() - how_long)
+}
+
+// Saves a day on which every room has an hour's session running, and the last began at this time.
+fn save_day(last_began: Str) {
+  start = time_ago(10m)
+  var text = "id,start,minutes,room,therapist,client,status"
+  for id in 1..=appointment_count { text.add("\n{id},{start},60,{id},Ana,Client {id},started") }
+  io.save("day.csv", "{text} {last_began}\n")
 }
 
 fn main() {
@@ -26,14 +42,18 @@ fn main() {
     input_permit: exec.any_input(),
   }
 
-  io.save("day.csv", "id,start,minutes,room,therapist,client,status\n")
+  save_day(time_ago(10m))
   :started(child) = exec.start("{program} day.csv", options) else panic("it didn't start")
   terminal = Exec.stream(child, :input) else panic("it has no terminal")
   var screen = tui.Pane.new(80, 24, 0)
-  wait_for(terminal, edit screen, "No sessions running")
+  wait_for(terminal, edit screen, "Room 1: ")
+  save_day(time_ago(90m))
+  wait_for(terminal, edit screen, "min Room 20000 Ana >")
+  terminal.add("A".bytes)
+  wait_for(terminal, edit screen, "Ana: Room 1 ends")
   terminal.add("q".bytes)
 
   // Read to the end, since it can't end while the terminal's buffer is full.
-  while tasks.limit_waits(10s, () => terminal.next()) is not none {}
+  while tasks.limit_waits(30s, () => terminal.next()) is not none {}
   if not exec.wait_for_end(child) is :exited(0) { panic("it didn't end cleanly") }
 }
