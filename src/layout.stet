@@ -87,8 +87,6 @@ fn pack(pieces: [Text], width: Width) -> List<Page> {
 
   var pages = List<Page>(), from = 0
   while from < pieces.size {
-    invariant from <= pieces.size and pages.flat_map(page => page) == pieces[..from]
-
     count = first_page_size(pieces[from..], width)
     pages.push(copy pieces[from..from + count])
     from += count

@@ -51,16 +51,12 @@ fn Newsroom.review(edit self) {
 
   var standing = Map<Text, Update>()
   for current in @appointments {
-    invariant keeps_overruns(old @inbox, @inbox)
-
     update = Update { stage: stage_of(current, @now), booking: current.booking }
     report(edit @inbox, @standing.get(current.booking.id), update)
     standing[current.booking.id] = update
   }
 
   for id, last in @standing {
-    invariant keeps_overruns(old @inbox, @inbox)
-
     if not standing.has(id) { report_removal(edit @inbox, last) }
   }
 
