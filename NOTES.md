@@ -4,6 +4,7 @@
 - **What does the appointment file look like?** The spec doesn't say. It's taken to be a CSV file that the desk edits, with times of day and no dates. A session ends only when the desk marks it done, so one that nobody marks is reported as an overrun.
 - **May a key change a held line?** "Never" is taken at its word. While the line is held, only the keys that let go and quit do anything.
 - **When has a notice been read?** Only when someone says so with a key. The desk is shared, so a therapist can step past a colleague's notice and leave it unread.
+- **Is an overrunning row that's been rewritten a correction, or another session?** The board can't tell, and "never dropped" comes first. If the booking or the real start time changes at all, the unread overrun stays as "Overran", beside any new one. So mending a name during an overrun leaves two notices to read.
 - **Should unread overruns outlive the program?** The board writes no files. It prints them as it exits, and finds those that are still running when it starts again. One that had ended is lost if the board is killed or its terminal is closed.
 
 ## Rules that must always hold

@@ -4,9 +4,17 @@ import ./notice { Notice, Topic, Update }
 pub type Inbox { pub readonly unread: Map<Topic, Notice> = Map() }
   claim every topic, news in @unread { news.topic() == topic }
 
+// Each overrun is still unread, and is still about the same session: its room, therapist, client
+// and times are as they were. This compares them itself, so as not to rely on how topics are
+// chosen.
 pub spec fn keeps_overruns(before: Inbox, after: Inbox) -> Bool {
   every topic, news in before.unread {
-    if news.is_overrun() { after.unread.get(topic) is some(kept) and kept.is_overrun() }
+    if news is :update(earlier) and earlier.stage is :overrun(_) | :overran(_) {
+      after.unread.get(topic) is some(:update(kept))
+        and kept.stage is :overrun(_) | :overran(_)
+        and kept.booking == earlier.booking
+        and kept.began == earlier.began
+    }
   }
 }
 
@@ -43,6 +51,11 @@ fn merged(earlier: Update, later: Update) -> Update {
 pub fn Inbox.close(edit self, topic: Topic) {
   claim changes_only(topic, old self, self)
   claim keeps_overruns(old self, self)
+  claim match (old @unread).get(topic) {
+    some(:update(last)) if last.stage is :overrun(minutes) | :overran(minutes) =>
+      @unread.get(topic) == Notice.update(Update { ..last, stage: :overran(minutes) })
+    else => not @unread.has(topic)
+  }
 
   last = @unread.get(topic) else return
   if topic is not :overrun(_, _) { return @remove(topic) }

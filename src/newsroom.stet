@@ -2,7 +2,7 @@
 import ./appointment { Appointment, Minute }
 import ./day_file { Reading }
 import ./inbox { Inbox, changes_only, keeps_overruns }
-import ./notice { Notice, Update, stage_of }
+import ./notice { Notice, Update }
 
 pub type Newsroom {
   pub readonly appointments: List<Appointment> = [],
@@ -17,7 +17,7 @@ pub type Newsroom {
 pub fn Newsroom.new(reading: Reading, now: Minute) -> Newsroom {
   var newsroom = Newsroom { now }
   for current in reading.appointments {
-    update = Update { stage: stage_of(current, now), booking: current.booking }
+    update = Update.of(current, now)
     if update.stage is :booked | :started(_) { newsroom.standing[current.booking.id] = update }
   }
 
@@ -51,7 +51,7 @@ fn Newsroom.review(edit self) {
 
   var standing = Map<Text, Update>()
   for current in @appointments {
-    update = Update { stage: stage_of(current, @now), booking: current.booking }
+    update = Update.of(current, @now)
     report(edit @inbox, @standing.get(current.booking.id), update)
     standing[current.booking.id] = update
   }

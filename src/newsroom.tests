@@ -60,11 +60,33 @@ test "an unread overrun outlasts whatever happens to its row" {
   expect desk.told() == ["Overran 7 min Room 2 Ana Mrs Lee", successor]
 }
 
-test "another client's overrun under the same id doesn't replace it" {
+test "another session's overrun under the same id doesn't replace it" {
   var desk = opened("{lee},started", "11:07")
   desk.save("{lee},done")
-  desk.save("1,10:00,65,1,Ben,Bo,started")
-  expect desk.told() == ["Overrun 2 min Room 1 Ben Bo", "Overran 7 min Room 2 Ana Mrs Lee"]
+  (row, other) = each(
+    ("1,10:00,65,1,Ben,Bo,started", "Overrun 2 min Room 1 Ben Bo"),
+    ("1,10:00,65,3,Ben,Mrs Lee,started", "Overrun 2 min Room 3 Ben Mrs Lee"),
+    ("1,10:00,60,3,Ana,Mrs Lee,started", "Overrun 7 min Room 3 Ana Mrs Lee"),
+    ("1,10:00,60,2,Ben,Mrs Lee,started", "Overrun 7 min Room 2 Ben Mrs Lee"),
+    ("{lee},started 10:05", "Overrun 2 min Room 2 Ana Mrs Lee"),
+  )
+  desk.save(row)
+  expect desk.told() == [other, "Overran 7 min Room 2 Ana Mrs Lee"]
+}
+
+test "nor does it when the row is rewritten without being marked done" {
+  var desk = opened("{lee},started", "11:07")
+  desk.save("1,10:00,60,3,Ben,Mrs Lee,started")
+  expect desk.told()
+    == ["Overrun 7 min Room 3 Ben Mrs Lee was Ana Room 2", "Overran 7 min Room 2 Ana Mrs Lee"]
+}
+
+test "a session that was marked done by mistake goes on with the overrun that it had" {
+  var desk = opened("{lee},started", "11:07")
+  desk.save("{lee},done")
+  desk.wait_until("11:09")
+  desk.save("{lee},started")
+  expect desk.told() == ["Overrun 9 min Room 2 Ana Mrs Lee"]
 }
 
 test "a row that's deleted and comes back as an overrun is no longer said to be gone" {

@@ -21,17 +21,26 @@ pub type Stage =
   | cancelled
   | removed
 
-// `was` is the booking before a change that nobody has read yet.
-pub data Update { stage: Stage, booking: Booking, was: Booking? = none }
+pub data Update {
+  stage: Stage,
+  booking: Booking,
+  began: Minute? = none,  // when the session really started, if it has a timer
+  was: Booking? = none,   // the booking before a change that nobody has read yet
+}
 
 pub type Notice = update(Update) | trouble(problem: Text)
 
-// A notice's successor is the next one with the same topic. An overrun has a topic of its own, so
-// that no other news replaces it, even if the desk gives its id to another client.
-pub type Topic = file | appointment(id: Text) | overrun(id: Text, client: Text)
+// A notice's successor is the next one with the same topic. Each session's overrun has a topic of
+// its own, so that no other news replaces it, even if the desk uses its row for another session.
+pub type Topic = file | appointment(id: Text) | overrun(Booking, began: Minute?)
+
+pub fn Update.of(current: Appointment, now: Minute) -> Update {
+  began = if current.status is :started(at) { at } else { none }
+  Update { stage: stage_of(current, now), booking: current.booking, began }
+}
 
 pub fn Update.topic(self) -> Topic {
-  if @stage is :overrun(_) | :overran(_) { return :overrun(@booking.id, @booking.client) }
+  if @stage is :overrun(_) | :overran(_) { return :overrun(@booking, @began) }
   :appointment(@booking.id)
 }
 
@@ -66,7 +75,7 @@ pub fn Notice.rank(self) -> Int {
 // A timer that has only ticked isn't news, so that it doesn't come back each minute after it's
 // been read. An overrun does come back, every few minutes.
 pub fn Update.is_same_news(self, other: Update) -> Bool {
-  @booking == other.booking and match (@stage, other.stage) {
+  @topic() == other.topic() and @booking == other.booking and match (@stage, other.stage) {
     (:ending(_), :ending(_)) => true
     (:overrun(a), :overrun(b)) => a / reminder_minutes == b / reminder_minutes
     else => @stage == other.stage
