@@ -19,7 +19,7 @@
 ## Other rules
 - The line stays still for 5 seconds after it changes by itself, 15 after a key asks for something, and 3 after a hold. Even an overrun waits. A report isn't updated during its pause, and then gives way to the news.
 - `r` is refused until the notice has been on the line for a second, and a refusal starts that second again. So a key that's held down, or was meant for the notice before, dismisses nothing.
-- `r` doesn't mark a successor that arrived after the notice on the line.
+- `r` doesn't mark a successor that arrived after the notice on the line, unless only a timer's minutes differ and an overrun hasn't reached its next fifth minute.
 - An overrun that was read comes back at each fifth minute until the session is done.
 - A refused key rings the bell. So does a hold, every 30 seconds, while it keeps an unread overrun off the line.
 - Among notices of one rank, the appointment that has had unread news longest comes first.

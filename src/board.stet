@@ -2,7 +2,7 @@
 import ./abbreviations { Abbreviations }
 import ./appointment { Minute }
 import ./day_file { Reading }
-import ./inbox { changes_only, keeps_overruns }
+import ./inbox { changes_only, has_only_ticked, keeps_overruns }
 import ./layout { Phrase, Width, phrase }
 import ./line { Direction, Line, key_pause, news_pause }
 import ./newsroom { Newsroom }
@@ -34,7 +34,20 @@ pub type Board {
   width: Width,
   shown: Subject = :timers,
   can_mark_from: Duration = 0s,
+  // The number of unread notices, and the width, when the line was last written.
+  shown_with: ProofOnly<(Size, Width)> = proof_only((0, layout.min_width)),
 }
+  // The notice that's recorded as shown is the one whose words are on the line.
+  claim if @shown is :notice(seen) {
+    @line.pages == notice_pages(seen, @shown_with.0, @abbreviations, @shown_with.1)
+  }
+  // These also cover any method that's added later.
+  claim every method {
+    if (old self).line.is_held { @line.text() == (old self).line.text() }
+  }
+  claim every method except [obey, mark_read] {
+    keeps_overruns((old self).newsroom.inbox, @newsroom.inbox)
+  }
 
 pub type Command =
   | hold
@@ -49,7 +62,24 @@ pub type Command =
 // What a line can be about.
 type Subject = notice(Notice) | no_notices | timers | next_hour(therapist: Text) | help
 
+// The line is at the first page of an unread notice that no other outranks, which is an overrun if
+// there is one. With nothing unread, it has the timers.
+spec fn Board.shows_most_urgent(self) -> Bool {
+  unread = @newsroom.inbox.unread
+  :notice(top) = @shown else return @shown is :timers and unread.is_empty()
+  @line.page == 0 and unread.get(top.topic()) == top and every _, news in unread {
+    top.rank() <= news.rank() and (top.is_overrun() or not news.is_overrun())
+  }
+}
+
+// What has just come onto the line can't be marked read for a second.
+spec fn Board.gives_time_to_read(self, before: Board, now: Duration) -> Bool {
+  @can_mark_from == now + 1s or (@shown == before.shown and @can_mark_from == before.can_mark_from)
+}
+
 pub fn Board.new(newsroom: Newsroom, abbreviations: Abbreviations, width: Width) -> Board {
+  claim result.shows_most_urgent()
+
   var board = Board { newsroom, abbreviations, width }
   board.show_news(0s)
   board
@@ -60,9 +90,15 @@ pub fn Board.follow(edit self, reading: Reading?, time_of_day: Minute, now: Dura
   claim if old @line.is_held { @line.is_held and @line.text() == (old @line).text() }
   claim if now < old @line.still_until { @line.text() == (old @line).text() }
   claim keeps_overruns(old @newsroom.inbox, @newsroom.inbox)
+  claim if not old @line.is_held and now >= old @line.still_until { @shows_most_urgent() }
+  claim @gives_time_to_read(old self, now)
 
   @newsroom.follow(reading, time_of_day)
-  if @line.is_free(now) and not @line.is_at_start_of(@pages_for(@top_subject())) { @show_news(now) }
+  if not @line.is_free(now) { return }
+
+  // Two notices can read the same, so the subject counts as well as the text.
+  top = @top_subject()
+  if @shown != top or not @line.is_at_start_of(@pages_for(top)) { @show_news(now) }
 }
 
 // What's on the line keeps its pages until the line next changes.
@@ -78,6 +114,24 @@ pub fn Board.obey(edit self, command: Command, now: Duration) -> Bool {
     changes_only(seen.topic(), old @newsroom.inbox, @newsroom.inbox)
   } else {
     identical(@newsroom.inbox, old @newsroom.inbox)
+  }
+
+  // It goes exactly if the key is in time, and the line still says all that the notice does.
+  claim if command is :mark_read and old @shown is :notice(seen) {
+    @newsroom.inbox.unread.get(seen.topic())
+      == match (old @newsroom.inbox.unread).get(seen.topic()) {
+        some(latest) if result and has_only_ticked(seen, latest) => none
+        untouched => untouched
+      }
+  }
+
+  claim if command is :mark_read {
+    result == (not old @line.is_held and old @shown is :notice(_) and now >= old @can_mark_from)
+  }
+
+  claim @gives_time_to_read(old self, now)
+  claim if result and not old @line.is_held and command is :release | :mark_read {
+    @shows_most_urgent()
   }
 
   match command {
@@ -157,12 +211,13 @@ fn Board.show(edit self, subject: Subject, now: Duration, pause: Duration) {
 
   @line.show(@pages_for(subject), now + pause)
   @shown = subject
+  @shown_with = proof_only((@newsroom.inbox.unread.size, @width))
   @can_mark_from = now + shortest_reading
 }
 
 fn Board.pages_for(self, subject: Subject) -> List<Text> {
   message = match subject {
-    :notice(news) => wording.describe(news)
+    :notice(news) => return notice_pages(news, @newsroom.inbox.unread.size, @abbreviations, @width)
     :help => key_help.map(text => phrase(text))
     :no_notices => [phrase("No unread notices")]
     :timers => @with_warning(reports.timers(@newsroom.appointments, @newsroom.now))
@@ -170,12 +225,22 @@ fn Board.pages_for(self, subject: Subject) -> List<Text> {
       @with_warning(reports.next_hour(@newsroom.appointments, name, @newsroom.now))
   }
 
-  var pages = layout.lay_out(message.map(part => @abbreviations.shorten(part)), @width)
-  if subject is :notice(_) and @newsroom.inbox.unread.size > 1 {
-    layout.add_if_room(edit pages, "+{@newsroom.inbox.unread.size - 1}", @width)
-  }
+  fit(message, @abbreviations, @width)
+}
 
+fn notice_pages(
+  news: Notice,
+  unread: Size,
+  abbreviations: Abbreviations,
+  width: Width,
+) -> List<Text> {
+  var pages = fit(wording.describe(news), abbreviations, width)
+  if unread > 1 { layout.add_if_room(edit pages, "+{unread - 1}", width) }
   pages
+}
+
+fn fit(message: [Phrase], abbreviations: Abbreviations, width: Width) -> List<Text> {
+  layout.lay_out(message.map(part => abbreviations.shorten(part)), width)
 }
 
 // A report may be out of date for as long as the file has a problem, even if its notice was read.

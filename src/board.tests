@@ -134,6 +134,24 @@ test "marking what was held doesn't dismiss the overrun that came meanwhile" {
   expect desk.press(:mark_read) and desk.text() == "Overrun 2 min Room 2 Ana Mrs Lee"
 }
 
+test "marking what was held doesn't dismiss a change that was made and undone meanwhile" {
+  var desk = open("{lee},arrived", "10:00", 80)
+  desk.press(:hold)
+  desk.save("1,10:00,60,3,Ana,Mrs Lee,arrived")
+  desk.save("{lee},arrived")
+  desk.wait(1s)
+  desk.press(:release)
+  expect desk.press(:mark_read) and desk.text() == "Arrived Ana 10:00 Room 2 Mrs Lee was Room 3"
+}
+
+test "the notice that's marked is the one on the line, even if the last one read the same" {
+  var desk = open("{lee},arrived", "10:00", 32)
+  desk.save("2,10:00,60,2,Ana,Mrs Lee,arrived")
+  desk.wait(10s)
+  expect desk.text() == "Arrived Ana 10:00 Room 2 Mrs Lee"
+  expect desk.press(:mark_read) and desk.text() == "Removed Ana 10:00 Room 2 Mrs Lee"
+}
+
 test "the timers can be asked for, and warn of a problem with the file" {
   var desk = open("{lee},started\n2,oops", "10:20")
   expect desk.text() == "File problem: line 3: bad start"

@@ -24,6 +24,18 @@ pub spec fn changes_only(topic: Topic, before: Inbox, after: Inbox) -> Bool {
   }
 }
 
+// The notices are the same, but for a timer's minutes. An overrun hasn't reached its next reminder.
+pub spec fn has_only_ticked(seen: Notice, latest: Notice) -> Bool {
+  (:update(earlier), :update(later)) = (seen, latest) else return seen == latest
+  earlier.booking == later.booking
+    and earlier.was == later.was
+    and match (earlier.stage, later.stage) {
+      (:ending(_), :ending(_)) => true
+      (:overrun(a), :overrun(b)) => a / 5 == b / 5
+      else => earlier.stage == later.stage
+    }
+}
+
 pub fn Inbox.new() -> Inbox { Inbox {} }
 
 // Adds a notice, in place of the one that it overtakes.
@@ -67,13 +79,12 @@ pub fn Inbox.close(edit self, topic: Topic) {
 // A successor that has arrived since the reader got `seen` stays unread.
 pub fn Inbox.mark_read(edit self, seen: Notice) {
   claim changes_only(seen.topic(), old self, self)
-  claim if (old @unread).get(seen.topic()) is some(latest) {
-    @unread.has(seen.topic()) == not latest.is_same_news(seen)
+  claim @unread.get(seen.topic()) == match (old @unread).get(seen.topic()) {
+    some(latest) if not has_only_ticked(seen, latest) => some(latest)
+    else => none
   }
 
-  if @unread.get(seen.topic()) is some(latest) and latest.is_same_news(seen) {
-    @remove(seen.topic())
-  }
+  if @unread.get(seen.topic()) is some(latest) and seen.covers(latest) { @remove(seen.topic()) }
 }
 
 // `retain` keeps the others in the order that they came in.

@@ -8,8 +8,8 @@ pub const key_pause = 15s
 pub const release_pause = 3s
 
 pub type Line {
-  pages: List<Text> = [""],
-  page: Size = 0,
+  pub readonly pages: List<Text> = [""],
+  pub readonly page: Size = 0,
   pub readonly is_held: Bool = false,
   pub readonly still_until: Duration = 0s,
 } where page < pages.size

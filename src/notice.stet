@@ -87,6 +87,12 @@ pub fn Notice.is_same_news(self, other: Notice) -> Bool {
   self == other
 }
 
+// Whether someone who has read this notice would learn nothing from `latest`.
+pub fn Notice.covers(self, latest: Notice) -> Bool {
+  if self is :update(mine) and latest is :update(theirs) and mine.was != theirs.was { return false }
+  @is_same_news(latest)
+}
+
 pub fn stage_of(current: Appointment, now: Minute) -> Stage {
   // A session that began earlier today is an overrun exactly when it has passed its length.
   claim if current.status is :started(at) and at <= now {
