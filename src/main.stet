@@ -54,7 +54,11 @@ const time_to_stop = 5s
 
 type Failure { message: LogLine }
 
-type State { board: Board, follower: Follower }
+type State { board: Board, follower: Follower, started: MonotonicTime }
+
+// `ui.elapsed` won't do, since it stands still while the view waits for a slow disk. A notice would
+// then seem to have been on the line all that while, and a key typed meanwhile could dismiss it.
+fn State.elapsed(self) -> Duration { Clock.monotonic() - @started }
 
 type BoardClock = local(Zone) | practice(from: Minute, since: MonotonicTime)
 
@@ -101,6 +105,7 @@ fn load(options: Options, clock: BoardClock) -> State {
       line_width(options.width),
     ),
     follower: Follower.new(:contents(contents)),
+    started: Clock.monotonic(),
   }
 }
 
@@ -112,7 +117,7 @@ fn follow(edit state: State, path: Path, cells: Width, clock: BoardClock) {
   if ui.every("look", look_interval) {
     reading = state.follower.observe(look_at(path))
     state.board.set_width(line_width(cells))
-    state.board.follow(reading, clock.time_of_day(), ui.elapsed())
+    state.board.follow(reading, clock.time_of_day(), state.elapsed())
   }
 }
 
@@ -133,7 +138,7 @@ fn run(options: Options) -> ui.Ending {
   (ending, received) = terminal.full_screen(time_to_stop, screen => with ScreenIo = screen.io() {
     ui.run(edit state, settings, (edit draft, edit provider) => with ui.View = edit provider {
       follow(edit draft, path, options.width, clock)
-      view.show(edit draft.board)
+      view.show(edit draft.board, draft.elapsed())
     })
   }) catch e {
     fail Failure { message: "can't use the terminal: {e}" }

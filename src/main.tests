@@ -2,7 +2,7 @@
 import time
 import extra/tui
 import server/scenarios { HostProcess, becomes_true, consistently, remove_file, run_command }
-import server/scenarios { start_command, wait, write_file }
+import server/scenarios { set_disk_fault, start_command, wait, write_file }
 import ./samples { header }
 
 const lee = "1,10:00,60,2,Ana,Mrs Lee"
@@ -191,6 +191,23 @@ test "without a practice clock, it goes by local time" with scenarios {
     save("{lee},started {appointment.time_text(began)}")
     app = start("")
     expect_line(app, "Room 2: 40 min")
+    quit(app)
+  })
+}
+
+test "r, typed while the disk hangs, doesn't dismiss the overrun that comes next" with scenarios {
+  scenarios.run(main, autostart: false, () => {
+    save("{lee},started")
+    app = start("--clock 11:00")
+    expect_line(app, "Time up Room 2 Ana Mrs Lee")
+    wait(50s)
+    set_disk_fault(:stalled("day.csv"))
+    wait(15s)
+    app.type_text("r")
+    wait(5s)
+    set_disk_fault(:ok)
+    wait(10s)
+    expect screen(app) == "Overrun 1 min Room 2 Ana Mrs Lee"
     quit(app)
   })
 }

@@ -32,12 +32,12 @@ table fixed_command(key: tui.Key) -> Command? {
 }
 
 // This runs again after every key or timer, so change the state only inside a handler.
-pub fn show(edit desk: Board) {
+pub fn show(edit desk: Board, now: Duration) {
   if ui.is_pressed(:char('q')) { ui.quit() }
   ui.on_event(event => {
     :key(key, :plain) = event else return false
     command = command_for(key) else return false
-    if not desk.obey(command, ui.elapsed()) { ring_bell() }
+    if not desk.obey(command, now) { ring_bell() }
     true
   })
 
