@@ -1,29 +1,6 @@
-import ./samples { at, file_of }
+import ./front_desk { open }
 
 const lee = "1,10:00,60,2,Ana,Mrs Lee"
-
-// A board with a clock, which is followed every second.
-type Desk { board: Board, opened: Minute, now: Duration = 0s }
-
-fn open(rows: Str, time: Str, width: Width = 40, short_forms: Str = "") -> Desk {
-  newsroom = Newsroom.new(file_of(rows), at(time))
-  Desk { board: Board.new(newsroom, abbreviations.parse(short_forms), width), opened: at(time) }
-}
-
-fn Desk.text(self) -> Str { @board.line.text() }
-
-fn Desk.time_of_day(self) -> Minute { (@opened + @now.seconds() / 60) % 1440 }
-
-fn Desk.save(edit self, rows: Str) { @board.follow(file_of(rows), @time_of_day(), @now) }
-
-fn Desk.wait(edit self, time: Duration) {
-  for _ in 0..time.seconds() {
-    @now += 1s
-    @board.follow(none, @time_of_day(), @now)
-  }
-}
-
-fn Desk.press(edit self, command: Command) -> ignorable Bool { @board.obey(command, @now) }
 
 test "with no news, the line shows the timers" {
   var desk = open("{lee},started", "10:20")

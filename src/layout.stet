@@ -21,7 +21,10 @@ type Page = List<Text>
 
 const more_mark = " >"
 
-pub fn has_digit(text: Str) -> Bool { text.bytes.any(byte => byte.is_digit()) }
+// A digit of any script counts. The first test is the common case, and the one that claims rely on.
+pub fn has_digit(text: Str) -> Bool {
+  text.bytes.any(byte => byte.is_digit()) or text.chars.any(char => unicode.is_digit(char))
+}
 
 // Returns the text of each page. All but the last end in a mark that says there's more.
 pub fn lay_out(message: [Phrase], width: Width) -> List<Text> {

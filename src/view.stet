@@ -51,8 +51,25 @@ fn ring_bell() { ScreenIo.write("\x07") }
 fn draw(edit frame: tui.Frame, line: Str) {
   // The line takes one row, unless the terminal is too narrow for it. Clipping it there could leave
   // half a time.
-  for row, runs in tui.wrap([tui.Run { text: line }], frame.columns) { frame.put_row(0, row, runs) }
+  rows =
+    fill_rows(line, frame.columns).flat_map(text => tui.wrap([tui.Run { text }], frame.columns))
+  for row, runs in rows { frame.put_row(0, row, runs) }
 
   // A screen reader keeps the braille display on the cursor.
   frame.cursor = (0, 0)
+}
+
+// Breaks only at spaces, since `tui.wrap` would also break inside some room numbers. That's left to
+// deal with a word that's wider than the terminal.
+fn fill_rows(line: Str, columns: Size) -> List<Text> {
+  var rows = List<Text>()
+  for word in line.words() {
+    if edit rows.last() is some(last) and tui.display_width("{last} {word}") <= columns {
+      last.add(" {word}")
+    } else {
+      rows.push(word)
+    }
+  }
+
+  rows
 }

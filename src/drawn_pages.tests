@@ -1,0 +1,131 @@
+// Rule 3, from the file to the line: drawn appointments go through the wording, the abbreviations
+// and the pages together, and every notice and report is read to its end.
+import unicode
+import extra/tui
+import ./appointment { Length, Minute }
+import ./board { Command }
+import ./front_desk { open }
+
+table Room  | text: Str {
+  short     | "2"
+  long      | "1204"
+  lettered  | "12-B"
+  spaced    | "East 12 B"
+  too_wide  | "Annex-2/1204-C"
+  wide_font | "１２０４５"
+  arabic    | "الطابق ١٢٠٤"
+}
+
+table Person | text: Str {
+  short      | "Ana"
+  two_words  | "Mrs Lee"
+  long       | "Dr Wolfeschlegelstein"
+  accented   | "Zoë Müller-Lüdenscheidt"
+  wide_font  | "山田太郎山田太郎"
+  with_time  | "Bo (leaves-by-11:30)"
+}
+
+// No long form here is part of another word, so a plain `replace` can stand in for the real thing.
+table Shorthand | long: Str | short: Str {
+  room          | "Room"    | "r"
+  unit          | "min"     | "m"
+  in_room       | "East"    | "E"
+  name          | "Mrs Lee" | "ML"
+  headline      | "Overrun" | "ov er"
+  by_time       | "ends"    | "→"
+  longer        | "Arrived" | "Hasjustcomethroughthedoor"
+}
+
+type Entry = booked | arrived | started | started_at(Minute) | done | cancelled
+
+type Visit {
+  start: Minute,
+  length: Length,
+  room: Room,
+  therapist: Person,
+  client: Person,
+  entry: Entry,
+}
+
+type Visits = List<Visit> where it.size <= 3
+type Cells = Size where 12 <= it <= 44
+
+fn clock_text(minute: Minute) -> Text { "{minute / 60}:{(minute % 60).zero_pad(2)}" }
+
+fn rows_of(visits: [Visit]) -> Text {
+  var rows = ""
+  for id, visit in visits {
+    status = if visit.entry is :started_at(at) {
+      "started {clock_text(at)}"
+    } else {
+      "{visit.entry}"
+    }
+
+    rows.add("{id},{clock_text(visit.start)},{visit.length},{visit.room.text},")
+    rows.add("{visit.therapist.text},{visit.client.text},{status.trim_prefix(":")}\n")
+  }
+
+  rows
+}
+
+fn shortened(text: Str, shorthands: [Shorthand]) -> Text {
+  var short = "{text}"
+  for shorthand in shorthands { short = short.replace(shorthand.long, shorthand.short) }
+  short
+}
+
+// The words that may be a time or a room number.
+fn numbers_in(text: Str) -> List<Text> {
+  text.words().filter(word => word.chars.any(char => unicode.is_digit(char))).map(word => "{word}")
+}
+
+fn letters_of(text: Str) -> Text { text.replace(" ", "").replace("-", "") }
+
+// A notice's count of the others is left out where there's no room.
+fn without_count(text: Str) -> Text { text.cut_text(" +").0 }
+
+fn count_room(room: Str, text: Str) -> Int { " {text.replace(":", "")} ".count(" {room} ") }
+
+// `whole` is the message as one unshortened line.
+fn expect_nothing_split(pages: [Text], whole: Str, shorthands: [Shorthand], width: Cells) {
+  expected = without_count(shortened(whole, shorthands))
+  contents = pages.map(page => without_count(page.trim_suffix(" >")))
+  expect letters_of(contents.join("")) == letters_of(expected)
+  expect numbers_in(contents.join(" ")) == numbers_in(expected)
+
+  rooms = Room.all.map(room => shortened("Room {room.text}", shorthands))
+  for room in rooms {
+    expect contents.sum(page => count_room(room, page)) == count_room(room, expected)
+  }
+
+  for number, page in pages {
+    expect page.ends_with(" >") == (number + 1 < pages.size)
+    if tui.display_width(page) > width {
+      alone = page.trim_suffix(" >").trim_chars(ascii_set(":,"))
+      expect rooms.has(alone) or numbers_in(alone) == [alone]
+    }
+  }
+}
+
+test "no notice or report loses a letter, or splits a time or a room number" (
+  before: Visits,
+  after: Visits,
+  now: Minute,
+  width: Cells,
+  chosen: Set<Shorthand>,
+) {
+  shorthands = chosen.keys()
+  file = shorthands.map(shorthand => "{shorthand.long} = {shorthand.short}").join("\n")
+  var narrow = open(rows_of(before), clock_text(now), width, file)
+  var wide = open(rows_of(before), clock_text(now), 1000)
+  narrow.save(rows_of(after))
+  wide.save(rows_of(after))
+
+  commands = List.filled(narrow.board.newsroom.inbox.unread.size, Command.step(:forward))
+    + List.filled(after.size, Command.show_next_hour(none))
+    + [Command.show_timers]
+  for command in commands {
+    expect narrow.press(command) and wide.press(command)
+    expect_nothing_split(narrow.read_pages(), wide.text(), shorthands, width)
+  }
+}

@@ -1,0 +1,37 @@
+// Drives a board as main does, for the tests that need no terminal.
+import ./abbreviations
+import ./appointment { Minute }
+import ./board { Board, Command }
+import ./layout { Width }
+import ./newsroom { Newsroom }
+import ./samples { at, file_of }
+
+// A board with a clock, which is followed every second.
+pub data Desk { board: Board, opened: Minute, now: Duration = 0s }
+
+pub fn open(rows: Str, time: Str, width: Width = 40, short_forms: Str = "") -> Desk {
+  newsroom = Newsroom.new(file_of(rows), at(time))
+  Desk { board: Board.new(newsroom, abbreviations.parse(short_forms), width), opened: at(time) }
+}
+
+pub fn Desk.text(self) -> Str { @board.line.text() }
+
+pub fn Desk.time_of_day(self) -> Minute { (@opened + @now.seconds() / 60) % 1440 }
+
+pub fn Desk.save(edit self, rows: Str) { @board.follow(file_of(rows), @time_of_day(), @now) }
+
+pub fn Desk.wait(edit self, time: Duration) {
+  for _ in 0..time.seconds() {
+    @now += 1s
+    @board.follow(none, @time_of_day(), @now)
+  }
+}
+
+pub fn Desk.press(edit self, command: Command) -> ignorable Bool { @board.obey(command, @now) }
+
+// Turns to the last page, and returns each one on the way.
+pub fn Desk.read_pages(edit self) -> List<Text> {
+  var pages: List<Text> = [@text()]
+  while @press(:turn_page(:forward)) { pages.push(@text()) }
+  pages
+}
