@@ -234,12 +234,23 @@ fn notice_pages(
   abbreviations: Abbreviations,
   width: Width,
 ) -> List<Text> {
+  // The room number, as the abbreviations leave it, is on one page.
+  claim if news is :update(update) and layout.is_number(update.booking.room) {
+    layout.is_on_one_line(abbreviations.shorten(wording.room(update.booking)).text, result)
+  }
+
   var pages = fit(wording.describe(news), abbreviations, width)
   if unread > 1 { layout.add_if_room(edit pages, "+{unread - 1}", width) }
   pages
 }
 
 fn fit(message: [Phrase], abbreviations: Abbreviations, width: Width) -> List<Text> {
+  claim every part in message {
+    if part.is_whole {
+      layout.is_on_one_line(abbreviations.shorten(part).text, result)
+    }
+  }
+
   layout.lay_out(message.map(part => abbreviations.shorten(part)), width)
 }
 

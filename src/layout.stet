@@ -26,11 +26,42 @@ pub fn has_digit(text: Str) -> Bool {
   text.bytes.any(byte => byte.is_digit()) or text.chars.any(char => unicode.is_digit(char))
 }
 
+// A word with a digit in it may be a time or a room number, even in the middle of a client's name.
+pub spec fn is_number(word: [u8]) -> Bool {
+  any byte in word { '0' <= byte <= '9' }
+}
+
+pub spec fn is_on_one_line(text: [u8], lines: [Text]) -> Bool {
+  any line in lines { line.bytes.contains(text) }
+}
+
+proof fn join_has_each(pieces: [Text]) {
+  claim every piece in pieces { pieces.join(" ").contains(piece) }
+}
+
 // Returns the text of each page. All but the last end in a mark that says there's more.
 pub fn lay_out(message: [Phrase], width: Width) -> List<Text> {
+  claim every part in message {
+    if part.is_whole { is_on_one_line(part.text, result) }
+  }
+
+  claim every part in message {
+    every word in part.text.word_list() {
+      if is_number(word) {
+        is_on_one_line(word, result) or is_on_one_line(part.text, result)
+      }
+    }
+  }
+
   pages = paginate(message, width)
   var lines = List<Text>()
   for number, page in pages {
+    invariant lines.size == number
+    invariant every i in 0..number {
+      every piece in pages[i] { lines[i].contains(piece) }
+    }
+
+    proof join_has_each(page)
     lines.push(page.join(" ") + if number + 1 < pages.size { more_mark } else { "" })
   }
 
@@ -39,6 +70,9 @@ pub fn lay_out(message: [Phrase], width: Width) -> List<Text> {
 
 // Adds a word that isn't worth a page of its own to the last one.
 pub fn add_if_room(edit pages: List<Text>, word: Str, width: Width) {
+  claim pages.size == old pages.size
+  claim every number, page in old pages { pages[number].starts_with(page) }
+
   if edit pages.last() is some(last) and tui.display_width("{last} {word}") <= width {
     last.add(" {word}")
   }
@@ -48,6 +82,16 @@ fn paginate(message: [Phrase], width: Width) -> List<Page> {
   claim every part in message {
     if part.is_whole {
       any page in result { page.has(part.text) }
+    }
+  }
+
+  claim every part in message {
+    every word in part.text.word_list() {
+      if is_number(word) {
+        any page in result {
+          any piece in page { piece == word or piece == part.text }
+        }
+      }
     }
   }
 
@@ -61,14 +105,18 @@ fn cells(pieces: [Text]) -> Size { tui.display_width(pieces.join(" ")) }
 
 fn split_phrase(part: Phrase, room: Size) -> List<Text> {
   claim if part.is_whole { result == [part.text] }
+  claim every word in part.text.word_list() {
+    if is_number(word) {
+      any piece in result { piece == word or piece == part.text }
+    }
+  }
 
   if part.is_whole or tui.display_width(part.text) <= room { return [part.text] }
   part.text.words().list().flat_map(word => split_word(word, room))
 }
 
-// A word with a digit in it may be a time or a room number, even in the middle of a client's name.
 fn split_word(word: Str, room: Size) -> List<Text> {
-  claim if any byte in word.bytes { '0' <= byte <= '9' } { result == [word] }
+  claim if is_number(word) { result == [word] }
 
   if has_digit(word) or tui.display_width(word) <= room { return [word] }
 
@@ -85,11 +133,22 @@ fn split_word(word: Str, room: Size) -> List<Text> {
   pieces + [piece]
 }
 
+// Only a piece that's alone on its page may reach past the display's last cell.
+spec fn fits(page: [Text], is_last: Bool, width: Width) -> Bool {
+  page.size == 1 or cells(page) + (if is_last { 0 } else { more_mark.size }) <= width
+}
+
 fn pack(pieces: [Text], width: Width) -> List<Page> {
   claim result.flat_map(page => page) == pieces
 
+  claim every number, page in result { fits(page, number + 1 == result.size, width) }
+
   var pages = List<Page>(), from = 0
   while from < pieces.size {
+    invariant every number, page in pages {
+      fits(page, number + 1 == pages.size and from == pieces.size, width)
+    }
+
     count = first_page_size(pieces[from..], width)
     pages.push(copy pieces[from..from + count])
     from += count
@@ -101,9 +160,12 @@ fn pack(pieces: [Text], width: Width) -> List<Page> {
 // Returns how many pieces go on the first page. One that's too wide gets a page to itself.
 fn first_page_size(pieces: [Text], width: Width) -> Size {
   require not pieces.is_empty()
+  claim 1 <= result <= pieces.size and fits(pieces[..result], result == pieces.size, width)
 
   var fitting = 1
   for count in 2..=pieces.size {
+    invariant 1 <= fitting <= pieces.size and fits(pieces[..fitting], fitting == pieces.size, width)
+
     used = cells(pieces[..count])
     if used > width { break }
     if count == pieces.size or used + more_mark.size <= width { fitting = count }

@@ -4,6 +4,8 @@ import ./layout { Phrase, phrase }
 import ./notice { Notice, Update }
 
 pub fn describe(news: Notice) -> List<Phrase> {
+  claim if news is :update(update) { result.has(room(update.booking)) }
+
   match news {
     :update(update) => describe_stage(update) + describe_change(update)
     :trouble(problem) => [phrase("File problem:"), phrase(problem)]
