@@ -11,11 +11,13 @@ type Column = id | start | minutes | room | therapist | client | status
 
 type Mistake { message: Text }
 
+const separators: [csv.Separator; 4] = [',', ';', '\t', '|']
+const leniency = csv.Leniency { quotes: :allow_bare, trim_around_quotes: true, allow_lone_cr: true }
+
 pub fn parse(contents: [u8]) -> Reading {
   // A name in another encoding loses its accents, but its timer still runs.
   written = contents.utf8_lossy()
-  separator = csv.guess_separator(written)
-  leniency = csv.Leniency { quotes: :allow_bare, trim_around_quotes: true, allow_lone_cr: true }
+  separator = separators.first_where(candidate => finds_id_column(written, candidate)) else ','
   text = csv.repair(written, separator, leniency)
 
   var reading = Reading {}, reader = csv.reader(text, separator)
@@ -28,6 +30,16 @@ pub fn parse(contents: [u8]) -> Reading {
 
   reading
 }
+
+// The header alone decides the separator, so that nothing in the rows can change how it's read.
+fn finds_id_column(written: Str, separator: csv.Separator) -> Bool {
+  text = csv.repair(written, separator, leniency)
+  var reader = csv.reader(text, separator)
+  has_header = reader.next() catch _ { false }
+  has_header and reader.row.any(name => column_name(name) == Column.id.name)
+}
+
+fn column_name(heading: Str) -> Text { plain.tidy(heading).lower_ascii() }
 
 // Returns the day's appointments, given those that were known before. While the file has a problem,
 // one that's missing may only be mistyped, so it's kept as it was.
@@ -43,7 +55,7 @@ fn Reading.note(edit self, problem: Str) {
 
 fn Reading.read_rows(edit self, edit reader: csv.Reader) {
   if not reader.next() { fail Mistake { message: "it's empty" } }
-  header = reader.row.map(name => plain.tidy(name).lower_ascii())
+  header = reader.row.map(name => column_name(name))
   for column in Column.all {
     if header.count(name => name == column.name) != 1 {
       fail Mistake { message: "needs one {column.name} column" }

@@ -26,6 +26,13 @@ test "a spreadsheet's file is read, with its own order and extra columns" {
   expect parse(text) == only(:done)
 }
 
+test "the header decides the separator, whatever the cells hold" {
+  separator = each(",", ";", "\t", "|")
+  rows = "id,start,minutes,room,therapist,client,status,notes\n1,10:00,60,2,Ana,Mrs Lee,done,"
+  notes = "oil; warm\nneck; back\nno feet; no face".replace(";", each(";", ",", "\t"))
+  expect parse("{rows.replace(",", separator)}\"{notes}\"\n") == only(:done)
+}
+
 test "a bad row is reported, and the rows around it are kept" {
   (row, problem) = each(
     (",11:00,60,2,Ana,Bo,", "no id"),
@@ -62,6 +69,15 @@ test "an appointment is only taken away by a file with no problems" {
   expect parse("{header}1,10:00,60,2,Ana,Mrs Lee,done\n2").applied_to(before)
     == only(:done).appointments
   expect parse(header).applied_to(before).is_empty()
+}
+
+test "no cell can bring a control character onto the line" (cell: Text) {
+  quoted = "\"\x1b{cell.replace("\"", "\"\"")}\""
+  reading = parse("{header}1,10:00,60,{quoted},{quoted},{quoted},")
+  [found] = reading.appointments else panic("the row wasn't read")
+  for text in [found.booking.room, found.booking.therapist, found.booking.client] {
+    expect text.chars.all(char => not char.is_unsafe_to_print())
+  }
 }
 
 test "any bytes can be read" (contents: List<u8>) {

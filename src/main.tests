@@ -23,9 +23,30 @@ fn expect_line(app: HostProcess, text: Str, within: Duration = 1s) {
   expect screen(app) == text
 }
 
+// The only commands allowed are those that move the cursor, erase, set a mode or end any style.
+fn expect_no_style(output: Str) {
+  for number, part in output.split('\x1b').list() {
+    var text = part
+    if number > 0 {
+      expect part.starts_with("[")
+      size = part.skip(1, ascii_set("0123456789;?>=")) + 1
+      command = part[..size]
+      expect command is "[0m" | "[>4m" | "[=0;1u" or part[size - 1] is 'H' | 'J' | 'K' | 'h' | 'l'
+      text = part[size..]
+    }
+
+    expect text
+      .replace("\x07", "")
+      .replace("\r\n", "").chars
+      .all(char => not char.is_unsafe_to_print())
+  }
+}
+
+// Every scene that ends this way also checks all that was sent to the terminal.
 fn quit(app: HostProcess) {
   app.type_text("q")
   expect app.wait_for_exit(1s) == 0
+  expect_no_style(app.terminal_output())
 }
 
 test "the line follows the file and the clock" with scenarios {
@@ -209,5 +230,30 @@ test "r, typed while the disk hangs, doesn't dismiss the overrun that comes next
     wait(10s)
     expect screen(app) == "Overrun 1 min Room 2 Ana Mrs Lee"
     quit(app)
+  })
+}
+
+test "every kind of line is plain text on the first row, whatever the files hold" with scenarios {
+  colorful: List<Text> = ["TERM=xterm-256color", "COLORTERM=truecolor", "FORCE_COLOR=1"]
+  scenarios.run(main, autostart: false, settings: colorful, () => {
+    rows = [
+      "1,10:00,60,\x1b[7m2,Ana,\x1b[31mLee,started",
+      "2,10:05,60,1,B\u{9b}1men,\"Bo\r\nOde\",started",
+      "3,11:00,30,3,Cat,\x1b]8;;x\x07Cy,arrived",
+      "4,10:50,30,4,Cat,\u{202e}Di\x0e,",
+      "5,oops",
+    ]
+    save(rows.join("\n"))
+    write_file("short.txt", "Overrun = \x1b[5mOver")
+    app = start("--clock 11:02 --abbreviations short.txt")
+    expect_line(app, "?[5mOver 2 min Room ?[7m2 Ana ?[31mLee")
+    for key in "n.nnnnt.ABC.?. r\r\rZnr".chars {
+      app.type_text("{key}")
+      wait(1500ms)
+      expect screen(app).lines().size == 1
+    }
+
+    quit(app)
+    expect screen(app) == "Unread: Overrun 2 min Room ?[7m2 Ana ?[31mLee"
   })
 }

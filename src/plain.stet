@@ -4,6 +4,8 @@ import unicode
 // Returns the words with one space between each two. A character that could command the terminal
 // becomes a question mark.
 pub fn tidy(text: Str) -> Text {
+  claim every char in result.chars { not char.is_unsafe_to_print() }
+
   var tidied = ""
   for char in unicode.words(unicode.nfc(text)).join(" ").chars {
     tidied.push_char(if char.is_unsafe_to_print() { '?' } else { char })

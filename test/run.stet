@@ -15,6 +15,9 @@ fn wait_for(terminal: net.Conn, edit screen: tui.Pane, text: Str) {
   while not screen.frame(0).text().contains(text) {
     output = tasks.limit_waits(30s, () => terminal.next()) catch _ { none }
     _ = screen.push(output else panic("it didn't show {text}, but {screen.frame(0).text()}"))
+    if screen.frame(0).runs().any(row => row.any(run => run.style != tui.Style {})) {
+      panic("it used a color or another style")
+    }
   }
 }
 
