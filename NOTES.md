@@ -27,7 +27,9 @@
 - At the start, bookings, running sessions and finished ones aren't announced.
 - Deleting the row of an appointment that's done, missed or cancelled isn't news.
 - A change to the file counts once two looks, a quarter of a second apart, agree on it.
-- While the file has a problem, the first one is a notice, reports begin with "Check file.", and appointments that can't be read keep their last good state. Of two rows with one id, the first counts.
+- While the file has a problem, the first one is a notice, reports begin with "Check file.", and appointments that can't be read keep their last good state. Of two rows with one id, the first counts. But a running session keeps its timer, unless that row has its exact booking and says started, done or cancelled.
+- A quoted cell may have line breaks. If two of its row's lines each have a good start and length, it's taken for a stray quote, which is a problem.
+- The header decides whether commas, semicolons, tabs or bars separate the cells.
 - The board won't start if it can't open the appointment file, or if the abbreviations have a mistake.
 - Abbreviations are always used, even where the long form would fit, so that a word always feels the same.
 - The count of other notices is left out if the last page has no room for it.

@@ -5,7 +5,11 @@ import ./appointment { Appointment, Booking, Length, Status, parse_time }
 import ./plain
 
 // The rows that could be read, and what was wrong with the first one that couldn't.
-pub data Reading { appointments: List<Appointment> = [], problem: Text? = none }
+pub data Reading {
+  appointments: List<Appointment> = [],
+  problem: Text? = none,
+  repeated_ids: Set<Text> = Set(),  // those that more than one row has, whether or not it's good
+}
 
 type Column = id | start | minutes | room | therapist | client | status
 
@@ -21,7 +25,7 @@ pub fn parse(contents: [u8]) -> Reading {
   text = csv.repair(written, separator, leniency)
 
   var reading = Reading {}, reader = csv.reader(text, separator)
-  reading.read_rows(edit reader) catch e {
+  reading.read_rows(edit reader, separator) catch e {
     match e {
       Mistake(mistake) => reading.note(mistake.message)
       csv.ParseError(error) => reading.note("line {error.line}: {error.kind.message()}")
@@ -45,15 +49,25 @@ fn column_name(heading: Str) -> Text { plain.tidy(heading).lower_ascii() }
 // one that's missing may only be mistyped, so it's kept as it was.
 pub fn Reading.applied_to(self, before: [Appointment]) -> List<Appointment> {
   if @problem is none { return @appointments }
-  ids = Set.of(@appointments.map(found => copy found.booking.id))
-  @appointments + before.filter(known => not ids.has(known.booking.id))
+  running =
+    Set.of(before.filter(known => known.status is :started(_)).map(known => copy known.booking))
+  running_ids = Set.of(running.map(booking => copy booking.id))
+
+  // A row that has taken a running session's id mustn't stop its timer.
+  trusted = @appointments.filter(found => {
+    is_contested = @repeated_ids.has(found.booking.id) and running_ids.has(found.booking.id)
+    not is_contested or (running.has(found.booking) and found.status is not :booked | :arrived)
+  })
+
+  ids = Set.of(trusted.map(found => copy found.booking.id))
+  trusted + before.filter(known => not ids.has(known.booking.id))
 }
 
 fn Reading.note(edit self, problem: Str) {
   if @problem is none { @problem = problem }
 }
 
-fn Reading.read_rows(edit self, edit reader: csv.Reader) {
+fn Reading.read_rows(edit self, edit reader: csv.Reader, separator: csv.Separator) {
   if not reader.next() { fail Mistake { message: "it's empty" } }
   header = reader.row.map(name => column_name(name))
   for column in Column.all {
@@ -62,10 +76,15 @@ fn Reading.read_rows(edit self, edit reader: csv.Reader) {
     }
   }
 
-  var ids = Set<Text>()
+  var ids = Set<Text>(), written_ids = Set<Text>()
   while reader.next() {
     row = Row { header, cells: reader.row.map(cell => plain.tidy(cell)) }
     if row.cells.all(cell => cell.is_empty()) { continue }
+    if not written_ids.add(row.cell(:id)) { @repeated_ids.add(row.cell(:id)) }
+    if swallows_rows(reader.row, header, separator) {
+      @note("line {reader.line}: a quote isn't closed")
+      continue
+    }
 
     found = row.to_appointment() catch mistake {
       @note("line {reader.line}: {mistake.message}")
@@ -78,6 +97,18 @@ fn Reading.read_rows(edit self, edit reader: csv.Reader) {
       @note("line {reader.line}: id used twice")
     }
   }
+}
+
+// Two stray quotes make one cell of all the rows between them, which is still valid CSV.
+fn swallows_rows(cells: [Text], header: [Text], separator: csv.Separator) -> Bool {
+  line_breaks = ascii_set("\r\n")
+  if cells.all(cell => cell.find_in(line_breaks) is none) { return false }
+  rows = cells.join("{Char(separator)}").split_in(line_breaks).filter(line => {
+    row = Row { header, cells: line.split(separator).map(cell => plain.tidy(cell)) }
+    parse_time(row.cell(:start)) is not none and parse_length(row.cell(:minutes)) is not none
+  })
+
+  rows.size > 1
 }
 
 type Row { header: [Text], cells: List<Text> }

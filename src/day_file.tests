@@ -58,6 +58,17 @@ test "a file that can't be followed to its end says why" {
     == Reading { ..only(:booked), problem: "line 3: a quote isn't closed" }
 }
 
+test "a cell with another row in it is a stray quote, even in a column that's ignored" {
+  lee_row = "1,10:00,60,2,Ana,Mrs Lee,done"
+  for text in [
+    "{header.trim()},notes\n{lee_row},\"\n2,11:00,30,1,Ben,Bo,,\"\n",
+    "notes,{header}\",{lee_row}\r\n\",2,11:00,30,1,Ben,Bo,\r\n",
+    "{header}1,10:00,60,2,Ana,\"Mrs Lee\n,0:00,6\",\n",
+  ] {
+    expect parse(text) == Reading { problem: "line 2: a quote isn't closed" }
+  }
+}
+
 test "a name that isn't UTF-8 doesn't lose its row" {
   reading = parse(concat([header, "1,10:00,60,2,Ana,Zo", [0xeb], ",done"]))
   expect reading.problem is none and reading.appointments[0].booking.client == "Zo\u{fffd}"
@@ -74,7 +85,13 @@ test "an appointment is only taken away by a file with no problems" {
 test "no cell can bring a control character onto the line" (cell: Text) {
   quoted = "\"\x1b{cell.replace("\"", "\"\"")}\""
   reading = parse("{header}1,10:00,60,{quoted},{quoted},{quoted},")
-  [found] = reading.appointments else panic("the row wasn't read")
+  [found] = reading.appointments else {
+    // The cell may only be refused if a later line of it could be a row.
+    expect reading.problem == "line 2: a quote isn't closed"
+    expect cell.split_in(ascii_set("\r\n")).list()[1..].any(line => line.has(',') and line.has(':'))
+    return
+  }
+
   for text in [found.booking.room, found.booking.therapist, found.booking.client] {
     expect text.chars.all(char => not char.is_unsafe_to_print())
   }

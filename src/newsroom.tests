@@ -134,6 +134,29 @@ test "a mistyped row is reported until it's mended, and its timer keeps running"
   expect desk.told() == ["Overrun 1 min Room 2 Ana Mrs Lee"]
 }
 
+test "a row that repeats a running session's id doesn't stop its timer" {
+  var desk = opened("{lee},started", "10:30")
+  other = each("1,9:00,30,1,Ben,Bo,done", "1,10:30,90,1,Ben,Bo,started", "{lee},")
+  desk.save(each("{other}\n{lee},started", "{lee},started\n{other}", "{other}\n{lee},strated"))
+  desk.wait_until("11:01")
+  [first, second] = desk.told() else panic("expected two notices")
+  expect first == "Overrun 1 min Room 2 Ana Mrs Lee" and second.starts_with("File problem: line 3")
+}
+
+test "but its own row can still end it" {
+  var desk = opened("{lee},started", "10:30")
+  desk.save("{lee},done\n1,12:00,30,1,Ben,Bo")
+  expect desk.told() == ["File problem: line 3: id used twice", "Done Room 2 Ana Mrs Lee"]
+}
+
+test "two stray quotes don't swallow the running session between them" {
+  var desk = opened("2,12:00,30,1,Ben,Bo,\n{lee},started\n3,13:00,30,1,Ben,Cy,", "10:30")
+  desk.save("2,12:00,30,1,Ben,\"Bo,\n{lee},started\n3,13:00,30,1,Ben,Cy\",")
+  desk.wait_until("11:01")
+  expect desk.told()
+    == ["Overrun 1 min Room 2 Ana Mrs Lee", "File problem: line 2: a quote isn't closed"]
+}
+
 test "midnight doesn't announce yesterday's bookings again" {
   var desk = opened(lee, "23:59")
   desk.wait_until("0:00")
