@@ -5,11 +5,33 @@ import ./appointment { Appointment, Booking, Length, Status, parse_time }
 import ./plain
 
 // The rows that could be read, and what was wrong with the first one that couldn't.
-pub data Reading {
-  appointments: List<Appointment> = [],
-  problem: Text? = none,
-  repeated_ids: Set<Text> = Set(),  // those that more than one row has, whether or not it's good
+pub type Reading {
+  pub readonly appointments: List<Appointment> = [],
+  pub readonly problem: Text? = none,
+  // The ids that more than one row has, whether or not those rows are good.
+  pub readonly repeated_ids: Set<Text> = Set(),
 }
+  claim has_distinct_ids(@appointments)
+
+pub spec fn has_distinct_ids(appointments: [Appointment]) -> Bool {
+  every j in 0..appointments.size {
+    every i in 0..j { appointments[i].booking.id != appointments[j].booking.id }
+  }
+}
+
+// The session is as it was, or else its own row was good and has been followed. Where rows share
+// its id, its own is one with the very same booking, that doesn't say that it has yet to start.
+pub spec fn Reading.spares(self, session: Appointment, after: [Appointment]) -> Bool {
+  after.has(session) or any row in @appointments {
+    after.has(row)
+      and row.booking.id == session.booking.id
+      and if @repeated_ids.has(row.booking.id) {
+        row.booking == session.booking and row.status is :started(_) | :done | :cancelled
+      }
+  }
+}
+
+pub fn Reading.unreadable(problem: Text) -> Reading { Reading { problem } }
 
 type Column = id | start | minutes | room | therapist | client | status
 
@@ -48,6 +70,16 @@ fn column_name(heading: Str) -> Text { plain.tidy(heading).lower_ascii() }
 // Returns the day's appointments, given those that were known before. While the file has a problem,
 // one that's missing may only be mistyped, so it's kept as it was.
 pub fn Reading.applied_to(self, before: [Appointment]) -> List<Appointment> {
+  proved require has_distinct_ids(before)
+  claim has_distinct_ids(result)
+  claim if @problem is none { result == @appointments }
+  claim every known in before {
+    if @problem is not none and known.status is :started(_) { @spares(known, result) }
+  }
+
+  // A mistake in one row doesn't hold up the others.
+  claim every row in @appointments { @repeated_ids.has(row.booking.id) or result.has(row) }
+
   if @problem is none { return @appointments }
   running =
     Set.of(before.filter(known => known.status is :started(_)).map(known => copy known.booking))
@@ -59,8 +91,34 @@ pub fn Reading.applied_to(self, before: [Appointment]) -> List<Appointment> {
     not is_contested or (running.has(found.booking) and found.status is not :booked | :arrived)
   })
 
+  prove every known in before {
+    if known.status is :started(_) {
+      running.has(known.booking) and running_ids.has(known.booking.id)
+    }
+  }
+
+  prove every booking in running {
+    any known in before { known.booking == booking }
+  }
+
+  prove every known in before {
+    every row in trusted {
+      if known.status is :started(_)
+          and row.booking.id == known.booking.id
+          and @repeated_ids.has(row.booking.id) {
+        row.booking == known.booking and row.status is :started(_) | :done | :cancelled
+      }
+    }
+  }
+
   ids = Set.of(trusted.map(found => copy found.booking.id))
-  trusted + before.filter(known => not ids.has(known.booking.id))
+  kept = before.filter(known => not ids.has(known.booking.id))
+  prove every row in trusted { @appointments.has(row) and (trusted + kept).has(row) }
+  prove every known in before {
+    (trusted + kept).has(known) or any row in trusted { row.booking.id == known.booking.id }
+  }
+
+  trusted + kept
 }
 
 fn Reading.note(edit self, problem: Str) {
@@ -68,6 +126,8 @@ fn Reading.note(edit self, problem: Str) {
 }
 
 fn Reading.read_rows(edit self, edit reader: csv.Reader, separator: csv.Separator) {
+  proved require @appointments.is_empty()
+
   if not reader.next() { fail Mistake { message: "it's empty" } }
   header = reader.row.map(name => column_name(name))
   for column in Column.all {
@@ -78,6 +138,8 @@ fn Reading.read_rows(edit self, edit reader: csv.Reader, separator: csv.Separato
 
   var ids = Set<Text>(), written_ids = Set<Text>()
   while reader.next() {
+    invariant every known in @appointments { ids.has(known.booking.id) }
+
     row = Row { header, cells: reader.row.map(cell => plain.tidy(cell)) }
     if row.cells.all(cell => cell.is_empty()) { continue }
     if not written_ids.add(row.cell(:id)) { @repeated_ids.add(row.cell(:id)) }

@@ -85,14 +85,14 @@ test "an appointment is only taken away by a file with no problems" {
 test "no cell can bring a control character onto the line" (cell: Text) {
   quoted = "\"\x1b{cell.replace("\"", "\"\"")}\""
   reading = parse("{header}1,10:00,60,{quoted},{quoted},{quoted},")
-  [found] = reading.appointments else {
-    // The cell may only be refused if a later line of it could be a row.
-    expect reading.problem == "line 2: a quote isn't closed"
-    expect cell.split_in(ascii_set("\r\n")).list()[1..].any(line => line.has(',') and line.has(':'))
-    return
-  }
 
-  for text in [found.booking.room, found.booking.therapist, found.booking.client] {
+  // The cell may only be refused if a later line of it could be a row.
+  later_lines = cell.split_in(ascii_set("\r\n")).list()[1..]
+  is_refused = reading.problem == "line 2: a quote isn't closed"
+    and later_lines.any(line => line.has(',') and line.has(':'))
+  expect reading.appointments.size == if is_refused { 0 } else { 1 }
+  for found in reading.appointments {
+    text = found.booking.room + found.booking.therapist + found.booking.client
     expect text.chars.all(char => not char.is_unsafe_to_print())
   }
 }

@@ -19,6 +19,6 @@ pub fn Follower.observe(edit self, look: Look) -> Reading? {
   @accepted = look
   match look {
     :contents(bytes) => day_file.parse(bytes)
-    :unreadable(reason) => Reading { problem: plain.tidy(reason) }
+    :unreadable(reason) => Reading.unreadable(plain.tidy(reason))
   }
 }

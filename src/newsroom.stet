@@ -1,6 +1,6 @@
 // Follows the appointments and the clock, and turns each change into a notice.
 import ./appointment { Appointment, Minute }
-import ./day_file { Reading }
+import ./day_file { Reading, has_distinct_ids }
 import ./inbox { Inbox, changes_only, keeps_overruns }
 import ./notice { Notice, Update }
 
@@ -12,6 +12,7 @@ pub type Newsroom {
   // Where each appointment stood at the last review, by its id.
   standing: Map<Text, Update> = Map(),
 }
+  claim has_distinct_ids(@appointments)
 
 // At the start, only what someone has to act on is news.
 pub fn Newsroom.new(reading: Reading, now: Minute) -> Newsroom {
@@ -28,6 +29,21 @@ pub fn Newsroom.new(reading: Reading, now: Minute) -> Newsroom {
 // `reading` is none if the file hasn't changed.
 pub fn Newsroom.follow(edit self, reading: Reading?, now: Minute) {
   claim keeps_overruns(old @inbox, @inbox)
+  claim @now == now
+  claim if reading is none { @appointments == old @appointments }
+
+  // A new mistake in the file is reported, and no mistake stops a timer.
+  claim if reading is some(changed) {
+    @problem == changed.problem
+      and if changed.problem is some(text) {
+        (old @problem == text or @inbox.unread.get(:file) == Notice.trouble(text))
+          and every known in old @appointments {
+            if known.status is :started(_) { changed.spares(known, @appointments) }
+          }
+      } else {
+        @appointments == changed.appointments
+      }
+  }
 
   if reading is none and now == @now { return }
   @now = now
@@ -48,6 +64,7 @@ pub fn Newsroom.mark_read(edit self, seen: Notice) {
 
 fn Newsroom.review(edit self) {
   claim keeps_overruns(old @inbox, @inbox)
+  claim @inbox.unread.get(:file) == (old @inbox).unread.get(:file)
 
   var standing = Map<Text, Update>()
   for current in @appointments {
