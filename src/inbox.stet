@@ -40,7 +40,11 @@ pub fn Inbox.new() -> Inbox { Inbox {} }
 
 // Adds a notice, in place of the one that it overtakes.
 pub fn Inbox.post(edit self, news: Notice) {
-  claim @unread.get(news.topic()) is some(kept) and kept.is_same_news(news)
+  claim @unread.get(news.topic()) is some(kept) and match (kept, news) {
+    (:update(told), :update(update)) => told == Update { ..update, was: told.was }
+    else => kept == news
+  }
+
   claim changes_only(news.topic(), old self, self)
   claim keeps_overruns(old self, self)
 

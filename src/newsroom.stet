@@ -1,8 +1,10 @@
 // Follows the appointments and the clock, and turns each change into a notice.
+part newsroom_terms
+
 import ./appointment { Appointment, Minute }
 import ./day_file { Reading, has_distinct_ids }
 import ./inbox { Inbox, changes_only, keeps_overruns }
-import ./notice { Notice, Update }
+import ./notice { Notice, Topic, Update, stage_of }
 
 pub type Newsroom {
   pub readonly appointments: List<Appointment> = [],
@@ -13,17 +15,54 @@ pub type Newsroom {
   standing: Map<Text, Update> = Map(),
 }
   claim has_distinct_ids(@appointments)
+  claim is_standing_of(@appointments, @now, @standing)
+  claim agrees_with(@standing, @inbox)
+  // No unread notice is out of date.
+  claim every _, news in @inbox.unread { is_true_now(news, @appointments, @problem, @now) }
+
+// An overrun that has ended is in the past tense, and a row that has gone is removed or cancelled.
+// Any other notice gives its row's booking and stage as they are at this minute.
+spec fn is_true_now(
+  news: Notice,
+  appointments: [Appointment],
+  problem: Text?,
+  now: Minute,
+) -> Bool {
+  match news {
+    :trouble(text) => problem == text
+    :update(told) if told.stage is :overran(_) => true
+    :update(told) => (told.stage is :removed | :cancelled
+        or any row in appointments { row.booking == told.booking })
+      and every row in appointments {
+        if row.booking.id == told.booking.id {
+          told.booking == row.booking and told.stage == stage_of(row, now)
+        }
+      }
+  }
+}
 
 // At the start, only what someone has to act on is news.
 pub fn Newsroom.new(reading: Reading, now: Minute) -> Newsroom {
-  var newsroom = Newsroom { now }
+  var known = Map<Text, Update>()
   for current in reading.appointments {
+    invariant every id, update in known {
+      update.booking.id == id and update.stage is :booked | :started(_)
+    }
+
     update = Update.of(current, now)
-    if update.stage is :booked | :started(_) { newsroom.standing[current.booking.id] = update }
+    if update.stage is :booked | :started(_) { known[current.booking.id] = update }
   }
 
-  newsroom.follow(reading, now)
-  newsroom
+  var box = Inbox.new()
+  report_problem(edit box, reading.problem)
+  standing = review(edit box, known, reading.appointments, now)
+  Newsroom {
+    appointments: reading.appointments,
+    problem: reading.problem,
+    now,
+    inbox: box,
+    standing,
+  }
 }
 
 // `reading` is none if the file hasn't changed.
@@ -53,7 +92,7 @@ pub fn Newsroom.follow(edit self, reading: Reading?, now: Minute) {
     @problem = changed.problem
   }
 
-  @review()
+  @standing = review(edit @inbox, @standing, @appointments, now)
 }
 
 pub fn Newsroom.mark_read(edit self, seen: Notice) {
@@ -62,22 +101,50 @@ pub fn Newsroom.mark_read(edit self, seen: Notice) {
   @inbox.mark_read(seen)
 }
 
-fn Newsroom.review(edit self) {
-  claim keeps_overruns(old @inbox, @inbox)
-  claim @inbox.unread.get(:file) == (old @inbox).unread.get(:file)
+// Reports what has changed since `before`, and returns where each appointment now stands.
+fn review(
+  edit box: Inbox,
+  before: Map<Text, Update>,
+  appointments: [Appointment],
+  now: Minute,
+) -> Map<Text, Update> {
+  proved require has_distinct_ids(appointments) and agrees_with(before, box)
+  proved require every id, last in before { last.booking.id == id }
+  claim keeps_overruns(old box, box)
+  claim box.unread.get(:file) == (old box).unread.get(:file)
+  claim is_standing_of(appointments, now, result)
+  claim agrees_with(result, box)
 
   var standing = Map<Text, Update>()
-  for current in @appointments {
-    update = Update.of(current, @now)
-    report(edit @inbox, @standing.get(current.booking.id), update)
+  for done, current in appointments {
+    invariant keeps_overruns(old box, box)
+    invariant box.unread.get(:file) == (old box).unread.get(:file)
+    invariant is_standing_of(appointments[..done], now, standing)
+    invariant every _, news in box.unread {
+      if news is :update(told) {
+        agrees(told, standing.get(told.booking.id) else before.get(told.booking.id))
+      }
+    }
+
+    prove not standing.has(current.booking.id)
+    update = Update.of(current, now)
+    report(edit box, before.get(current.booking.id), update)
     standing[current.booking.id] = update
   }
 
-  for id, last in @standing {
-    if not standing.has(id) { report_removal(edit @inbox, last) }
+  for id, last in before {
+    invariant keeps_overruns(old box, box)
+    invariant box.unread.get(:file) == (old box).unread.get(:file)
+    invariant every _, news in box.unread {
+      if news is :update(told) {
+        agrees(told, standing.get(told.booking.id) else _rest.get(told.booking.id))
+      }
+    }
+
+    if not standing.has(id) { report_removal(edit box, last) }
   }
 
-  @standing = standing
+  standing
 }
 
 fn report_problem(edit box: Inbox, problem: Text?) {
@@ -85,6 +152,10 @@ fn report_problem(edit box: Inbox, problem: Text?) {
 }
 
 fn report(edit box: Inbox, before: Update?, update: Update) {
+  proved require if before is some(last) { last.booking.id == update.booking.id }
+  proved require update.stage is not :overran(_) and agrees_on(update.booking.id, before, box)
+  claim agrees_on(update.booking.id, update, box)
+  claim changes_only_news_of(update.booking.id, old box, box)
   claim keeps_overruns(old box, box)
 
   if before is some(last) and last.topic() != update.topic() { box.close(last.topic()) }
@@ -116,6 +187,9 @@ fn is_rebooking(last: Update, update: Update) -> Bool {
 }
 
 fn report_removal(edit box: Inbox, last: Update) {
+  proved require agrees_on(last.booking.id, last, box)
+  claim agrees_on(last.booking.id, none, box)
+  claim changes_only_news_of(last.booking.id, old box, box)
   claim keeps_overruns(old box, box)
 
   match last.stage {
