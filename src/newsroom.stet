@@ -20,8 +20,8 @@ pub type Newsroom {
   // No unread notice is out of date.
   claim every _, news in @inbox.unread { is_true_now(news, @appointments, @problem, @now) }
 
-// An overrun that has ended is in the past tense, and a row that has gone is removed or cancelled.
-// Any other notice gives its row's booking and stage as they are at this minute.
+// An overrun is in the past tense only if it has ended, and a row that has gone is removed or
+// cancelled. Any other notice gives its row's booking and stage as they are at this minute.
 spec fn is_true_now(
   news: Notice,
   appointments: [Appointment],
@@ -30,7 +30,9 @@ spec fn is_true_now(
 ) -> Bool {
   match news {
     :trouble(text) => problem == text
-    :update(told) if told.stage is :overran(_) => true
+    :update(told) if told.stage is :overran(_) => every row in appointments {
+      Update.of(row, now).topic() != told.topic()
+    }
     :update(told) => (told.stage is :removed | :cancelled
         or any row in appointments { row.booking == told.booking })
       and every row in appointments {
@@ -41,8 +43,20 @@ spec fn is_true_now(
   }
 }
 
+spec fn tells_of(row: Appointment, now: Minute, box: Inbox) -> Bool {
+  box.unread.get(Update.of(row, now).topic()) is some(:update(told))
+    and told.booking == row.booking
+    and told.stage == stage_of(row, now)
+}
+
 // At the start, only what someone has to act on is news.
 pub fn Newsroom.new(reading: Reading, now: Minute) -> Newsroom {
+  claim result.appointments == reading.appointments and result.now == now
+  claim if reading.problem is some(text) { result.inbox.unread.get(:file) == Notice.trouble(text) }
+  claim every row in reading.appointments {
+    if stage_of(row, now) is :overrun(_) { tells_of(row, now, result.inbox) }
+  }
+
   var known = Map<Text, Update>()
   for current in reading.appointments {
     invariant every id, update in known {
@@ -84,6 +98,37 @@ pub fn Newsroom.follow(edit self, reading: Reading?, now: Minute) {
       }
   }
 
+  // An overrun is announced when it begins, and again at each fifth minute.
+  claim every row in @appointments {
+    if stage_of(row, now) is :overrun(minutes) {
+      tells_of(row, now, @inbox)
+        or ((old @appointments).has(row)
+          and stage_of(row, old @now) is :overrun(earlier)
+          and earlier / 5 == minutes / 5)
+    }
+  }
+
+  // An outdated notice gets a successor, and doesn't just go.
+  claim every row in @appointments {
+    if (old @inbox).unread.has(:appointment(row.booking.id)) { tells_of(row, now, @inbox) }
+  }
+
+  prove every row: Appointment {
+    if @standing.get(row.booking.id) is some(last)
+        and last.is_same_news(Update.of(row, now))
+        and stage_of(row, now) is :overrun(minutes) {
+      @appointments.has(row)
+        and stage_of(row, @now) is :overrun(earlier)
+        and earlier / 5 == minutes / 5
+    }
+  } by {
+    was_announced(row, now, @appointments, @now, @standing)
+  }
+
+  prove every row in @appointments {
+    if @inbox.unread.has(:appointment(row.booking.id)) { tells_of(row, @now, @inbox) }
+  }
+
   if reading is none and now == @now { return }
   @now = now
   if reading is some(changed) {
@@ -114,12 +159,24 @@ fn review(
   claim box.unread.get(:file) == (old box).unread.get(:file)
   claim is_standing_of(appointments, now, result)
   claim agrees_with(result, box)
+  claim every row in appointments {
+    if is_owed(Update.of(row, now), before.get(row.booking.id), old box) { tells_of(row, now, box) }
+  }
 
   var standing = Map<Text, Update>()
   for done, current in appointments {
     invariant keeps_overruns(old box, box)
     invariant box.unread.get(:file) == (old box).unread.get(:file)
     invariant is_standing_of(appointments[..done], now, standing)
+    invariant every id, update in standing {
+      update.booking.id == id
+        and if is_owed(update, before.get(id), old box) { box.unread.has(update.topic()) }
+    }
+
+    invariant every id: Text {
+      standing.has(id) or box.unread.get(:appointment(id)) == (old box).unread.get(:appointment(id))
+    }
+
     invariant every _, news in box.unread {
       if news is :update(told) {
         agrees(told, standing.get(told.booking.id) else before.get(told.booking.id))
@@ -133,6 +190,10 @@ fn review(
   }
 
   for id, last in before {
+    invariant every kept, update in standing {
+      if is_owed(update, before.get(kept), old box) { box.unread.has(update.topic()) }
+    }
+
     invariant keeps_overruns(old box, box)
     invariant box.unread.get(:file) == (old box).unread.get(:file)
     invariant every _, news in box.unread {
@@ -142,6 +203,14 @@ fn review(
     }
 
     if not standing.has(id) { report_removal(edit box, last) }
+  }
+
+  prove every row in appointments {
+    if is_owed(Update.of(row, now), before.get(row.booking.id), old box) { tells_of(row, now, box) }
+  } by {
+    prove standing.get(row.booking.id) == Update.of(row, now)
+    prove box.unread.has(Update.of(row, now).topic())
+    told_if_unread(row, now, standing, box)
   }
 
   standing
@@ -155,6 +224,7 @@ fn report(edit box: Inbox, before: Update?, update: Update) {
   proved require if before is some(last) { last.booking.id == update.booking.id }
   proved require update.stage is not :overran(_) and agrees_on(update.booking.id, before, box)
   claim agrees_on(update.booking.id, update, box)
+  claim if is_owed(update, before, old box) { box.unread.has(update.topic()) }
   claim changes_only_news_of(update.booking.id, old box, box)
   claim keeps_overruns(old box, box)
 

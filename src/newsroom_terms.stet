@@ -14,7 +14,11 @@ spec fn is_standing_of(
 
 // `latest` is where the notice's appointment stands, or none if its row has gone.
 spec fn agrees(told: Update, latest: Update?) -> Bool {
-  told.stage is :overran(_) or match latest {
+  if told.stage is :overran(_) {
+    return not (latest is some(update) and update.topic() == told.topic())
+  }
+
+  match latest {
     some(update) =>
       told.stage == update.stage and told.booking == update.booking and told.began == update.began
     none => told.stage is :removed | :cancelled
@@ -38,5 +42,32 @@ spec fn changes_only_news_of(id: Text, before: Inbox, after: Inbox) -> Bool {
     topic == :appointment(id)
       or (topic is :overrun(booking, _) and booking.id == id)
       or after.unread.get(topic) == before.unread.get(topic)
+  }
+}
+
+// The update is an overrun that hasn't been announced, or it succeeds an unread notice.
+spec fn is_owed(update: Update, before: Update?, box: Inbox) -> Bool {
+  box.unread.has(:appointment(update.booking.id))
+    or (update.stage is :overrun(_) and not (before is some(last) and last.is_same_news(update)))
+}
+
+proof fn told_if_unread(row: Appointment, now: Minute, standing: Map<Text, Update>, box: Inbox) {
+  require agrees_with(standing, box), standing.get(row.booking.id) == Update.of(row, now)
+  require box.unread.has(Update.of(row, now).topic())
+  claim tells_of(row, now, box)
+}
+
+proof fn was_announced(
+  row: Appointment,
+  now: Minute,
+  before: [Appointment],
+  then: Minute,
+  standing: Map<Text, Update>,
+) {
+  require is_standing_of(before, then, standing)
+  claim if standing.get(row.booking.id) is some(last)
+      and last.is_same_news(Update.of(row, now))
+      and stage_of(row, now) is :overrun(minutes) {
+    before.has(row) and stage_of(row, then) is :overrun(earlier) and earlier / 5 == minutes / 5
   }
 }
