@@ -153,86 +153,3 @@ test "asking again goes round the therapists who share an initial" {
   desk.wait(15s)
   expect desk.text() == "Arrived Ana 10:00 Room 2 Mrs Lee"
 }
-
-// A generated day at the desk, where three clients' rows are edited while keys are pressed.
-type Client = Size where it < 3
-type Seconds = Size where it <= 400
-type Entry = booked | arrived | started | done | cancelled
-type Visit { entry: Entry, is_long: Bool }
-type Step = write(Client, Visit) | delete(Client) | wait(Seconds) | press(Command) | read_it
-
-const clients: [Str; 3] = ["Xu", "Yan", "Zoe"]
-
-fn Visit.minutes(self) -> Int {
-  if @is_long { 8 } else { 1 }
-}
-
-fn rows_of(visits: Map<Client, Visit>) -> Text {
-  visits
-    .map((id, visit) => "{id},10:00,{visit.minutes()},1,Ana,{clients[id]},{visit.entry.name}")
-    .join("\n")
-}
-
-// How a notice about this visit has to begin, worked out without the program's rules.
-fn headlines(visit: Visit?, minutes_gone: Int) -> List<Text> {
-  known = visit else return ["Removed", "Cancelled"]
-  left = known.minutes() - minutes_gone
-  match known.entry {
-    :booked if left <= 0 => ["Missed"]
-    :booked if minutes_gone >= 5 => ["Late"]
-    :booked => ["Booked", "Changed"]
-    :arrived => ["Arrived"]
-    :started if left < 0 => ["Overrun {-left} min"]
-    :started if left == 0 => ["Time up"]
-    :started if left <= 5 => ["{left} min left"]
-    :started => ["Started"]
-    :done => ["Done"]
-    :cancelled => ["Cancelled"]
-  }
-}
-
-test "on any day, holds hold, no notice is stale and no overrun goes unread" (steps: List<Step>) {
-  var desk = open("", "10:00", 80), visits = Map<Client, Visit>(), is_held = false
-  var overrunning = Set<Client>(), owed = Set<Client>()
-  for step in steps.first_items(100) {
-    before = "{desk.text()}"
-    was_held = is_held
-    match step {
-      :write(id, visit) => visits[id] = visit
-      :delete(id) => visits.swap_remove(id)
-      :wait(seconds) => desk.now += Duration.from_seconds(seconds)
-      :press(_) | :read_it => {
-        command = if step is :press(pressed) { pressed } else { Command.mark_read }
-        if desk.press(command) and command is :mark_read and before.starts_with("Overr") {
-          owed.retain(id => not before.contains(clients[id]))
-        }
-
-        if command is :hold | :release { is_held = command is :hold }
-      }
-    }
-
-    desk.save(rows_of(visits))
-    if was_held { expect desk.text() == before }
-
-    told = desk.board.newsroom.inbox.ranked().map(news => layout.joined(wording.describe(news)))
-    minutes_gone = desk.now.seconds() / 60
-    for id in 0..clients.size {
-      expected = headlines(visits.get(id), minutes_gone)
-      if not expected[0].starts_with("Overrun") {
-        overrunning.swap_remove(id)
-      } else if overrunning.add(id) {
-        owed.add(id)
-      }
-
-      own = told.filter(text => text.contains(clients[id]))
-      if owed.has(id) { expect own.any(text => text.starts_with("Overr")) }
-      current = own.filter(text => not text.starts_with("Overran"))
-      expect current.size <= 1
-      expect current.all(text => expected.any(headline => text.starts_with(headline)))
-    }
-
-    if not owed.is_empty() and desk.board.line.is_free(desk.now) {
-      expect desk.text().starts_with("Overr")
-    }
-  }
-}

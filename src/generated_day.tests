@@ -1,0 +1,283 @@
+// A generated day at the desk, where three rows are edited while keys are pressed. The board is
+// compared with a model that's written from README.md and NOTES.md, and uses none of its rules.
+import ./appointment { Booking }
+import ./board { Command }
+import ./front_desk { Desk, open }
+import ./layout
+import ./notice { Notice }
+import ./wording
+
+type Id = Size where it < 3
+type Seconds = Size where it <= 400
+type Cells = Size where 12 <= it <= 80
+
+// The day opens at 10:00.
+table Start | text: Str | minute: Int {
+  earlier   | "9:55"    | -5
+  opening   | "10:00"   | 0
+  later     | "10:09"   | 9
+}
+
+table Entry    | text: Str {
+  booked       | ""
+  arrived      | "arrived"
+  started      | "started"
+  started_late | "started 10:02"
+  done         | "done"
+  cancelled    | "cancelled"
+}
+
+table Room | text: Str {
+  first    | "1"
+  second   | "12-B"
+}
+
+table Therapist | text: Str {
+  ana           | "Ana"
+  ben           | "Ben"
+}
+
+table Client | text: Str {
+  xu         | "Xu"
+  lee        | "Mrs Lee"
+}
+
+type Visit {
+  start: Start,
+  is_long: Bool,
+  room: Room,
+  therapist: Therapist,
+  client: Client,
+  entry: Entry,
+}
+
+type Step =
+  | write(Id, Visit)
+  | mark(Id, Entry)
+  | delete(Id)
+  | wait(Seconds)
+  | press(Command)
+  | read_it
+  | resize(Cells)
+
+fn Visit.minutes(self) -> Int {
+  if @is_long { 8 } else { 1 }
+}
+
+fn Visit.is_running(self) -> Bool { @entry is :started | :started_late }
+
+fn Visit.began(self) -> Int {
+  if @entry is :started_late { 2 } else { @start.minute }
+}
+
+fn Visit.minutes_left(self, now: Int) -> Int { @began() + @minutes() - now }
+
+fn Visit.row(self, id: Id) -> Text {
+  "{id},{@start.text},{@minutes()},{@room.text},{@therapist.text},{@client.text},{@entry.text}\n"
+}
+
+fn Visit.booking(self, id: Id) -> Booking {
+  Booking {
+    id: "{id}",
+    start: 600 + @start.minute,
+    length: @minutes(),
+    room: @room.text,
+    therapist: @therapist.text,
+    client: @client.text,
+  }
+}
+
+fn Visit.headline(self, now: Int) -> Text {
+  left = @minutes_left(now)
+  match @entry {
+    :booked if left <= 0 => "Missed"
+    :booked if now >= @start.minute + 5 => "Late"
+    :booked => "Booked"
+    :arrived => "Arrived"
+    :done => "Done"
+    :cancelled => "Cancelled"
+    _ if left < 0 => "Overrun {-left} min"
+    _ if left == 0 => "Time up"
+    _ if left <= 5 => "{left} min left"
+    else => "Started"
+  }
+}
+
+// How a notice about this visit has to begin. "Changed" counts as "Booked".
+fn Visit.news(self, now: Int) -> Text {
+  details = if @is_running() or @entry is :done {
+    "Room {@room.text} {@therapist.text}"
+  } else {
+    "{@therapist.text} {@start.text} Room {@room.text}"
+  }
+
+  "{@headline(now)} {details} {@client.text}"
+}
+
+// Leaves out the numbers of minutes, which may have ticked.
+fn without_minutes(text: Str) -> Text {
+  var words = List<Str>()
+  for word in text.words() {
+    if word == "min" { _ = words.pop() }
+    words.push(word)
+  }
+
+  words.join(" ")
+}
+
+// The order in README.md, from the words alone.
+fn urgency(text: Str) -> Int {
+  match without_minutes(text).cut(' ').0 {
+    "Overrun" => 0
+    "Overran" => 1
+    "File" => 2
+    "min" | "Time" => 3
+    "Arrived" => 4
+    "Late" => 5
+    "Cancelled" | "Removed" => 6
+    "Booked" | "Changed" => 7
+    else => if text.contains(" was ") { 7 } else { 8 }
+  }
+}
+
+fn words_of(news: Notice) -> Text { layout.joined(wording.describe(news)) }
+
+fn unread(desk: Desk) -> List<Notice> { desk.board.newsroom.inbox.ranked() }
+
+// All the pages of what's on the line, without the count of other notices.
+fn whole_line(desk: Desk) -> Text {
+  desk.board.line.pages.map(page => page.trim_suffix(" >")).join(" ").cut_text(" +").0
+}
+
+fn is_about(news: Notice, id: Id) -> Bool { news is :update(told) and told.booking.id == "{id}" }
+
+fn is_overrun_of(news: Notice, id: Id, visit: Visit) -> Bool {
+  news is :update(told)
+    and told.stage is :overrun(_) | :overran(_)
+    and told.booking == visit.booking(id)
+    and told.began == 600 + visit.began()
+}
+
+type Day {
+  desk: Desk,
+  rows: Map<Id, Visit> = Map(),
+  // What the board should take the rows to be, and the minute at which it last looked.
+  known: Map<Id, Visit> = Map(),
+  now: Int = 0,
+  is_held: Bool = false,
+  // The overruns that nobody has read.
+  owed: List<(Id, Visit)> = [],
+}
+
+fn Day.act(edit self, step: Step) {
+  match step {
+    :write(id, visit) => @rows[id] = visit
+    :mark(id, entry) => if edit @rows.get(id) is some(visit) { visit.entry = entry }
+    :delete(id) => @rows.swap_remove(id)
+    :wait(seconds) => @desk.now += Duration.from_seconds(seconds)
+    :press(command) => @press(command)
+    :read_it => @press(:mark_read)
+    :resize(width) => @desk.board.set_width(width)
+  }
+}
+
+// Rule 2: a key only takes away a notice whose words are on the line.
+fn Day.press(edit self, command: Command) {
+  before = unread(@desk)
+  line = whole_line(@desk)
+  is_obeyed = @desk.press(command)
+  after = unread(@desk)
+  gone = before.filter(news => not after.has(news))
+  expect gone.size <= if command is :mark_read { 1 } else { 0 }
+  for news in gone {
+    expect without_minutes(words_of(news)) == without_minutes(line)
+    @owed.retain(((id, visit)) => not is_overrun_of(news, id, visit))
+  }
+
+  if is_obeyed and not @is_held and command is :mark_read | :release { @expect_most_urgent() }
+  if command is :hold | :release { @is_held = command is :hold }
+}
+
+// Lets the board look at the file and the clock.
+fn Day.look(edit self) {
+  was_free = not @is_held and @desk.now >= @desk.board.line.still_until
+  (before, then) = (copy @known, @now)
+  @desk.save(@rows.map((id, visit) => visit.row(id)).join(""))
+  @known = @rows
+  @now = @desk.now.seconds() / 60
+
+  for id in 0..3 { @expect_news(id, before.get(id), then) }
+  for (id, visit) in @owed {
+    expect unread(@desk).any(news => is_overrun_of(news, id, visit))
+  }
+
+  if was_free { @expect_most_urgent() }
+}
+
+// Rule 4: a row has at most one notice besides its past overruns. That's true now, and is there if
+// the row has moved on since the last look.
+fn Day.expect_news(edit self, id: Id, before: Visit?, then: Int) {
+  told = unread(@desk)
+    .filter(news => is_about(news, id))
+    .map(news => words_of(news).replace("Changed", "Booked"))
+    .filter(text => not text.starts_with("Overran"))
+  expect told.size <= 1
+  visit = @known.get(id) else {
+    expect told.all(text => text.starts_with("Removed") or text.starts_with("Cancelled"))
+    return
+  }
+
+  expect told.all(text => text.starts_with(visit.news(@now)))
+  is_news = if before is some(last) {
+    without_minutes(last.news(then)) != without_minutes(visit.news(@now))
+  } else {
+    visit.headline(@now) is not "Done" | "Cancelled" | "Missed"
+  }
+
+  if is_news { expect told.size == 1 }
+  if visit.is_running() and visit.minutes_left(@now) < 0 {
+    is_same_session = before is some(last) and last == visit
+    if is_news
+        or not is_same_session
+        or -visit.minutes_left(@now) / 5 != -visit.minutes_left(then) / 5 {
+      @owed.push_unique((id, visit))
+    }
+  }
+}
+
+// Rule 5.
+fn Day.expect_most_urgent(self) {
+  told = unread(@desk).map(news => words_of(news))
+  line = whole_line(@desk)
+  expect @desk.board.line.page == 0
+  if not told.is_empty() {
+    expect told.has(line) and told.all(text => urgency(line) <= urgency(text))
+    return
+  }
+
+  running = @known.values().filter(visit => visit.is_running())
+  expect line.count("Room") == running.size
+  for visit in running {
+    left = visit.minutes_left(@now)
+    expect line.contains(
+      "Room {visit.room.text}: {left.abs()} min{if left < 0 { " over" } else { "" }}"
+    )
+  }
+}
+
+fn play(steps: [Step], width: Cells) {
+  var day = Day { desk: open("", "10:00", width) }
+  for step in steps {
+    (was_held, before) = (day.is_held, "{day.desk.text()}")
+    day.act(step)
+    day.look()
+    if was_held { expect day.desk.text() == before }
+  }
+}
+
+test "on any day, holds hold, no notice is stale and no overrun goes unread" (
+  steps: List<Step>,
+  width: Cells,
+) {
+  play(steps.first_items(100), width)
+}
