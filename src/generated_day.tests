@@ -1,10 +1,13 @@
-// A generated day at the desk, where three rows are edited while keys are pressed. The board is
-// compared with a model that's written from README.md and NOTES.md, and uses none of its rules.
+// A generated day at the desk, where three rows are edited and mistyped while keys are pressed. The
+// board is compared with a model that's written from README.md and NOTES.md.
+import random
 import ./appointment { Booking }
 import ./board { Command }
+import ./follower { Follower, Look }
 import ./front_desk { Desk, open }
 import ./layout
 import ./notice { Notice }
+import ./samples { header }
 import ./wording
 
 type Id = Size where it < 3
@@ -51,10 +54,17 @@ type Visit {
   entry: Entry,
 }
 
+// `id_taken` puts another row above, with the same id.
+type Typo = bad_start | bad_status | cut_short | id_taken(Visit)
+type Mishap = missing | emptied | bad_header | stray_quotes
+
 type Step =
   | write(Id, Visit)
   | mark(Id, Entry)
   | delete(Id)
+  | mistype(Id, Typo)
+  | spoil(Mishap)
+  | mend
   | wait(Seconds)
   | press(Command)
   | read_it
@@ -160,20 +170,31 @@ fn is_overrun_of(news: Notice, id: Id, visit: Visit) -> Bool {
 
 type Day {
   desk: Desk,
+  follower: Follower = Follower.new(:contents(copy header.bytes)),
   rows: Map<Id, Visit> = Map(),
+  typos: Map<Id, Typo> = Map(),
+  mishap: Mishap? = none,
   // What the board should take the rows to be, and the minute at which it last looked.
   known: Map<Id, Visit> = Map(),
   now: Int = 0,
   is_held: Bool = false,
   // The overruns that nobody has read.
   owed: List<(Id, Visit)> = [],
+  had_problem: Bool = false,
+  is_problem_owed: Bool = false,
 }
 
 fn Day.act(edit self, step: Step) {
   match step {
     :write(id, visit) => @rows[id] = visit
     :mark(id, entry) => if edit @rows.get(id) is some(visit) { visit.entry = entry }
-    :delete(id) => @rows.swap_remove(id)
+    :delete(id) => {
+      @rows.swap_remove(id)
+      @typos.swap_remove(id)
+    }
+    :mistype(id, typo) => if @rows.has(id) { @typos[id] = typo }
+    :spoil(mishap) => @mishap = mishap
+    :mend => (@typos, @mishap) = (Map(), none)
     :wait(seconds) => @desk.now += Duration.from_seconds(seconds)
     :press(command) => @press(command)
     :read_it => @press(:mark_read)
@@ -191,6 +212,7 @@ fn Day.press(edit self, command: Command) {
   expect gone.size <= if command is :mark_read { 1 } else { 0 }
   for news in gone {
     expect without_minutes(words_of(news)) == without_minutes(line)
+    if news is :trouble(_) { @is_problem_owed = false }
     @owed.retain(((id, visit)) => not is_overrun_of(news, id, visit))
   }
 
@@ -198,14 +220,68 @@ fn Day.press(edit self, command: Command) {
   if command is :hold | :release { @is_held = command is :hold }
 }
 
+fn Day.file(self) -> Look {
+  rows = @rows
+    .map((id, visit) => match @typos.get(id) {
+      none => visit.row(id)
+      some(:bad_start) => visit.row(id).replace(":", ".")
+      some(:bad_status) => visit.row(id).replace("\n", "?\n")
+      some(:cut_short) => "{id},{visit.start.text}\n"
+      some(:id_taken(other)) => other.row(id) + visit.row(id)
+    })
+    .join("")
+
+  text: Text = match @mishap {
+    none => "{header}{rows}"
+    some(:missing) => return :unreadable("no such file")
+    some(:emptied) => ""
+    some(:bad_header) => header.replace("room", "rooom") + rows
+    some(:stray_quotes) => "{header}8,9:00,30,1,Ben,\"Bo,\n{rows}9,9:30,30,1,Ben,Cy\",\n"
+  }
+
+  :contents(text.into_bytes())
+}
+
+fn Day.has_problem(self) -> Bool { @mishap is not none or not @typos.is_empty() }
+
+// Rule 7: good rows count, and the rest stay as they were.
+fn Day.take_in_rows(edit self) {
+  if not @has_problem() { @known.clear() }
+  if @mishap is not none { return }
+  for id, visit in @rows {
+    match (@typos.get(id), @known.get(id)) {
+      (none, _) => @known[id] = visit
+      (some(:id_taken(other)), some(last)) if last.is_running() => if other.booking(id)
+            == last.booking(id)
+          and other.entry is not :booked | :arrived {
+        @known[id] = other
+      }
+      (some(:id_taken(other)), _) => @known[id] = other
+      else => {}
+    }
+  }
+}
+
+// Rule 7: a problem is unread from when it appears until someone reads it, and goes once it's
+// mended.
+fn Day.expect_problem_told(edit self) {
+  @is_problem_owed = @has_problem() and (@is_problem_owed or not @had_problem)
+  @had_problem = @has_problem()
+  is_told = unread(@desk).any(news => words_of(news).starts_with("File problem:"))
+  expect if is_told { @has_problem() } else { not @is_problem_owed }
+}
+
 // Lets the board look at the file and the clock.
 fn Day.look(edit self) {
   was_free = not @is_held and @desk.now >= @desk.board.line.still_until
   (before, then) = (copy @known, @now)
-  @desk.save(@rows.map((id, visit) => visit.row(id)).join(""))
-  @known = @rows
+  expect @follower.observe(@file()) is none
+  @desk.board.follow(@follower.observe(@file()), @desk.time_of_day(), @desk.now)
+  @take_in_rows()
   @now = @desk.now.seconds() / 60
 
+  expect @desk.board.newsroom.appointments.size == @known.size
+  @expect_problem_told()
   for id in 0..3 { @expect_news(id, before.get(id), then) }
   for (id, visit) in @owed {
     expect unread(@desk).any(news => is_overrun_of(news, id, visit))
@@ -256,6 +332,7 @@ fn Day.expect_most_urgent(self) {
   }
 
   running = @known.values().filter(visit => visit.is_running())
+  expect line.starts_with("Check file.") == @has_problem()
   expect line.count("Room") == running.size
   for visit in running {
     left = visit.minutes_left(@now)
@@ -280,4 +357,46 @@ test "on any day, holds hold, no notice is stale and no overrun goes unread" (
   width: Cells,
 ) {
   play(steps.first_items(100), width)
+}
+
+// Generated lists tend to be short, and it takes many steps to reach an overrun and then disturb
+// it.
+fn random_step(edit rng: random.Rng) -> Step {
+  id = rng.below(3)
+  visit = Visit {
+    start: Start.all[rng.below(3)],
+    is_long: rng.below(2) == 0,
+    room: Room.all[rng.below(2)],
+    therapist: Therapist.all[rng.below(2)],
+    client: Client.all[rng.below(2)],
+    entry: Entry.all[rng.below(6)],
+  }
+
+  match rng.below(20) {
+    0..=2 => :write(id, visit)
+    3..=5 => :mark(id, visit.entry)
+    6 => :delete(id)
+    7 => :mistype(id, [Typo.bad_start, :bad_status, :cut_short, :id_taken(visit)][rng.below(4)])
+    8 => :spoil(Mishap.all[rng.below(4)])
+    9..=10 => :mend
+    11..=14 => :wait([1, 6, 20, 200][rng.below(4)])
+    15..=16 => :read_it
+    17..=18 => :press(
+      [
+        Command.hold,
+        :release,
+        :release,
+        :step(:forward),
+        :turn_page(:forward),
+        :show_timers,
+      ][rng.below(6)]
+    )
+    else => :resize(12 + rng.below(69))
+  }
+}
+
+test "and so on a long day" (seed: u64) {
+  var rng = random.new(seed), steps = List<Step>()
+  for _ in 0..150 { steps.push(random_step(edit rng)) }
+  play(steps, 40)
 }

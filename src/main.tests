@@ -98,6 +98,19 @@ test "a file that goes missing is reported until it's back" with scenarios {
   })
 }
 
+test "a session overruns on time while its file is missing or mistyped" with scenarios {
+  scenarios.run(main, autostart: false, () => {
+    save("{lee},started")
+    app = start("--clock 11:00")
+    expect_line(app, "Time up Room 2 Ana Mrs Lee")
+    if each(true, false) { remove_file("day.csv") } else { save("{lee},strated") }
+    expect_line(app, "Overrun 1 min Room 2 Ana Mrs Lee +1", 61s)
+    save("{lee},started")
+    expect_line(app, "Overrun 1 min Room 2 Ana Mrs Lee", 6s)
+    quit(app)
+  })
+}
+
 test "Ctrl-C isn't a success" with scenarios {
   scenarios.run(main, autostart: false, () => {
     save("")
