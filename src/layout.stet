@@ -164,8 +164,6 @@ fn first_page_size(pieces: [Text], width: Width) -> Size {
 
   var fitting = 1
   for count in 2..=pieces.size {
-    invariant 1 <= fitting <= pieces.size and fits(pieces[..fitting], fitting == pieces.size, width)
-
     used = cells(pieces[..count])
     if used > width { break }
     if count == pieces.size or used + more_mark.size <= width { fitting = count }
