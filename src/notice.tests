@@ -45,6 +45,15 @@ test "overruns come first, and routine news last" {
   for i in 1..notices.size { expect notices[i - 1].rank() < notices[i].rank() }
 }
 
+test "every other stage ranks with one of those" {
+  expect about(:time_up).rank() == about(:ending(5)).rank()
+  expect about(:removed).rank() == about(:cancelled).rank()
+
+  routine = each(Stage.missed, Stage.started(at("11:00")), Stage.done)
+  changed = Notice.update(Update { stage: routine, booking: lee(), was: lee() })
+  expect about(routine).rank() == about(:done).rank() and changed.rank() == about(:booked).rank()
+}
+
 test "a tick isn't news, but five more minutes of overrun are" {
   expect about(:ending(5)).is_same_news(about(:ending(1)))
   expect not about(:ending(1)).is_same_news(about(:time_up))
