@@ -95,6 +95,8 @@ fn paginate(message: [Phrase], width: Width) -> List<Page> {
     }
   }
 
+  claim every number, page in result { fits(page, number + 1 == result.size, width) }
+
   texts = message.map(part => copy part.text)
   if cells(texts) <= width { return [texts] }
   pack(message.flat_map(part => split_phrase(part, width - more_mark.size)), width)

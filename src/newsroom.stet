@@ -98,6 +98,12 @@ pub fn Newsroom.follow(edit self, reading: Reading?, now: Minute) {
       }
   }
 
+  claim if reading is some(changed) {
+    every row in changed.appointments {
+      changed.repeated_ids.has(row.booking.id) or @appointments.has(row)
+    }
+  }
+
   // An overrun is announced when it begins, and again at each fifth minute.
   claim every row in @appointments {
     if stage_of(row, now) is :overrun(minutes) {
