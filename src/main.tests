@@ -85,6 +85,20 @@ test "nothing is sent to the terminal while the line is held, but a bell for a k
   })
 }
 
+test "Alt with a letter doesn't let go of a held line" with scenarios {
+  scenarios.run(main, autostart: false, () => {
+    save("{lee},arrived")
+    app = start("--clock 10:00")
+    expect_line(app, "Arrived Ana 10:00 Room 2 Mrs Lee")
+    app.type_text(" ")
+    wait(1s)
+    app.type_text("\x1bt")
+    wait(1s)
+    expect screen(app) == "Arrived Ana 10:00 Room 2 Mrs Lee"
+    quit(app)
+  })
+}
+
 test "a file that goes missing is reported until it's back" with scenarios {
   scenarios.run(main, autostart: false, () => {
     save("{lee},started")
