@@ -99,6 +99,45 @@ test "Alt with a letter doesn't let go of a held line" with scenarios {
   })
 }
 
+// What a terminal sends for each key, alone and with Alt. Enter, Escape and the keys that quit or
+// suspend the board are only sent with Alt.
+fn keys_that_keep_a_hold() -> List<Text> {
+  var keys: List<Text> = ["\x1b\r", "\x1bq"]
+  for code in 0..128 {
+    key = "{Char(u8(code))}"
+    if key is not "\r" | "\n" | "\x1b" | "q" | "\x03" | "\x1a" { keys.extend([key, "\x1b{key}"]) }
+  }
+
+  for name in ["A", "B", "C", "D", "H", "F", "Z", "1;3C", "1;5B", "3~", "5~", "15~"] {
+    keys.push("\x1b[{name}")
+  }
+
+  keys + ["é", "\x1bé", "\x1b[200~\rt\x1b[201~"]
+}
+
+test "no key but Enter or Escape lets go of a held line" with scenarios {
+  scenarios.run(main, autostart: false, () => {
+    save("{lee},arrived")
+    app = start("--clock 10:00")
+    expect_line(app, "Arrived Ana 10:00 Room 2 Mrs Lee")
+    app.type_text(" ")
+    for key in keys_that_keep_a_hold() {
+      wait(600ms)
+      app.type_text(key)
+      wait(600ms)
+      app.type_text("t")
+      wait(100ms)
+      expect (key, screen(app)) == (key, "Arrived Ana 10:00 Room 2 Mrs Lee")
+    }
+
+    app.type_text(each("\r", "\x1b"))
+    wait(1s)
+    app.type_text("t")
+    expect_line(app, "No sessions running")
+    quit(app)
+  })
+}
+
 test "a file that goes missing is reported until it's back" with scenarios {
   scenarios.run(main, autostart: false, () => {
     save("{lee},started")
