@@ -37,3 +37,4 @@
 - In a terminal that's narrower than `--width`, pages fit the terminal, down to 12 columns. Text that's still too wide, as when a held line's terminal shrinks, continues on the next row. It breaks at a space, even one in a room number, unless a single word is wider than the terminal.
 - A next hour has the therapist's running sessions, late clients, and appointments that start within 60 minutes.
 - Times are today's, by the wall clock. A running session whose start is more than 12 hours ahead is taken to have begun yesterday.
+- A key with Alt does nothing, and nor does Escape when another key follows within 50 ms, since a terminal sends those alike.

@@ -134,7 +134,8 @@ fn run(options: Options) -> ui.Ending {
   path = options.file.path()
   var state = load(options, clock)
 
-  settings = ui.Options { uses_mouse: false, uses_alt: false }
+  // Without `uses_alt`, Alt and a letter would arrive as Escape, which lets go of a hold.
+  settings = ui.Options { uses_mouse: false, uses_alt: true }
   (ending, received) = terminal.full_screen(time_to_stop, screen => with ScreenIo = screen.io() {
     ui.run(edit state, settings, (edit draft, edit provider) => with ui.View = edit provider {
       follow(edit draft, path, options.width, clock)
