@@ -101,6 +101,22 @@ test "a key that was meant for the last notice doesn't dismiss an overrun" {
   expect desk.text() == "Overrun 10 min Room 2 Ana Mrs Lee"
 }
 
+test "r doesn't dismiss an overrun whose room has never been on the line" {
+  var desk = open("{lee},started\n2,10:00,60,3,Ben,Bo,started", "11:02", 20)
+
+  // Both begin alike, so it seems that the first press did nothing.
+  for _ in 0..2 {
+    desk.wait(1s)
+    expect desk.text() == "Overrun 2 min >"
+    desk.press(:mark_read)
+  }
+
+  expect desk.board.newsroom.inbox.unread.size == 2
+  desk.wait(1s)
+  expect desk.read_pages() == ["Overrun 2 min >", "Room 2 Ana Mrs Lee"]
+  expect desk.press(:mark_read) and desk.read_pages() == ["Overrun 2 min >", "Room 3 Ben Bo"]
+}
+
 test "marking what was held doesn't dismiss the overrun that came meanwhile" {
   var desk = open("{lee},started", "10:58")
   desk.press(:hold)
