@@ -116,6 +116,13 @@ pub fn Board.obey(edit self, command: Command, now: Duration) -> Bool {
     identical(@newsroom.inbox, old @newsroom.inbox)
   }
 
+  // No overrun goes while some of it is still to come.
+  claim every topic, news in old @newsroom.inbox.unread {
+    if news.is_overrun() and not @newsroom.inbox.unread.has(topic) {
+      old @line.page + 1 == old @line.pages.size
+    }
+  }
+
   // It goes exactly if the key is in time, and the line still says all that the notice does.
   claim if command is :mark_read and old @shown is :notice(seen) {
     @newsroom.inbox.unread.get(seen.topic())

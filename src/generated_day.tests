@@ -202,16 +202,19 @@ fn Day.act(edit self, step: Step) {
   }
 }
 
-// Rule 2: a key only takes away a notice whose words are on the line.
+// Rule 2: a key only takes away a notice whose words are on the line, and an overrun only at its
+// end.
 fn Day.press(edit self, command: Command) {
   before = unread(@desk)
   line = whole_line(@desk)
+  has_more = @desk.text().ends_with(" >")
   is_obeyed = @desk.press(command)
   after = unread(@desk)
   gone = before.filter(news => not after.has(news))
   expect gone.size <= if command is :mark_read { 1 } else { 0 }
   for news in gone {
     expect without_minutes(words_of(news)) == without_minutes(line)
+    expect not (has_more and line.starts_with("Over"))
     if news is :trouble(_) { @is_problem_owed = false }
     @owed.retain(((id, visit)) => not is_overrun_of(news, id, visit))
   }
