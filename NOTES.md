@@ -3,13 +3,13 @@
 ## Open questions
 - **What does the appointment file look like?** The spec doesn't say. It's taken to be a CSV file that the desk edits, with times of day and no dates. A session ends only when the desk marks it done, so one that nobody marks is reported as an overrun.
 - **May a key change a held line?** "Never" is taken at its word. While the line is held, only the keys that let go and quit do anything.
-- **When has a notice been read?** Only when someone says so with a key. The desk is shared, so a therapist can step past a colleague's notice and leave it unread.
+- **When has a notice been read?** Only when someone says so with a key. The desk is shared, so a therapist can step past a colleague's notice and leave it unread. An overrun can only be marked on its last page, since on a short display the first may not say which room. That costs a key or two, and the alternative is to let `r` dismiss it unseen.
 - **Is an overrunning row that's been rewritten a correction, or another session?** The board can't tell, and "never dropped" comes first. If the booking or the real start time changes at all, the unread overrun stays as "Overran", beside any new one. So mending a name during an overrun leaves two notices to read.
 - **Should unread overruns outlive the program?** The board writes no files. It prints them as it exits, and finds those that are still running when it starts again. One that had ended is lost if the board is killed or its terminal is closed.
 
 ## Rules that must always hold
 1. While I hold the line, it doesn't change.
-2. An overrun stays among the unread notices until someone has had it on the line and marked it read.
+2. An overrun stays among the unread notices until someone has had all of it on the line and marked it read.
 3. I never get half a time or half a room number.
 4. I'm not left with old news: an outdated notice is replaced by its successor.
 5. When the board chooses what to show, it chooses the most urgent unread notice.

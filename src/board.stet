@@ -133,7 +133,11 @@ pub fn Board.obey(edit self, command: Command, now: Duration) -> Bool {
   }
 
   claim if command is :mark_read {
-    result == (not old @line.is_held and old @shown is :notice(_) and now >= old @can_mark_from)
+    result
+      == (not old @line.is_held
+        and now >= old @can_mark_from
+        and old @shown is :notice(seen)
+        and not (seen.is_overrun() and (old @line).has_more()))
   }
 
   claim @gives_time_to_read(old self, now)
@@ -174,7 +178,9 @@ fn Board.mark_read(edit self, now: Duration) -> Bool {
   proved require not @line.is_held
 
   :notice(seen) = @shown else return false
-  if now < @can_mark_from {
+
+  // An overrun's first page may not even say which room it's in.
+  if now < @can_mark_from or (seen.is_overrun() and @line.has_more()) {
     @can_mark_from = now + shortest_reading
     return false
   }

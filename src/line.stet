@@ -29,6 +29,8 @@ pub fn Line.is_free(self, now: Duration) -> Bool { not @is_held and now >= @stil
 
 pub fn Line.is_at_start_of(self, pages: [Text]) -> Bool { @page == 0 and @pages == pages }
 
+pub fn Line.has_more(self) -> Bool { @page + 1 < @pages.size }
+
 pub fn Line.show(edit self, take pages: List<Text>, still_until: Duration) {
   proved require not @is_held
   require not pages.is_empty()
