@@ -282,6 +282,26 @@ test "without a practice clock, it goes by local time" with scenarios {
   })
 }
 
+test "while the disk hangs, the board says so, and its timers and keys go on" with scenarios {
+  scenarios.run(main, autostart: false, () => {
+    save("{lee},started")
+    app = start("--clock 11:00")
+    expect_line(app, "Time up Room 2 Ana Mrs Lee")
+    set_disk_fault(:stalled("day.csv"))
+    expect_line(app, "File problem: the disk isn't answering", 10s)
+    expect_line(app, "Overrun 1 min Room 2 Ana Mrs Lee +1", 61s)
+    app.type_text("t")
+    expect_line(app, "Check file. Room 2: 1 min over")
+    if each(true, false) {
+      set_disk_fault(:ok)
+      save("{lee},done")
+      expect_line(app, "Overran 1 min Room 2 Ana Mrs Lee +1", 16s)
+    }
+
+    quit(app)
+  })
+}
+
 test "r, typed while the disk hangs, doesn't dismiss the overrun that comes next" with scenarios {
   scenarios.run(main, autostart: false, () => {
     save("{lee},started")
