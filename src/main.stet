@@ -114,6 +114,9 @@ fn look_at(path: Path) -> Look {
 }
 
 fn follow(edit state: State, path: Path, cells: Width, clock: BoardClock) {
+  // No key or timer is handled while the view waits, and a disk may never answer.
+  claim never uses files
+
   if ui.every("look", look_interval) {
     reading = state.follower.observe(look_at(path))
     state.board.set_width(line_width(cells))
