@@ -6,6 +6,7 @@ import cli
 import io
 import screen_io { ScreenIo }
 import system
+import tasks
 import terminal
 import zone { Zone }
 import extra/term_ui as ui
@@ -13,10 +14,10 @@ import ./abbreviations { Abbreviations }
 import ./appointment { Minute, minutes_per_day }
 import ./board { Board }
 import ./day_file
-import ./follower { Follower, Look }
 import ./layout { Width }
 import ./newsroom { Newsroom }
 import ./view
+import ./watcher { Changes, Tray }
 import ./wording
 
 // Shows room timers and arriving clients on one short line. Press ? there for the keys.
@@ -47,17 +48,17 @@ PracticeTime is FromText {
   fn read(text: Str) -> PracticeTime? { PracticeTime { minute: try appointment.parse_time(text) } }
 }
 
-const look_interval = 250ms
+const tick_interval = 250ms
 
 // How long the program has to finish after a signal such as SIGTERM.
 const time_to_stop = 5s
 
 type Failure { message: LogLine }
 
-type State { board: Board, follower: Follower, started: MonotonicTime }
+type State { board: Board, started: MonotonicTime }
 
-// `ui.elapsed` won't do, since it stands still while the view waits for a slow disk. A notice would
-// then seem to have been on the line all that while, and a key typed meanwhile could dismiss it.
+// `ui.elapsed` won't do, since it stands still while the view is busy. A notice would then seem to
+// have been on the line all that while, and a key typed meanwhile could dismiss it.
 fn State.elapsed(self) -> Duration { Clock.monotonic() - @started }
 
 type BoardClock = local(Zone) | practice(from: Minute, since: MonotonicTime)
@@ -92,11 +93,7 @@ fn line_width(cells: Width) -> Width {
   columns.clamp(layout.min_width, cells)
 }
 
-fn load(options: Options, clock: BoardClock) -> State {
-  contents = io.read(options.file.path()) catch e {
-    fail Failure { message: "can't read the appointments: {e}" }
-  }
-
+fn load(contents: [u8], options: Options, clock: BoardClock) -> State {
   newsroom = Newsroom.new(day_file.parse(contents), clock.time_of_day())
   State {
     board: Board.new(
@@ -104,24 +101,27 @@ fn load(options: Options, clock: BoardClock) -> State {
       load_abbreviations(options.abbreviations),
       line_width(options.width),
     ),
-    follower: Follower.new(:contents(contents)),
     started: Clock.monotonic(),
   }
 }
 
-fn look_at(path: Path) -> Look {
-  :contents(io.read(path) catch e { return :unreadable("{e.reason}") })
-}
-
-fn follow(edit state: State, path: Path, cells: Width, clock: BoardClock) {
+fn follow(edit state: State, cells: Width, clock: BoardClock) {
   // No key or timer is handled while the view waits, and a disk may never answer.
   claim never uses files
 
-  if ui.every("look", look_interval) {
-    reading = state.follower.observe(look_at(path))
+  if ui.every("tick", tick_interval) {
     state.board.set_width(line_width(cells))
-    state.board.follow(reading, clock.time_of_day(), state.elapsed())
+    state.board.follow(Changes.collect(), clock.time_of_day(), state.elapsed())
   }
+}
+
+fn show_board(edit state: State, cells: Width, clock: BoardClock) -> ui.Ending {
+  // Without `uses_alt`, Alt and a letter would arrive as Escape, which lets go of a hold.
+  settings = ui.Options { uses_mouse: false, uses_alt: true }
+  ui.run(edit state, settings, (edit draft, edit provider) => with ui.View = edit provider {
+    follow(edit draft, cells, clock)
+    view.show(edit draft.board, draft.elapsed())
+  })
 }
 
 fn print_unread_overruns(desk: Board) {
@@ -135,15 +135,16 @@ fn print_unread_overruns(desk: Board) {
 fn run(options: Options) -> ui.Ending {
   clock = BoardClock.new(options.clock)
   path = options.file.path()
-  var state = load(options, clock)
+  contents = io.read(path) catch e { fail Failure { message: "can't read the appointments: {e}" } }
+  var state = load(contents, options, clock)
 
-  // Without `uses_alt`, Alt and a letter would arrive as Escape, which lets go of a hold.
-  settings = ui.Options { uses_mouse: false, uses_alt: true }
-  (ending, received) = terminal.full_screen(time_to_stop, screen => with ScreenIo = screen.io() {
-    ui.run(edit state, settings, (edit draft, edit provider) => with ui.View = edit provider {
-      follow(edit draft, path, options.width, clock)
-      view.show(edit draft.board, draft.elapsed())
-    })
+  (ending, received) = terminal.full_screen(time_to_stop, screen => {
+    with ScreenIo = screen.io(), Changes = Tray {} {
+      tasks.cancel_when(
+        () => show_board(edit state, options.width, clock),
+        () => watcher.watch(path, contents),
+      )
+    }
   }) catch e {
     fail Failure { message: "can't use the terminal: {e}" }
   }

@@ -302,6 +302,25 @@ test "while the disk hangs, the board says so, and its timers and keys go on" wi
   })
 }
 
+test "a disk that takes five seconds over every read is still followed" with scenarios {
+  scenarios.run(main, autostart: false, () => {
+    save("{lee},started")
+    app = start("--clock 10:20")
+    expect_line(app, "Room 2: 40 min")
+    for round in 0..6 {
+      set_disk_fault(:stalled("day.csv"))
+      wait(5s)
+      set_disk_fault(:ok)
+      if round == 0 { save("{lee},done") }
+      wait(10ms)
+      expect not screen(app).contains("File problem")
+    }
+
+    expect screen(app) == "Done Room 2 Ana Mrs Lee"
+    quit(app)
+  })
+}
+
 test "r, typed while the disk hangs, doesn't dismiss the overrun that comes next" with scenarios {
   scenarios.run(main, autostart: false, () => {
     save("{lee},started")
@@ -309,9 +328,9 @@ test "r, typed while the disk hangs, doesn't dismiss the overrun that comes next
     expect_line(app, "Time up Room 2 Ana Mrs Lee")
     wait(50s)
     set_disk_fault(:stalled("day.csv"))
-    wait(15s)
+    wait(2s)
     app.type_text("r")
-    wait(5s)
+    wait(18s)
     set_disk_fault(:ok)
     wait(10s)
     expect screen(app) == "Overrun 1 min Room 2 Ana Mrs Lee"
