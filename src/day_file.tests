@@ -69,6 +69,14 @@ test "a cell with another row in it is a stray quote, even in a column that's ig
   }
 }
 
+test "so are two ditto marks after a name with a comma, and a quote in the header" {
+  by_client = "id,client,start,minutes,room,therapist,status\n"
+  expect parse("{by_client}2,\"Ode, Bo\",12:00,30,1,\",\n1,Lee,10:00,60,2,\",started\n")
+    == Reading { problem: "line 2: a quote isn't closed" }
+  expect parse("{header.trim()},\"notes\n1,10:00,60,2,Ana,Mrs Lee,started,\"\n")
+    == Reading { problem: "line 1: a quote isn't closed" }
+}
+
 test "a name that isn't UTF-8 doesn't lose its row" {
   reading = parse(concat([header, "1,10:00,60,2,Ana,Zo", [0xeb], ",done"]))
   expect reading.problem is none and reading.appointments[0].booking.client == "Zo\u{fffd}"
