@@ -1,3 +1,4 @@
+import random
 import ./samples { at, header, lee }
 
 fn only(status: Status) -> Reading {
@@ -75,6 +76,38 @@ test "so are two ditto marks after a name with a comma, and a quote in the heade
     == Reading { problem: "line 2: a quote isn't closed" }
   expect parse("{header.trim()},\"notes\n1,10:00,60,2,Ana,Mrs Lee,started,\"\n")
     == Reading { problem: "line 1: a quote isn't closed" }
+}
+
+// A header and three good rows, with the columns in any order and some cells that need quotes.
+fn random_cells(edit rng: random.Rng, separator: Str) -> List<List<Text>> {
+  var rows: List<List<Text>> = [
+    ["id", "start", "minutes", "room", "therapist", "client", "status", "notes"],
+  ]
+  for id in 1..=3 {
+    client: Text = if rng.below(2) == 0 { "Lee" } else { "\"Ode{separator} Bo\"" }
+    notes: Text = if rng.below(2) == 0 { "" } else { "\"oil{separator} warm\"" }
+    rows.push(["{id}", "10:00", "60", "2", "Ana", client, "started", notes])
+  }
+
+  var order = List.filled_by(8, column => column)
+  rng.shuffle(edit order)
+  rows.map(cells => order.map(column => copy cells[column]))
+}
+
+test "wherever two quotes are added, no row goes without a problem being reported" (seed: u64) {
+  var rng = random.new(seed)
+  separator = each(",", ";", "\t", "|")
+  good = random_cells(edit rng, separator)
+  for _ in 0..50 {
+    var rows = copy good
+    column = rng.below(8)
+    rows[rng.below(4)][column].insert(0, "\"")
+    rows[rng.below(4)][if rng.below(2) == 0 { column } else { rng.below(8) }].add("\"")
+    reading = parse(rows.map(cells => cells.join(separator)).join("\n"))
+    expect reading.problem is not none or reading.appointments.size == 3
+  }
+
+  expect parse(good.map(cells => cells.join(separator)).join("\n")).problem is none
 }
 
 test "a name that isn't UTF-8 doesn't lose its row" {
