@@ -6,6 +6,7 @@
 - **When has a notice been read?** Only when someone says so with a key. The desk is shared, so a therapist can step past a colleague's notice and leave it unread. An overrun can only be marked on its last page, since on a short display the first may not say which room. That costs a key or two, and the alternative is to let `r` dismiss it unseen.
 - **Is an overrunning row that's been rewritten a correction, or another session?** The board can't tell, and "never dropped" comes first. If the booking or the real start time changes at all, the unread overrun stays as "Overran", beside any new one. So mending a name during an overrun leaves two notices to read.
 - **Should unread overruns outlive the program?** The board writes no files. It prints them as it exits, and finds those that are still running when it starts again. One that had ended is lost if the board is killed or its terminal is closed.
+- **Do cells need line breaks?** They're allowed, for notes from a spreadsheet. But two stray quotes look the same, so a note with a line such as `Mon,10:00,60,oil` is reported as a problem, and its row doesn't count until that's reworded. The alternative is to refuse every line break in a cell, which needs no guess.
 
 ## Rules that must always hold
 1. While I hold the line, it doesn't change.
@@ -29,7 +30,7 @@
 - A change to the file counts once two looks, a quarter of a second apart, agree on it.
 - A disk that hasn't answered for about 6 seconds is a problem with the file. The timers and keys go on meanwhile.
 - While the file has a problem, the first one is a notice, reports begin with "Check file.", and appointments that can't be read keep their last good state. Of two rows with one id, the first counts. But a running session keeps its timer, unless that row has its exact booking and says started, done or cancelled.
-- A quoted cell may have line breaks. If two of its row's lines each have a good start and length, it's taken for a stray quote, which is a problem.
+- A quoted cell may have line breaks. If two of its row's lines each have a good start and length, or one of the header's does, it's taken for a stray quote, which is a problem.
 - The header decides whether commas, semicolons, tabs or bars separate the cells.
 - The board won't start if it can't open the appointment file, or if the abbreviations have a mistake.
 - Abbreviations are always used, even where the long form would fit, so that a word always feels the same.

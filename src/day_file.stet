@@ -35,9 +35,12 @@ pub fn Reading.unreadable(problem: Text) -> Reading { Reading { problem } }
 
 type Column = id | start | minutes | room | therapist | client | status
 
+const required_cells = 6  // all but the status
+
 type Mistake { message: Text }
 
 const separators: [csv.Separator; 4] = [',', ';', '\t', '|']
+const line_breaks = ascii_set("\r\n")
 const leniency = csv.Leniency { quotes: :allow_bare, trim_around_quotes: true, allow_lone_cr: true }
 
 pub fn parse(contents: [u8]) -> Reading {
@@ -136,6 +139,10 @@ fn Reading.read_rows(edit self, edit reader: csv.Reader, separator: csv.Separato
     }
   }
 
+  if count_rows_in_lines(reader.row, header, separator) > 0 {
+    fail Mistake { message: "line {reader.line}: a quote isn't closed" }
+  }
+
   var ids = Set<Text>(), written_ids = Set<Text>()
   while reader.next() {
     invariant every known in @appointments { ids.has(known.booking.id) }
@@ -143,7 +150,7 @@ fn Reading.read_rows(edit self, edit reader: csv.Reader, separator: csv.Separato
     row = Row { header, cells: reader.row.map(cell => plain.tidy(cell)) }
     if row.cells.all(cell => cell.is_empty()) { continue }
     if not written_ids.add(row.cell(:id)) { @repeated_ids.add(row.cell(:id)) }
-    if swallows_rows(reader.row, header, separator) {
+    if count_rows_in_lines(reader.row, header, separator) > 1 {
       @note("line {reader.line}: a quote isn't closed")
       continue
     }
@@ -161,25 +168,32 @@ fn Reading.read_rows(edit self, edit reader: csv.Reader, separator: csv.Separato
   }
 }
 
-// Two stray quotes make one cell of all the rows between them, which is still valid CSV.
-fn swallows_rows(cells: [Text], header: [Text], separator: csv.Separator) -> Bool {
-  line_breaks = ascii_set("\r\n")
-  if cells.all(cell => cell.find_in(line_breaks) is none) { return false }
-  rows = cells.join("{Char(separator)}").split_in(line_breaks).filter(line => {
-    row = Row { header, cells: line.split(separator).map(cell => plain.tidy(cell)) }
-    parse_time(row.cell(:start)) is not none and parse_length(row.cell(:minutes)) is not none
-  })
+// Two stray quotes make one cell of all the rows between them, which is still valid CSV. So if the
+// cells take several lines, this counts the lines that could each be a row.
+fn count_rows_in_lines(cells: [Text], header: [Text], separator: csv.Separator) -> Size {
+  if cells.all(cell => cell.find_in(line_breaks) is none) { return 0 }
 
-  rows.size > 1
+  between = "{Char(separator)}"
+  quoted_separators = cells.sum(cell => cell.count(between))
+  cells.join(between).split_in(line_breaks).list().count(line => {
+    row = Row { header, cells: line.split(separator).map(cell => plain.tidy(cell)) }
+
+    // A cell such as "Ode, Bo" is now two, which shifts the columns after it.
+    shift = (row.cells.size - required_cells).clamp(0, quoted_separators)
+    row.cells_from(:start, shift + 1).any(cell => parse_time(cell) is not none)
+      and row.cells_from(:minutes, shift + 1).any(cell => parse_length(cell) is not none)
+  })
 }
 
 type Row { header: [Text], cells: List<Text> }
 
 // A row may leave off empty cells at its end.
-fn Row.cell(self, column: Column) -> Str {
+fn Row.cells_from(self, column: Column, count: Size) -> [Text] {
   position = @header.find_where(name => name == column.name) else panic("the header was checked")
-  if position < @cells.size { @cells[position] } else { "" }
+  @cells[min(position, @cells.size)..].first_items(count)
 }
+
+fn Row.cell(self, column: Column) -> Str { @cells_from(column, 1).first() else "" }
 
 fn Row.required(self, column: Column) -> Text {
   if @cell(column).is_empty() { fail Mistake { message: "no {column.name}" } }

@@ -70,7 +70,19 @@ test "a cell with another row in it is a stray quote, even in a column that's ig
   }
 }
 
-test "so are two ditto marks after a name with a comma, and a quote in the header" {
+test "so is one that's only closed by the end of a quoted cell" {
+  names = "start,therapist,client,room,status,id,notes,minutes\n"
+  expect parse("{names}9:00,Ben,Bo,1,,2,\",30\n10:00,Ana,Lee,2,started,1,\"\"oil, warm\",60\n")
+    == Reading { problem: "line 2: a quote isn't closed" }
+}
+
+test "a note of several lines isn't taken for a row because of the columns after it" {
+  names = "{header.trim()},notes,phone,came,price\n"
+  expect parse("{names}1,10:00,60,2,Ana,Mrs Lee,done,\"oil\nneck, back\",555,9:55,80\n")
+    == only(:done)
+}
+
+test "two ditto marks after a name with a comma are stray quotes, and so is one in the header" {
   by_client = "id,client,start,minutes,room,therapist,status\n"
   expect parse("{by_client}2,\"Ode, Bo\",12:00,30,1,\",\n1,Lee,10:00,60,2,\",started\n")
     == Reading { problem: "line 2: a quote isn't closed" }
