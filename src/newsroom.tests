@@ -134,6 +134,13 @@ test "a mistyped row is reported until it's mended, and its timer keeps running"
   expect desk.told() == ["Overrun 1 min Room 2 Ana Mrs Lee"]
 }
 
+test "a second mistake is reported, though the first was read and left as it is" {
+  var desk = opened("9,oops\n{lee}", "10:00")
+  desk.read_all()
+  desk.save("9,oops\n{lee},arived")
+  expect desk.told() == ["File problem: line 2: bad start, line 3: bad status"]
+}
+
 test "a row that repeats a running session's id doesn't stop its timer" {
   var desk = opened("{lee},started", "10:30")
   other = each("1,9:00,30,1,Ben,Bo,done", "1,10:30,90,1,Ben,Bo,started", "{lee},")
