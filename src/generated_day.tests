@@ -180,7 +180,7 @@ type Day {
   is_held: Bool = false,
   // The overruns that nobody has read.
   owed: List<(Id, Visit)> = [],
-  had_problem: Bool = false,
+  mistakes: Size = 0,
   is_problem_owed: Bool = false,
 }
 
@@ -265,13 +265,15 @@ fn Day.take_in_rows(edit self) {
   }
 }
 
-// Rule 7: a problem is unread from when it appears until someone reads it, and goes once it's
+// Rule 7: each mistake is unread from when it appears until someone reads it, and goes once it's
 // mended.
 fn Day.expect_problem_told(edit self) {
-  @is_problem_owed = @has_problem() and (@is_problem_owed or not @had_problem)
-  @had_problem = @has_problem()
-  is_told = unread(@desk).any(news => words_of(news).starts_with("File problem:"))
-  expect if is_told { @has_problem() } else { not @is_problem_owed }
+  mistakes = if @mishap is none { @typos.size } else { 1 }
+  @is_problem_owed = mistakes > 0 and (@is_problem_owed or mistakes > @mistakes)
+  @mistakes = mistakes
+  told = unread(@desk).map(news => words_of(news)).filter(text => text.starts_with("File problem:"))
+  expect if told.is_empty() { not @is_problem_owed } else { @has_problem() }
+  if @mishap is none { expect told.all(text => text.count(" line ") == mistakes) }
 }
 
 // Lets the board look at the file and the clock.
