@@ -29,7 +29,8 @@
 - Deleting the row of an appointment that's done, missed or cancelled isn't news.
 - A change to the file counts once two looks, a quarter of a second apart, agree on it.
 - A disk that hasn't answered for about 6 seconds is a problem with the file. The timers and keys go on meanwhile.
-- While the file has a problem, the first one is a notice, reports begin with "Check file.", and appointments that can't be read keep their last good state. Of two rows with one id, the first counts. But a running session keeps its timer, unless that row has its exact booking and says started, done or cancelled.
+- One notice lists all the file's mistakes, and is unread again whenever that list changes.
+- While the file has a problem, reports begin with "Check file.", and appointments that can't be read keep their last good state. Of two rows with one id, the first counts. But a running session keeps its timer, unless that row has its exact booking and says started, done or cancelled.
 - A quoted cell may have line breaks. If two of its row's lines each have a good start and length, or one of the header's does, it's taken for a stray quote, which is a problem.
 - The header decides whether commas, semicolons, tabs or bars separate the cells.
 - The board won't start if it can't open the appointment file, or if the abbreviations have a mistake.

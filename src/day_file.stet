@@ -4,7 +4,7 @@ import csv
 import ./appointment { Appointment, Booking, Length, Status, parse_time }
 import ./plain
 
-// The rows that could be read, and what was wrong with the first one that couldn't.
+// The rows that could be read, and what was wrong with each one that couldn't.
 pub type Reading {
   pub readonly appointments: List<Appointment> = [],
   pub readonly problem: Text? = none,
@@ -125,7 +125,7 @@ pub fn Reading.applied_to(self, before: [Appointment]) -> List<Appointment> {
 }
 
 fn Reading.note(edit self, problem: Str) {
-  if @problem is none { @problem = problem }
+  if edit @problem is some(earlier) { earlier.add(", {problem}") } else { @problem = problem }
 }
 
 fn Reading.read_rows(edit self, edit reader: csv.Reader, separator: csv.Separator) {
