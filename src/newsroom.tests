@@ -118,6 +118,26 @@ test "unread changes merge with each other, and with an arrival" {
   expect desk.told() == ["Arrived Ben 11:00 Room 2 Mrs Lee was Ana at 10:00"]
 }
 
+test "an unread removal isn't lost when its id is used again" {
+  var desk = opened(lee, "9:00")
+  desk.save("")
+  desk.save("1,12:00,60,2,Ben,Bo")
+  expect desk.told() == ["Changed Ben 12:00 Room 2 Bo was Ana at 10:00 Mrs Lee"]
+}
+
+test "a change after one that was undone still says who had the appointment" {
+  var desk = opened(lee, "9:00")
+  for therapist in ["Ben", "Ana", "Cat"] { desk.save(lee.replace("Ana", therapist)) }
+  expect desk.told() == ["Changed Cat 10:00 Room 2 Mrs Lee was Ana"]
+}
+
+test "a finished session's unread change isn't passed on to the next use of its row" {
+  var desk = opened(lee, "9:00")
+  desk.save("1,10:00,60,3,Ana,Mrs Lee,done")
+  desk.save("1,12:00,60,1,Ben,Bo")
+  expect desk.told() == ["Booked Ben 12:00 Room 1 Bo"]
+}
+
 test "a new booking is news, and tidying the file isn't" {
   var desk = opened("{lee},started\n2,12:00,30,1,Ben,Bo", "10:30")
   desk.save("{lee},done\n2,12:00,30,1,Ben,Bo,cancelled")
