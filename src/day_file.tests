@@ -76,6 +76,11 @@ test "so is one that's only closed by the end of a quoted cell" {
     == Reading { problem: "line 2: a quote isn't closed" }
 }
 
+test "a later line that could be a row with a quoted comma is refused, even if it's only a cell" {
+  expect parse("{header}1,10:00,60,\"2\n\",\"x,0:00,6,,,\",Bo,").problem
+    == "line 2: a quote isn't closed"
+}
+
 test "a note of several lines isn't taken for a row because of the columns after it" {
   names = "{header.trim()},notes,phone,came,price\n"
   expect parse("{names}1,10:00,60,2,Ana,Mrs Lee,done,\"oil\nneck, back\",555,9:55,80\n")
@@ -139,8 +144,9 @@ test "no cell can bring a control character onto the line" (cell: Text) {
   quoted = "\"\x1b{cell.replace("\"", "\"\"")}\""
   reading = parse("{header}1,10:00,60,{quoted},{quoted},{quoted},")
 
-  // The cell may only be refused if a later line of it could be a row.
-  later_lines = cell.split_in(ascii_set("\r\n")).list()[1..]
+  // The cells may only be refused if a later line of them could be a row.
+  cells = cell.repeat(3)
+  later_lines = cells.split_in(ascii_set("\r\n")).list()[1..]
   is_refused = reading.problem == "line 2: a quote isn't closed"
     and later_lines.any(line => line.has(',') and line.has(':'))
   expect reading.appointments.size == if is_refused { 0 } else { 1 }
