@@ -1,3 +1,5 @@
+import random
+import ./appointment { Booking }
 import ./layout { joined }
 import ./samples { at, file_of }
 import ./wording
@@ -188,4 +190,45 @@ test "midnight doesn't announce yesterday's bookings again" {
   var desk = opened(lee, "23:59")
   desk.wait_until("0:00")
   expect desk.told().is_empty()
+}
+
+// One row is rewritten and deleted, and its news is sometimes read. In the end it overruns.
+test "a notice says what its appointment was when its news was last read" (seed: u64) {
+  var rng = random.new(seed), desk = opened("", "9:00")
+
+  // The booking that the therapists have in mind, and the one that's in the file or last was.
+  var believed: Booking? = none, latest: Booking? = none, is_done = false
+  for step in 0..=30 {
+    is_last = step == 30
+    if not is_last and rng.below(5) == 0 {
+      desk.read_all()
+      believed = if desk.appointments.is_empty() { none } else { latest }
+      continue
+    }
+
+    if not is_last and rng.below(4) == 0 {
+      desk.save("")
+      if desk.inbox.unread.is_empty() { believed = none }
+    } else {
+      therapist = ["Ana", "Ben", "Cat"][rng.below(3)]
+      statuses = ["", "arrived", "started", "done", "cancelled"]
+      status = if is_last { "started 7:00" } else { statuses[rng.below(5)] }
+      desk.save("1,10:00,60,2,{therapist},Mrs Lee,{status}")
+
+      // A finished session's row can be used again, but that's another appointment.
+      booking = desk.appointments[0].booking
+      if believed is none or (is_done and latest != booking) { believed = booking }
+      (latest, is_done) = (booking, status == "done")
+    }
+
+    if believed != latest and believed is not none {
+      [:update(told)] = desk.inbox.ranked() else panic("a change should have one notice")
+      expect told.was == believed
+    }
+
+    // A change that was undone may be told too, but "was" never repeats what's so now.
+    for news in desk.inbox.ranked() {
+      expect news is :update(told) and told.booking == latest and told.was != latest
+    }
+  }
 }
