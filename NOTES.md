@@ -24,7 +24,7 @@
 - An overrun that was read comes back at each fifth minute until the session is done.
 - A refused key rings the bell. So does a hold, every 30 seconds, while it keeps an unread overrun off the line.
 - Among notices of one rank, the appointment that has had unread news longest comes first.
-- Unread changes to one appointment merge, and "was" gives the values from before the first. A change that's undone is still told.
+- Unread changes to one appointment merge, and "was" gives the values from before the first. That holds even if its row was deleted in between, or it has become an overrun. A change that's undone is still told. Rewriting the row of a session that's done makes a new appointment, with no "was".
 - At the start, bookings, running sessions and finished ones aren't announced.
 - Deleting the row of an appointment that's done, missed or cancelled isn't news.
 - A change to the file counts once two looks, a quarter of a second apart, agree on it.

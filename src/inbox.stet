@@ -41,7 +41,8 @@ pub fn Inbox.new() -> Inbox { Inbox {} }
 // Adds a notice, in place of the one that it overtakes.
 pub fn Inbox.post(edit self, news: Notice) {
   claim @unread.get(news.topic()) is some(kept) and match (kept, news) {
-    (:update(told), :update(update)) => told == Update { ..update, was: told.was }
+    (:update(told), :update(update)) => told
+      == Update { ..update, was: told.was, is_undone: told.is_undone }
     else => kept == news
   }
 
@@ -50,16 +51,9 @@ pub fn Inbox.post(edit self, news: Notice) {
 
   topic = news.topic()
   @unread[topic] = match (@unread.get(topic), news) {
-    (some(:update(earlier)), :update(later)) => :update(merged(earlier, later))
+    (some(:update(earlier)), :update(later)) => :update(later.merged_with(earlier))
     else => news
   }
-}
-
-// The reader has missed the earlier update, so the later one tells of both changes. If they undo
-// each other, it tells of the second, since someone may have read the first without marking it.
-fn merged(earlier: Update, later: Update) -> Update {
-  if earlier.was is some(first) and first != later.booking { return Update { ..later, was: first } }
-  later
 }
 
 // Says that a topic has nothing to report any more. Its notice goes, unless it's an overrun, which

@@ -37,7 +37,9 @@ test "two changes merge into one" {
 }
 
 test "a change that's undone is still told" {
-  expect inbox_of([moved("1", "2"), moved("2", "1")]).ranked() == [moved("2", "1")]
+  :update(back) = moved("2", "1") else panic("it's an update")
+  expect inbox_of([moved("1", "2"), moved("2", "1")]).ranked()
+    == [Notice.update(Update { ..back, is_undone: true })]
 }
 
 test "closing a topic drops any notice but an overrun" {

@@ -234,16 +234,20 @@ fn report(edit box: Inbox, before: Update?, update: Update) {
   claim changes_only_news_of(update.booking.id, old box, box)
   claim keeps_overruns(old box, box)
 
-  if before is some(last) and last.topic() != update.topic() { box.close(last.topic()) }
+  was = if before is some(last) and is_rebooking(last, update) { last.booking } else { none }
+  var told = Update { ..update, was }
 
   // An overrun overtakes the appointment's other news, even from before its row was last deleted.
-  if update.stage is :overrun(_) { box.close(:appointment(update.booking.id)) }
+  other_news = Topic.appointment(update.booking.id)
+  if update.stage is :overrun(_) and box.unread.get(other_news) is some(:update(earlier)) {
+    told = told.merged_with(earlier)
+    box.close(other_news)
+  }
+
+  if before is some(last) and last.topic() != update.topic() { box.close(last.topic()) }
 
   // An unread notice is brought up to date even by a change that isn't news.
-  if is_news(before, update) or box.unread.has(update.topic()) {
-    was = if before is some(last) and is_rebooking(last, update) { last.booking } else { none }
-    box.post(:update(Update { ..update, was }))
-  }
+  if is_news(before, update) or box.unread.has(update.topic()) { box.post(:update(told)) }
 }
 
 fn is_news(before: Update?, update: Update) -> Bool {

@@ -24,8 +24,9 @@ pub type Stage =
 pub data Update {
   stage: Stage,
   booking: Booking,
-  began: Minute? = none,  // when the session really started, if it has a timer
-  was: Booking? = none,   // the booking before a change that nobody has read yet
+  began: Minute? = none,    // when the session really started, if it has a timer
+  was: Booking? = none,     // the booking before a change that nobody has read yet
+  is_undone: Bool = false,  // the unread changes have undone each other, and `was` is from the last
 }
 
 pub type Notice = update(Update) | trouble(problem: Text)
@@ -37,6 +38,26 @@ pub type Topic = file | appointment(id: Text) | overrun(Booking, began: Minute?)
 pub fn Update.of(current: Appointment, now: Minute) -> Update {
   began = if current.status is :started(at) { at } else { none }
   Update { stage: stage_of(current, now), booking: current.booking, began }
+}
+
+// The booking as it was before all of its unread changes.
+pub fn Update.origin(self) -> Booking {
+  if @was is some(first) and not @is_undone { first } else { @booking }
+}
+
+// The reader has missed the earlier update, so this one tells of both changes. If they undo each
+// other, it tells of the last, since someone may have read the first without marking it.
+pub fn Update.merged_with(self, earlier: Update) -> Update {
+  claim result == Update { ..self, was: result.was, is_undone: result.is_undone }
+  claim earlier.stage is :done or result.origin() == earlier.origin()
+
+  if earlier.stage is :done and earlier.booking != @booking { return self }
+  if earlier.origin() != @booking {
+    return Update { ..self, was: earlier.origin(), is_undone: false }
+  }
+
+  was = if earlier.booking != @booking { earlier.booking } else { @was else earlier.was }
+  Update { ..self, was, is_undone: was is not none }
 }
 
 pub fn Update.topic(self) -> Topic {
