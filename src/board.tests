@@ -52,6 +52,11 @@ test "abbreviations bring a notice onto one short line" {
   expect desk.text() == "arr A 10:00 r 2 ML"
 }
 
+test "the end of a short display doesn't turn Suite 101 into Suite 1" {
+  var desk = open("1,10:00,60,Suite 101,Ana,Lee,started", "10:20", 12)
+  expect desk.read_pages() == ["Room >", "Suite 101: >", "40 min"]
+}
+
 const busy = "{lee},started\n2,11:00,30,1,Ben,Bo,arrived\n3,10:50,30,3,Cat,Cy,"
 
 test "stepping goes round the unread notices by rank, and leaves them unread" {
