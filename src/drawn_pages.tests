@@ -93,13 +93,18 @@ fn expect_nothing_split(pages: [Text], whole: Str, shorthands: [Shorthand], widt
   expect letters_of(contents.join("")) == letters_of(expected)
   expect numbers_in(contents.join(" ")) == numbers_in(expected)
 
-  rooms = Room.all.map(room => shortened("Room {room.text}", shorthands))
+  // A room number has the word before it, wherever the two fit with the punctuation and the mark.
+  rooms = Room.all.map(room => shortened(room.text, shorthands))
   for room in rooms {
-    expect contents.sum(page => count_room(room, page)) == count_room(room, expected)
+    titled = shortened("Room {room}", shorthands)
+    kept = if tui.display_width("{titled}: >") <= width { titled } else { room }
+    expect contents.sum(page => count_room(kept, page)) == count_room(kept, expected)
   }
 
   for number, page in pages {
     expect page.ends_with(" >") == (number + 1 < pages.size)
+
+    // Only a number that's too wide by itself may run past the display.
     if tui.display_width(page) > width {
       alone = page.trim_suffix(" >").trim_chars(ascii_set(":,"))
       expect rooms.has(alone) or numbers_in(alone) == [alone]
