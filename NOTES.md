@@ -7,6 +7,7 @@
 - **Is an overrunning row that's been rewritten a correction, or another session?** The board can't tell, and "never dropped" comes first. If the booking or the real start time changes at all, the unread overrun stays as "Overran", beside any new one. So mending a name during an overrun leaves two notices to read.
 - **Should unread overruns outlive the program?** The board writes no files. It prints them as it exits, and finds those that are still running when it starts again. One that had ended is lost if the board is killed or its terminal is closed.
 - **Do cells need line breaks?** They're allowed, for notes from a spreadsheet. But two stray quotes look the same, so a note with a line such as `Mon,10:00,60,oil` is reported as a problem, and its row doesn't count until that's reworded. The alternative is to refuse every line break in a cell, which needs no guess.
+- **Is any room number wider than a display?** One that doesn't fit even by itself runs past the last cell, with the `>` after it, so the reader has to pan. So does a word such as `(leaves-by-11:30)`. The alternative is to refuse such a row as a problem, which would stop its timer from starting.
 
 ## Rules that must always hold
 1. While I hold the line, it doesn't change.
@@ -36,7 +37,7 @@
 - The board won't start if it can't open the appointment file, or if the abbreviations have a mistake.
 - Abbreviations are always used, even where the long form would fit, so that a word always feels the same.
 - The count of other notices is left out if the last page has no room for it.
-- A word that's too long for a page is hyphenated. A room number or a word with a digit, of any script, never is, and gets a page of its own even if that's wider than the display.
+- A word that's too long for a page is hyphenated. A room number or a word with a digit, of any script, never is, and gets a page of its own even if that's wider than the display. The word "Room", or its abbreviation, stays with its number unless the two are too wide for a page.
 - In a terminal that's narrower than `--width`, pages fit the terminal, down to 12 columns. Text that's still too wide, as when a held line's terminal shrinks, continues on the next row. It breaks at a space, even one in a room number, unless a single word is wider than the terminal.
 - A next hour has the therapist's running sessions, late clients, and appointments that start within 60 minutes.
 - Times are today's, by the wall clock. A running session whose start is more than 12 hours ahead is taken to have begun yesterday.

@@ -249,7 +249,7 @@ fn notice_pages(
 ) -> List<Text> {
   // The room number, as the abbreviations leave it, is on one page.
   claim if news is :update(update) and layout.is_number(update.booking.room) {
-    layout.is_on_one_line(abbreviations.shorten(wording.room(update.booking)).text, result)
+    layout.is_kept_whole(abbreviations.shorten(wording.room(update.booking)), result)
   }
 
   var pages = fit(wording.describe(news), abbreviations, width)
@@ -259,9 +259,7 @@ fn notice_pages(
 
 fn fit(message: [Phrase], abbreviations: Abbreviations, width: Width) -> List<Text> {
   claim every part in message {
-    if part.is_whole {
-      layout.is_on_one_line(abbreviations.shorten(part).text, result)
-    }
+    if part.is_whole { layout.is_kept_whole(abbreviations.shorten(part), result) }
   }
 
   layout.lay_out(message.map(part => abbreviations.shorten(part)), width)

@@ -9,10 +9,13 @@ pub const min_width = 12
 pub type Width = Int where it >= min_width
 
 // Words that belong together, such as a name or "5 min left". They share a page if they fit on one.
-// If the phrase `is_whole`, as a room number is, they share a page even if they don't fit.
+// A phrase that `is_whole` is a title and a number, such as "Room Suite 101". The number's words
+// share a page even if they don't fit.
 pub data Phrase { text: Text, is_whole: Bool = false }
 
 pub fn phrase(text: Str) -> Phrase { Phrase { text } }
+
+pub spec fn Phrase.without_title(self) -> Str { @text.cut(' ').1 else @text }
 
 pub fn joined(message: [Phrase]) -> Text { message.map(part => copy part.text).join(" ") }
 
@@ -35,6 +38,11 @@ pub spec fn is_on_one_line(text: [u8], lines: [Text]) -> Bool {
   any line in lines { line.bytes.contains(text) }
 }
 
+// The number is on one line, with its title or without.
+pub spec fn is_kept_whole(part: Phrase, lines: [Text]) -> Bool {
+  is_on_one_line(part.text, lines) or is_on_one_line(part.without_title(), lines)
+}
+
 proof fn join_has_each(pieces: [Text]) {
   claim every piece in pieces { pieces.join(" ").contains(piece) }
 }
@@ -42,12 +50,12 @@ proof fn join_has_each(pieces: [Text]) {
 // Returns the text of each page. All but the last end in a mark that says there's more.
 pub fn lay_out(message: [Phrase], width: Width) -> List<Text> {
   claim every part in message {
-    if part.is_whole { is_on_one_line(part.text, result) }
+    if part.is_whole { is_kept_whole(part, result) }
   }
 
   claim every part in message {
     every word in part.text.word_list() {
-      if is_number(word) {
+      if is_number(word) and not part.is_whole {
         is_on_one_line(word, result) or is_on_one_line(part.text, result)
       }
     }
@@ -81,13 +89,13 @@ pub fn add_if_room(edit pages: List<Text>, word: Str, width: Width) {
 fn paginate(message: [Phrase], width: Width) -> List<Page> {
   claim every part in message {
     if part.is_whole {
-      any page in result { page.has(part.text) }
+      any page in result { page.has(part.text) or page.has(part.without_title()) }
     }
   }
 
   claim every part in message {
     every word in part.text.word_list() {
-      if is_number(word) {
+      if is_number(word) and not part.is_whole {
         any page in result {
           any piece in page { piece == word or piece == part.text }
         }
@@ -106,14 +114,19 @@ fn paginate(message: [Phrase], width: Width) -> List<Page> {
 fn cells(pieces: [Text]) -> Size { tui.display_width(pieces.join(" ")) }
 
 fn split_phrase(part: Phrase, room: Size) -> List<Text> {
-  claim if part.is_whole { result == [part.text] }
+  claim if part.is_whole { result.has(part.text) or result.has(part.without_title()) }
   claim every word in part.text.word_list() {
-    if is_number(word) {
+    if is_number(word) and not part.is_whole {
       any piece in result { piece == word or piece == part.text }
     }
   }
 
-  if part.is_whole or tui.display_width(part.text) <= room { return [part.text] }
+  if tui.display_width(part.text) <= room { return [part.text] }
+  if part.is_whole {
+    (title, some(number)) = part.text.cut(' ') else return [part.text]
+    return split_word(title, room) + [number]
+  }
+
   part.text.words().list().flat_map(word => split_word(word, room))
 }
 

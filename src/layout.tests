@@ -24,8 +24,8 @@ test "a long phrase is divided between words, and a long word with a hyphen" {
 }
 
 test "a room number or a word with a time stays whole even if it's too wide" {
-  expect lay_out([whole("Room East 12 B"), phrase("Lee (leaves-at-11:30)")], 12)
-    == ["Room East 12 B >", "Lee >", "(leaves-at-11:30)"]
+  expect lay_out([whole("Room East Wing 12 B"), phrase("Lee (leaves-at-11:30)")], 12)
+    == ["Room >", "East Wing 12 B >", "Lee >", "(leaves-at-11:30)"]
 }
 
 test "accents take no cells, and wide characters take two" {

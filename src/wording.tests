@@ -31,8 +31,10 @@ test "a change gives the old value of just what changed" {
 }
 
 test "a room number of several words stays on one page, but a room's name may be divided" {
-  expect layout.lay_out([room(Booking { ..lee(), room: "East 12 B" })], 12) == ["Room East 12 B"]
-  expect layout.lay_out([room(Booking { ..lee(), room: "１２０４５" })], 12) == ["Room １２０４５"]
+  expect layout.lay_out([room(Booking { ..lee(), room: "East 12 B" })], 12)
+    == ["Room >", "East 12 B"]
+  expect layout.lay_out([room(Booking { ..lee(), room: "１２０４５" })], 12)
+    == ["Room >", "１２０４５"]
   expect layout.lay_out([room(Booking { ..lee(), room: "Lotus Garden" })], 12)
     == ["Room Lotus >", "Garden"]
 }
