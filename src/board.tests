@@ -57,6 +57,13 @@ test "the end of a short display doesn't turn Suite 101 into Suite 1" {
   expect desk.read_pages() == ["Room >", "Suite 101: >", "40 min"]
 }
 
+test "a timer's minutes aren't parted from their unit" {
+  var desk = open("{lee},started\n2,11:00,30,1,Ben,Bo,started", "11:12", 12)
+  expect desk.read_pages()[..2] == ["Overrun >", "12 min >"]
+  desk.press(:show_timers)
+  expect desk.read_pages()[..3] == ["Room 2: >", "12 min >", "over, >"]
+}
+
 const busy = "{lee},started\n2,11:00,30,1,Ben,Bo,arrived\n3,10:50,30,3,Cat,Cy,"
 
 test "stepping goes round the unread notices by rank, and leaves them unread" {
