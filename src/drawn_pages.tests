@@ -86,12 +86,24 @@ fn without_count(text: Str) -> Text { text.cut_text(" +").0 }
 
 fn count_room(room: Str, text: Str) -> Int { " {text.replace(":", "")} ".count(" {room} ") }
 
+// Each length of time, such as "12 min".
+fn durations_in(text: Str) -> List<Text> {
+  words = text.replace(",", "").words().map(word => "{word}")
+  var durations = List<Text>()
+  for at in 1..words.size {
+    if words[at] is "min" | "m" { durations.push("{words[at - 1]} {words[at]}") }
+  }
+
+  durations
+}
+
 // `whole` is the message as one unshortened line.
 fn expect_nothing_split(pages: [Text], whole: Str, shorthands: [Shorthand], width: Cells) {
   expected = without_count(shortened(whole, shorthands))
   contents = pages.map(page => without_count(page.trim_suffix(" >")))
   expect letters_of(contents.join("")) == letters_of(expected)
   expect numbers_in(contents.join(" ")) == numbers_in(expected)
+  expect contents.flat_map(page => durations_in(page)) == durations_in(expected)
 
   // A room number has the word before it, wherever the two fit with the punctuation and the mark.
   rooms = Room.all.map(room => shortened(room.text, shorthands))
