@@ -42,3 +42,4 @@
 - A next hour has the therapist's running sessions, late clients, and appointments that start within 60 minutes.
 - Times are today's, by the wall clock. A running session whose start is more than 12 hours ahead is taken to have begun yesterday.
 - A key with Alt does nothing, and nor does Escape when another key follows within 50 ms, since a terminal sends those alike.
+- A number of minutes stays on the same page as "min", or its abbreviation, if the two fit.

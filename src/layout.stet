@@ -97,7 +97,7 @@ fn paginate(message: [Phrase], width: Width) -> List<Page> {
     every word in part.text.word_list() {
       if is_number(word) and not part.is_whole {
         any page in result {
-          any piece in page { piece == word or piece == part.text }
+          any piece in page { piece.contains(word) or piece == part.text }
         }
       }
     }
@@ -117,7 +117,7 @@ fn split_phrase(part: Phrase, room: Size) -> List<Text> {
   claim if part.is_whole { result.has(part.text) or result.has(part.without_title()) }
   claim every word in part.text.word_list() {
     if is_number(word) and not part.is_whole {
-      any piece in result { piece == word or piece == part.text }
+      any piece in result { piece.contains(word) or piece == part.text }
     }
   }
 
@@ -127,7 +127,27 @@ fn split_phrase(part: Phrase, room: Size) -> List<Text> {
     return split_word(title, room) + [number]
   }
 
-  part.text.words().list().flat_map(word => split_word(word, room))
+  join_units(part.text.words().list().flat_map(word => split_word(word, room)), room)
+}
+
+// Makes one piece of a count and the word after it, such as "12 min", if they fit on a page.
+fn join_units(words: [Text], room: Size) -> List<Text> {
+  claim every word in words {
+    any piece in result { piece.contains(word) }
+  }
+
+  var pieces = List<Text>()
+  for word in words {
+    if edit pieces.last() is some(last)
+        and last.to_int() is not none
+        and tui.display_width("{last} {word}") <= room {
+      last.add(" {word}")
+    } else {
+      pieces.push(word)
+    }
+  }
+
+  pieces
 }
 
 fn split_word(word: Str, room: Size) -> List<Text> {
