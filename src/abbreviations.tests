@@ -14,6 +14,7 @@ test "the longest match wins, and a short form isn't shortened again" {
 
 test "punctuation after a word is kept" {
   expect shortened("Ana Silva = AS\nmin = m", "Ana Silva: 5 min,") == "AS: 5 m,"
+  expect shortened("Check file = CF", "Check file.") == "CF."
 }
 
 test "comments, blank lines and a byte-order mark are skipped" {
