@@ -181,3 +181,23 @@ test "asking again goes round the therapists who share an initial" {
   desk.wait(15s)
   expect desk.text() == "Arrived Ana 10:00 Room 2 Mrs Lee"
 }
+
+// The words of the notices, reports and help on a busy day with a bad row, without punctuation.
+fn words_written(short_forms: Str) -> Set<Text> {
+  var desk = open("{busy}\n4,oops", "11:02", 200, short_forms), words = Set<Text>()
+  commands = [Command.show_timers, :show_help]
+    + List.filled(4, Command.step(:forward))
+    + List.filled(3, Command.show_next_hour(none))
+  for command in commands {
+    desk.press(command)
+    for word in desk.text().split_in(ascii_set_where(byte => not byte.is_letter())) {
+      if not word.is_empty() { words.add(word) }
+    }
+  }
+
+  words
+}
+
+test "every word that the board writes can be abbreviated" {
+  for word in words_written("") { expect not words_written("{word} = #").has(word) }
+}
