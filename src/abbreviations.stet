@@ -66,9 +66,9 @@ fn Abbreviations.longest_match(self, words: [Str]) -> (Text, Size)? {
   none
 }
 
-// A comma or a colon after the words doesn't hide them.
+// A comma, a colon or a full stop after the words doesn't hide them.
 fn Abbreviations.short_form(self, long: Str) -> Text? {
   if @short_forms.get(unicode.name_key(long)) is some(short) { return short }
-  (bare, punctuation) = unicode.split_suffix_where(long, char => char is ',' | ':')
+  (bare, punctuation) = unicode.split_suffix_where(long, char => char is ',' | ':' | '.')
   "{try @short_forms.get(unicode.name_key(bare))}{punctuation}"
 }
