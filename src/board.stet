@@ -93,6 +93,13 @@ pub fn Board.follow(edit self, reading: Reading?, time_of_day: Minute, now: Dura
   claim if not old @line.is_held and now >= old @line.still_until { @shows_most_urgent() }
   claim @gives_time_to_read(old self, now)
 
+  // The clock and the file are followed even while the line can't change.
+  claim @newsroom.now == time_of_day
+  claim if reading is some(changed) {
+    @newsroom.problem == changed.problem
+      and if changed.problem is none { @newsroom.appointments == changed.appointments }
+  }
+
   @newsroom.follow(reading, time_of_day)
   if not @line.is_free(now) { return }
 
