@@ -106,9 +106,6 @@ fn load(contents: [u8], options: Options, clock: BoardClock) -> State {
 }
 
 fn follow(edit state: State, cells: Width, clock: BoardClock) {
-  // No key or timer is handled while the view waits, and a disk may never answer.
-  claim never uses files
-
   if ui.every("tick", tick_interval) {
     state.board.set_width(line_width(cells))
     state.board.follow(Changes.collect(), clock.time_of_day(), state.elapsed())
@@ -116,6 +113,9 @@ fn follow(edit state: State, cells: Width, clock: BoardClock) {
 }
 
 fn show_board(edit state: State, cells: Width, clock: BoardClock) -> ui.Ending {
+  // No key or timer is handled while the view waits, and a disk may never answer.
+  claim never uses files
+
   // Without `uses_alt`, Alt and a letter would arrive as Escape, which lets go of a hold.
   settings = ui.Options { uses_mouse: false, uses_alt: true }
   ui.run(edit state, settings, (edit draft, edit provider) => with ui.View = edit provider {

@@ -33,8 +33,6 @@ table fixed_command(key: tui.Key) -> Command? {
 
 // This runs again after every key or timer, so change the state only inside a handler.
 pub fn show(edit desk: Board, now: Duration) {
-  claim never uses files
-
   if ui.is_pressed(:char('q')) { ui.quit() }
   ui.on_event(event => {
     :key(key, :plain) = event else return false
