@@ -8,6 +8,8 @@
 - **Should unread overruns outlive the program?** The board writes no files. It prints them as it exits, and finds those that are still running when it starts again. One that had ended is lost if the board is killed or its terminal is closed.
 - **Do cells need line breaks?** They're allowed, for notes from a spreadsheet. But two stray quotes look the same, so a note with a line such as `Mon,10:00,60,oil` is reported as a problem, and its row doesn't count until that's reworded. The alternative is to refuse every line break in a cell, which needs no guess.
 - **Is any room number wider than a display?** One that doesn't fit even by itself runs past the last cell, with the `>` after it, so the reader has to pan. So does a word such as `(leaves-by-11:30)`. The alternative is to refuse such a row as a problem, which would stop its timer from starting.
+- **Should a new booking in the past be announced?** A new row that's already missed, done or cancelled isn't news, so that the desk can fill in the morning. But `2:00` typed for 14:00 is then never told, and isn't in the therapist's next hour. The alternative is a "Missed" notice for each such row.
+- **Is the board left on overnight?** The file has no dates. At midnight, a morning session that nobody marked done seems to lie ahead: its unread overrun stays as "Overran", and its timer counts down again. The alternative is a date in the file.
 
 ## Rules that must always hold
 1. While I hold the line, it doesn't change.
