@@ -149,6 +149,21 @@ test "marking what was held doesn't dismiss a change that was made and undone me
   expect desk.press(:mark_read) and desk.text() == "Arrived Ana 10:00 Room 2 Mrs Lee was Room 3"
 }
 
+test "marking an overrun's old wording leaves its correction unread" {
+  var desk = open("{lee},started", "11:07", 80)
+  (row, corrected) = each(
+    ("1,10:00,60,3,Ana,Mrs Lee,started", "Overrun 7 min Room 3 Ana Mrs Lee was Room 2"),
+    ("{lee},started 10:01", "Overrun 6 min Room 2 Ana Mrs Lee"),
+  )
+  desk.press(:hold)
+  desk.save(row)
+  desk.wait(10s)
+  desk.press(:release)
+  expect desk.text() == "Overrun 7 min Room 2 Ana Mrs Lee"
+  expect desk.press(:mark_read) and desk.text() == corrected
+  expect desk.board.newsroom.inbox.unread.size == 1
+}
+
 test "the notice that's marked is the one on the line, even if the last one read the same" {
   var desk = open("{lee},arrived", "10:00", 32)
   desk.save("2,10:00,60,2,Ana,Mrs Lee,arrived")

@@ -237,6 +237,20 @@ test "an unread overrun is printed however the board is stopped" with scenarios 
   })
 }
 
+test "an overrun that was corrected is printed once" with scenarios {
+  scenarios.run(main, autostart: false, () => {
+    save("1,10:00,60,2,Ana,Mrs Le,started")
+    app = start("--clock 11:07 --width 80")
+    expect_line(app, "Overrun 7 min Room 2 Ana Mrs Le")
+    save("{lee},started")
+    wait(2s)
+    save("{lee},started 10:03")
+    expect_line(app, "Overrun 4 min Room 2 Ana Mrs Lee was Mrs Le", 6s)
+    quit(app)
+    expect screen(app) == "Unread: Overrun 4 min Room 2 Ana Mrs Lee was Mrs Le"
+  })
+}
+
 test "the bell rings while a hold keeps an overrun off the line" with scenarios {
   scenarios.run(main, autostart: false, () => {
     save("{lee},started")

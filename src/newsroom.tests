@@ -83,6 +83,39 @@ test "nor does it when the row is rewritten without being marked done" {
     == ["Overrun 7 min Room 3 Ben Mrs Lee was Ana Room 2", "Overran 7 min Room 2 Ana Mrs Lee"]
 }
 
+test "correcting an overrun leaves one notice, and one in the past tense if that ends it" {
+  var desk = opened("1,10:00,60,2,Ana,Mrs Le,started", "11:07")
+  desk.save("{lee},started")
+  desk.save("{lee},started 10:03")
+  expect desk.told() == ["Overrun 4 min Room 2 Ana Mrs Lee was Mrs Le"]
+  desk.save("1,10:00,90,2,Ana,Mrs Lee,started 10:03")
+  expect desk.told() == [
+    "Overran 4 min Room 2 Ana Mrs Lee was Mrs Le",
+    "Started Room 2 Ana Mrs Lee ends 11:33 90 min was 60 min",
+  ]
+}
+
+const bo = "2,10:00,60,1,Ben,Bo"
+
+test "a corrected overrun keeps its place, and its changes merge" {
+  var desk = opened("{lee},started\n{bo},started", "11:07")
+  desk.save("1,10:00,60,3,Ana,Mrs Lee,started\n{bo},started")
+  desk.save("1,10:00,60,3,Carla,Mrs Lee,started\n{bo},started")
+  expect desk.told()
+    == ["Overrun 7 min Room 3 Carla Mrs Lee was Ana Room 2", "Overrun 7 min Room 1 Ben Bo"]
+}
+
+test "an overrun that was read is unread again once it's corrected" {
+  var desk = opened("{lee},started", "11:07")
+  desk.read_all()
+  (row, corrected) = each(
+    ("1,10:00,60,3,Ana,Mrs Lee,started", "Overrun 7 min Room 3 Ana Mrs Lee was Room 2"),
+    ("{lee},started 10:01", "Overrun 6 min Room 2 Ana Mrs Lee"),
+  )
+  desk.save(row)
+  expect desk.told() == [corrected]
+}
+
 test "a session that was marked done by mistake goes on with the overrun that it had" {
   var desk = opened("{lee},started", "11:07")
   desk.save("{lee},done")
