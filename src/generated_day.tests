@@ -57,9 +57,12 @@ type Visit {
 // `id_taken` puts another row above, with the same id.
 type Typo = bad_start | bad_status | cut_short | id_taken(Visit)
 type Mishap = missing | emptied | bad_header | stray_quotes
+type Detail = start | length | room | therapist | client | real_start
 
+// `correct` copies one detail from the visit into the row.
 type Step =
   | write(Id, Visit)
+  | correct(Id, Detail, Visit)
   | mark(Id, Entry)
   | delete(Id)
   | mistype(Id, Typo)
@@ -81,6 +84,19 @@ fn Visit.began(self) -> Int {
 }
 
 fn Visit.minutes_left(self, now: Int) -> Int { @began() + @minutes() - now }
+
+fn Visit.is_overrunning(self, now: Int) -> Bool { @is_running() and @minutes_left(now) < 0 }
+
+fn Visit.correct(edit self, detail: Detail, right: Visit) {
+  match detail {
+    :start => @start = right.start
+    :length => @is_long = right.is_long
+    :room => @room = right.room
+    :therapist => @therapist = right.therapist
+    :client => @client = right.client
+    :real_start => @entry = if right.entry is :started_late { :started_late } else { :started }
+  }
+}
 
 fn Visit.row(self, id: Id) -> Text {
   "{id},{@start.text},{@minutes()},{@room.text},{@therapist.text},{@client.text},{@entry.text}\n"
@@ -178,7 +194,7 @@ type Day {
   known: Map<Id, Visit> = Map(),
   now: Int = 0,
   is_held: Bool = false,
-  // The overruns that nobody has read.
+  // The overruns that nobody has read, in the order that they came.
   owed: List<(Id, Visit)> = [],
   mistakes: Size = 0,
   is_problem_owed: Bool = false,
@@ -187,6 +203,7 @@ type Day {
 fn Day.act(edit self, step: Step) {
   match step {
     :write(id, visit) => @rows[id] = visit
+    :correct(id, detail, right) => if @rows.has(id) { @rows[id].correct(detail, right) }
     :mark(id, entry) => if edit @rows.get(id) is some(visit) { visit.entry = entry }
     :delete(id) => {
       @rows.swap_remove(id)
@@ -288,11 +305,18 @@ fn Day.look(edit self) {
   expect @desk.board.newsroom.appointments.size == @known.size
   @expect_problem_told()
   for id in 0..3 { @expect_news(id, before.get(id), then) }
-  for (id, visit) in @owed {
-    expect unread(@desk).any(news => is_overrun_of(news, id, visit))
-  }
-
+  @expect_overruns()
   if was_free { @expect_most_urgent() }
+}
+
+// Rule 2: the unread overruns are just those that are owed, in order, with any that have ended
+// last.
+fn Day.expect_overruns(self) {
+  told = unread(@desk).filter(news => words_of(news).starts_with("Over"))
+  expect told.size == @owed.size
+  for place, (id, visit) in @owed.sorted_by(((row, session)) => @known.get(row) != session) {
+    expect is_overrun_of(told[place], id, visit)
+  }
 }
 
 // Rule 4: a row has at most one notice besides its past overruns. That's true now, and is there if
@@ -316,13 +340,26 @@ fn Day.expect_news(edit self, id: Id, before: Visit?, then: Int) {
   }
 
   if is_news { expect told.size == 1 }
-  if visit.is_running() and visit.minutes_left(@now) < 0 {
-    is_same_session = before is some(last) and last == visit
+  if visit.is_overrunning(@now) {
+    if before is some(last) and last != visit { @follow_correction(id, last, then) }
     if is_news
-        or not is_same_session
+        or before != visit
         or -visit.minutes_left(@now) / 5 != -visit.minutes_left(then) / 5 {
       @owed.push_unique((id, visit))
     }
+  }
+}
+
+// A row has been rewritten, and is overrunning. Unless it has both another client and another
+// booked start, that takes the place of the overrun that it had.
+fn Day.follow_correction(edit self, id: Id, last: Visit, then: Int) {
+  visit = @known[id]
+  is_reused = visit.client != last.client and visit.start != last.start
+  if is_reused or not last.is_overrunning(then) or not @owed.has((id, last)) { return }
+
+  @owed.retain(overrun => overrun != (id, visit))
+  for edit overrun in @owed {
+    if overrun == (id, last) { overrun = (id, visit) }
   }
 }
 
@@ -364,11 +401,8 @@ test "on any day, holds hold, no notice is stale and no overrun goes unread" (
   play(steps.first_items(100), width)
 }
 
-// Generated lists tend to be short, and it takes many steps to reach an overrun and then disturb
-// it.
-fn random_step(edit rng: random.Rng) -> Step {
-  id = rng.below(3)
-  visit = Visit {
+fn random_visit(edit rng: random.Rng) -> Visit {
+  Visit {
     start: Start.all[rng.below(3)],
     is_long: rng.below(2) == 0,
     room: Room.all[rng.below(2)],
@@ -376,7 +410,13 @@ fn random_step(edit rng: random.Rng) -> Step {
     client: Client.all[rng.below(2)],
     entry: Entry.all[rng.below(6)],
   }
+}
 
+// Generated lists tend to be short, and it takes many steps to reach an overrun and then disturb
+// it.
+fn random_step(edit rng: random.Rng) -> Step {
+  id = rng.below(3)
+  visit = random_visit(edit rng)
   match rng.below(20) {
     0..=2 => :write(id, visit)
     3..=5 => :mark(id, visit.entry)
@@ -404,4 +444,17 @@ test "and so on a long day" (seed: u64) {
   var rng = random.new(seed), steps = List<Step>()
   for _ in 0..150 { steps.push(random_step(edit rng)) }
   play(steps, 40)
+}
+
+test "and on a day when sessions overrun while the desk keeps correcting them" (seed: u64) {
+  var rng = random.new(seed), steps: List<Step> = [:wait(240)]
+  for _ in 0..50 {
+    id = rng.below(3)
+    visit = Visit { ..random_visit(edit rng), entry: [Entry.started, :started_late][rng.below(2)] }
+    detail = Detail.all[rng.below(6)]
+    steps.push(if rng.below(4) == 0 { :write(id, visit) } else { :correct(id, detail, visit) })
+    steps.push(random_step(edit rng))
+  }
+
+  play(steps, 80)
 }

@@ -49,6 +49,16 @@ spec fn tells_of(row: Appointment, now: Minute, box: Inbox) -> Bool {
     and told.stage == stage_of(row, now)
 }
 
+// The notice told of a running overrun, and the row is that same session, still overrunning. It may
+// have been corrected, but not in both its client and its booked start.
+spec fn goes_on_in(news: Notice, row: Appointment, now: Minute) -> Bool {
+  news is :update(told)
+    and told.stage is :overrun(_)
+    and stage_of(row, now) is :overrun(_)
+    and told.booking.id == row.booking.id
+    and not (told.booking.client != row.booking.client and told.booking.start != row.booking.start)
+}
+
 // At the start, only what someone has to act on is news.
 pub fn Newsroom.new(reading: Reading, now: Minute) -> Newsroom {
   claim result.appointments == reading.appointments and result.now == now
@@ -111,6 +121,16 @@ pub fn Newsroom.follow(edit self, reading: Reading?, now: Minute) {
         or ((old @appointments).has(row)
           and stage_of(row, old @now) is :overrun(earlier)
           and earlier / 5 == minutes / 5)
+    }
+  }
+
+  // An unread overrun that goes on has one notice, which is up to date, and leaves no other behind.
+  claim every topic, news in old @inbox.unread {
+    every row in @appointments {
+      if goes_on_in(news, row, now) {
+        tells_of(row, now, @inbox)
+          and (topic == Update.of(row, now).topic() or not @inbox.unread.has(topic))
+      }
     }
   }
 

@@ -265,3 +265,25 @@ test "a notice says what its appointment was when its news was last read" (seed:
     }
   }
 }
+
+test "so does the one notice of an overrun that's corrected again and again" (seed: u64) {
+  var rng = random.new(seed), desk = opened("{lee},started", "12:00")
+  var believed = desk.appointments[0].booking
+  for _ in 0..30 {
+    room = 2 + rng.below(2)
+    client = ["Mrs Lee", "Mrs Le", "Bo"][rng.below(3)]
+    row = "1,10:00,60,{room},Ana,{client},started 10:0{rng.below(2)}"
+    desk.follow(file_of(row), desk.now + rng.below(2))
+
+    latest = desk.appointments[0].booking
+    expect desk.told().size <= 1
+    if believed != latest {
+      expect desk.inbox.ranked() is [:update(told)] and told.was == believed
+    }
+
+    if rng.below(5) == 0 {
+      desk.read_all()
+      believed = latest
+    }
+  }
+}
