@@ -4,7 +4,6 @@
 - **What does the appointment file look like?** The spec doesn't say. It's taken to be a CSV file that the desk edits, with times of day and no dates. A session ends only when the desk marks it done, so one that nobody marks is reported as an overrun.
 - **May a key change a held line?** "Never" is taken at its word. While the line is held, only the keys that let go and quit do anything.
 - **When has a notice been read?** Only when someone says so with a key. The desk is shared, so a therapist can step past a colleague's notice and leave it unread. An overrun can only be marked on its last page, since on a short display the first may not say which room. That costs a key or two, and the alternative is to let `r` dismiss it unseen.
-- **Is an overrunning row that's been rewritten a correction, or another session?** The board can't tell, and "never dropped" comes first. If the booking or the real start time changes at all, the unread overrun stays as "Overran", beside any new one. So mending a name during an overrun leaves two notices to read.
 - **Should unread overruns outlive the program?** The board writes no files. It prints them as it exits, and finds those that are still running when it starts again. One that had ended is lost if the board is killed or its terminal is closed.
 - **Do cells need line breaks?** They're allowed, for notes from a spreadsheet. But two stray quotes look the same, so a note with a line such as `Mon,10:00,60,oil` is reported as a problem, and its row doesn't count until that's reworded. The alternative is to refuse every line break in a cell, which needs no guess.
 - **Is any room number wider than a display?** One that doesn't fit even by itself runs past the last cell, with the `>` after it, so the reader has to pan. So does a word such as `(leaves-by-11:30)`. The alternative is to refuse such a row as a problem, which would stop its timer from starting.
@@ -13,24 +12,26 @@
 
 ## Rules that must always hold
 1. While I hold the line, it doesn't change.
-2. An overrun stays among the unread notices until someone has had all of it on the line and marked it read.
+2. An overrun stays among the unread notices until someone has had all of it on the line and marked it read, or an unread overrun of the same session takes its place.
 3. I never get half a time or half a room number.
 4. I'm not left with old news: an outdated notice is replaced by its successor.
 5. When the board chooses what to show, it chooses the most urgent unread notice.
 6. Everything is plain text on one line. Nothing depends on color.
 7. A mistake in the appointment file is reported, and doesn't stop a running timer.
+8. Correcting a session that's still overrunning leaves me one up-to-date notice of that overrun.
 
 ## Other rules
 - The line stays still for 5 seconds after it changes by itself, 15 after a key asks for something, and 3 after a hold. Even an overrun waits. A report isn't updated during its pause, and then gives way to the news.
 - `r` is refused until the notice has been on the line for a second, and a refusal starts that second again. So a key that's held down, or was meant for the notice before, dismisses nothing.
 - `r` doesn't mark a successor that arrived after the notice on the line, unless only a timer's minutes differ and an overrun hasn't reached its next fifth minute.
 - An overrun that was read comes back at each fifth minute until the session is done.
+- An overrun that's corrected to exactly the booking and real start of an unread "Overran" replaces that too, and keeps its "was".
 - A refused key rings the bell. So does a hold, every 30 seconds, while it keeps an unread overrun off the line.
 - Among notices of one rank, the appointment that has had unread news longest comes first.
 - Unread changes to one appointment merge, and "was" gives the values from before the first. That holds even if its row was deleted in between, or it has become an overrun. A change that's undone is still told. Rewriting the row of a session that's done makes a new appointment, with no "was".
 - At the start, bookings, running sessions and finished ones aren't announced.
 - Deleting the row of an appointment that's done, missed or cancelled isn't news.
-- A change to the file counts once two looks, a quarter of a second apart, agree on it.
+- A change to the file counts once two looks, a quarter of a second apart, agree on it. Saves that come closer together than that, or while a row can't be read, count as one save of it.
 - A disk that hasn't answered for about 6 seconds is a problem with the file. The timers and keys go on meanwhile.
 - One notice lists all the file's mistakes, and is unread again whenever that list changes.
 - While the file has a problem, reports begin with "Check file.", and appointments that can't be read keep their last good state. Of two rows with one id, the first counts. But a running session keeps its timer, unless that row has its exact booking and says started, done or cancelled.

@@ -45,7 +45,7 @@ pub type Board {
   claim every method {
     if (old self).line.is_held { @line.text() == (old self).line.text() }
   }
-  claim every method except [obey, mark_read] {
+  claim every method except [follow, obey, mark_read] {
     keeps_overruns((old self).newsroom.inbox, @newsroom.inbox)
   }
 
@@ -89,7 +89,7 @@ pub fn Board.new(newsroom: Newsroom, abbreviations: Abbreviations, width: Width)
 pub fn Board.follow(edit self, reading: Reading?, time_of_day: Minute, now: Duration) {
   claim if old @line.is_held { @line.is_held and @line.text() == (old @line).text() }
   claim if now < old @line.still_until { @line.text() == (old @line).text() }
-  claim keeps_overruns(old @newsroom.inbox, @newsroom.inbox)
+  claim @newsroom.drops_no_overrun(old @newsroom.inbox)
   claim if not old @line.is_held and now >= old @line.still_until { @shows_most_urgent() }
   claim @gives_time_to_read(old self, now)
 

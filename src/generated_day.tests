@@ -304,7 +304,14 @@ fn Day.look(edit self) {
 
   expect @desk.board.newsroom.appointments.size == @known.size
   @expect_problem_told()
-  for id in 0..3 { @expect_news(id, before.get(id), then) }
+
+  // Overruns that begin at one look come in the order of their rows.
+  ids: List<Id> = [0, 1, 2]
+  in_file = @desk.board.newsroom.appointments.map(row => copy row.booking.id)
+  for id in ids.sorted_by(row => in_file.find("{row}") else in_file.size) {
+    @expect_news(id, before.get(id), then)
+  }
+
   @expect_overruns()
   if was_free { @expect_most_urgent() }
 }

@@ -4,18 +4,19 @@ import ./notice { Notice, Topic, Update }
 pub type Inbox { pub readonly unread: Map<Topic, Notice> = Map() }
   claim every topic, news in @unread { news.topic() == topic }
 
-// Each overrun is still unread, and is still about the same session: its room, therapist, client
-// and times are as they were. This compares them itself, so as not to rely on how topics are
-// chosen.
-pub spec fn keeps_overruns(before: Inbox, after: Inbox) -> Bool {
-  every topic, news in before.unread {
-    if news is :update(earlier) and earlier.stage is :overrun(_) | :overran(_) {
-      after.unread.get(topic) is some(:update(kept))
-        and kept.stage is :overrun(_) | :overran(_)
-        and kept.booking == earlier.booking
-        and kept.began == earlier.began
-    }
+// If the notice is an overrun, it's still unread, and its room, therapist, client and times are as
+// they were. This compares them itself, so as not to rely on how topics are chosen.
+pub spec fn keeps_overrun(topic: Topic, news: Notice, after: Inbox) -> Bool {
+  if news is :update(earlier) and earlier.stage is :overrun(_) | :overran(_) {
+    after.unread.get(topic) is some(:update(kept))
+      and kept.stage is :overrun(_) | :overran(_)
+      and kept.booking == earlier.booking
+      and kept.began == earlier.began
   }
+}
+
+pub spec fn keeps_overruns(before: Inbox, after: Inbox) -> Bool {
+  every topic, news in before.unread { keeps_overrun(topic, news, after) }
 }
 
 pub spec fn changes_only(topic: Topic, before: Inbox, after: Inbox) -> Bool {
@@ -54,6 +55,29 @@ pub fn Inbox.post(edit self, news: Notice) {
     (some(:update(earlier)), :update(later)) => :update(later.merged_with(earlier))
     else => news
   }
+}
+
+// Adds a corrected overrun. It takes the place in the order of the notice that its old topic had.
+pub fn Inbox.post_correction(edit self, outdated: Topic, update: Update) {
+  proved require outdated is :overrun(_, _) and outdated != update.topic()
+  claim @unread.get(update.topic()) is some(:update(told))
+    and told == Update { ..update, was: told.was, is_undone: told.is_undone }
+  claim not @unread.has(outdated)
+  claim every other: Topic {
+    other == outdated or other == update.topic() or @unread.get(other) == (old @unread).get(other)
+  }
+
+  some(:update(earlier)) = @unread.get(outdated) else return @post(:update(update))
+  topic = update.topic()
+  var merged = update.merged_with(earlier)
+  if @unread.get(topic) is some(:update(earliest)) {
+    merged = merged.merged_with(earliest)
+    @remove(topic)
+  }
+
+  // The new entry is the last, so `swap_remove` moves it into the old one's place.
+  @unread[topic] = :update(merged)
+  @unread.swap_remove(outdated)
 }
 
 // Says that a topic has nothing to report any more. Its notice goes, unless it's an overrun, which

@@ -3,7 +3,7 @@ part newsroom_terms
 
 import ./appointment { Appointment, Minute }
 import ./day_file { Reading, has_distinct_ids }
-import ./inbox { Inbox, changes_only, keeps_overruns }
+import ./inbox { Inbox, changes_only, keeps_overrun, keeps_overruns }
 import ./notice { Notice, Topic, Update, stage_of }
 
 pub type Newsroom {
@@ -59,6 +59,15 @@ spec fn goes_on_in(news: Notice, row: Appointment, now: Minute) -> Bool {
     and not (told.booking.client != row.booking.client and told.booking.start != row.booking.start)
 }
 
+// Each overrun that was unread still is, unless its session goes on overrunning, and an unread
+// notice says so.
+pub spec fn Newsroom.drops_no_overrun(self, before: Inbox) -> Bool {
+  every topic, news in before.unread {
+    keeps_overrun(topic, news, @inbox)
+      or any row in @appointments { goes_on_in(news, row, @now) and tells_of(row, @now, @inbox) }
+  }
+}
+
 // At the start, only what someone has to act on is news.
 pub fn Newsroom.new(reading: Reading, now: Minute) -> Newsroom {
   claim result.appointments == reading.appointments and result.now == now
@@ -91,7 +100,7 @@ pub fn Newsroom.new(reading: Reading, now: Minute) -> Newsroom {
 
 // `reading` is none if the file hasn't changed.
 pub fn Newsroom.follow(edit self, reading: Reading?, now: Minute) {
-  claim keeps_overruns(old @inbox, @inbox)
+  claim @drops_no_overrun(old @inbox)
   claim @now == now
   claim if reading is none { @appointments == old @appointments }
 
@@ -181,7 +190,7 @@ fn review(
 ) -> Map<Text, Update> {
   proved require has_distinct_ids(appointments) and agrees_with(before, box)
   proved require every id, last in before { last.booking.id == id }
-  claim keeps_overruns(old box, box)
+  claim follows_overruns(result, old box, box)
   claim box.unread.get(:file) == (old box).unread.get(:file)
   claim is_standing_of(appointments, now, result)
   claim agrees_with(result, box)
@@ -191,7 +200,7 @@ fn review(
 
   var standing = Map<Text, Update>()
   for done, current in appointments {
-    invariant keeps_overruns(old box, box)
+    invariant follows_overruns(standing, old box, box)
     invariant box.unread.get(:file) == (old box).unread.get(:file)
     invariant is_standing_of(appointments[..done], now, standing)
     invariant every id, update in standing {
@@ -201,6 +210,12 @@ fn review(
 
     invariant every id: Text {
       standing.has(id) or box.unread.get(:appointment(id)) == (old box).unread.get(:appointment(id))
+    }
+
+    invariant every topic, news in (old box).unread {
+      if news is :update(told) and not standing.has(told.booking.id) {
+        box.unread.get(topic) == news
+      }
     }
 
     invariant every _, news in box.unread {
@@ -220,7 +235,7 @@ fn review(
       if is_owed(update, before.get(kept), old box) { box.unread.has(update.topic()) }
     }
 
-    invariant keeps_overruns(old box, box)
+    invariant follows_overruns(standing, old box, box)
     invariant box.unread.get(:file) == (old box).unread.get(:file)
     invariant every _, news in box.unread {
       if news is :update(told) {
@@ -252,7 +267,7 @@ fn report(edit box: Inbox, before: Update?, update: Update) {
   claim agrees_on(update.booking.id, update, box)
   claim if is_owed(update, before, old box) { box.unread.has(update.topic()) }
   claim changes_only_news_of(update.booking.id, old box, box)
-  claim keeps_overruns(old box, box)
+  claim every topic, news in (old box).unread { follows_overrun(topic, news, update, box) }
 
   was = if before is some(last) and is_rebooking(last, update) { last.booking } else { none }
   var told = Update { ..update, was }
@@ -264,7 +279,10 @@ fn report(edit box: Inbox, before: Update?, update: Update) {
     box.close(other_news)
   }
 
-  if before is some(last) and last.topic() != update.topic() { box.close(last.topic()) }
+  if before is some(last) and last.topic() != update.topic() {
+    if is_same_overrun(last, update) { return box.post_correction(last.topic(), told) }
+    box.close(last.topic())
+  }
 
   // An unread notice is brought up to date even by a change that isn't news.
   if is_news(before, update) or box.unread.has(update.topic()) { box.post(:update(told)) }
@@ -279,6 +297,13 @@ fn is_news(before: Update?, update: Update) -> Bool {
   }
 
   not last.is_same_news(update)
+}
+
+// The file can't show whether a running session's row was corrected or reused. It's taken as reused
+// only if one save changes both its client and its booked start.
+fn is_same_overrun(last: Update, update: Update) -> Bool {
+  (last.stage, update.stage) is (:overrun(_), :overrun(_))
+    and (last.booking.client == update.booking.client or last.booking.start == update.booking.start)
 }
 
 // The row of a session that's done can only be reused, and not moved.

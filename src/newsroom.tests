@@ -76,11 +76,22 @@ test "another session's overrun under the same id doesn't replace it" {
   expect desk.told() == [other, "Overran 7 min Room 2 Ana Mrs Lee"]
 }
 
-test "nor does it when the row is rewritten without being marked done" {
+test "nor does it when one save gives the row another client and another booked start" {
+  var desk = opened("{lee},started", "11:07")
+  desk.save("1,10:30,30,2,Ana,Dr Shah,started 10:35")
+  expect desk.told() == [
+    "Overrun 2 min Room 2 Ana Dr Shah 30 min was at 10:00 Mrs Lee 60 min",
+    "Overran 7 min Room 2 Ana Mrs Lee",
+  ]
+}
+
+test "a row that's rewritten in any other way is the same session" {
   var desk = opened("{lee},started", "11:07")
   desk.save("1,10:00,60,3,Ben,Mrs Lee,started")
-  expect desk.told()
-    == ["Overrun 7 min Room 3 Ben Mrs Lee was Ana Room 2", "Overran 7 min Room 2 Ana Mrs Lee"]
+  expect desk.told() == ["Overrun 7 min Room 3 Ben Mrs Lee was Ana Room 2"]
+  desk.save("1,10:00,60,3,Ben,Bo,started")
+  desk.save("1,10:05,60,3,Ben,Bo,started")
+  expect desk.told() == ["Overrun 2 min Room 3 Ben Bo was Ana at 10:00 Room 2 Mrs Lee"]
 }
 
 test "correcting an overrun leaves one notice, and one in the past tense if that ends it" {
@@ -114,6 +125,23 @@ test "an overrun that was read is unread again once it's corrected" {
   )
   desk.save(row)
   expect desk.told() == [corrected]
+}
+
+test "an overrun that has ended is only replaced once it's corrected back to just what it was" {
+  var desk = opened("1,10:00,60,2,Ana,Mrs Le,started", "11:07")
+  for length in [60, 90, 62] { desk.save("1,10:00,{length},2,Ana,Mrs Lee,started") }
+  expect desk.told() == [
+    "Overrun 5 min Room 2 Ana Mrs Lee 62 min was 60 min",
+    "Overran 7 min Room 2 Ana Mrs Lee was Mrs Le",
+  ]
+  desk.save("{lee},started")
+  expect desk.told() == ["Overrun 7 min Room 2 Ana Mrs Lee was Mrs Le"]
+}
+
+test "a row that repeats an overrun's id isn't taken for a correction" {
+  var desk = opened("{lee},started", "11:07")
+  desk.save("1,10:00,60,3,Ana,Mrs Lee,started\n{lee},started")
+  expect desk.told() == ["Overrun 7 min Room 2 Ana Mrs Lee", "File problem: line 3: id used twice"]
 }
 
 test "a session that was marked done by mistake goes on with the overrun that it had" {

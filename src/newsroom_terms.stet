@@ -45,6 +45,26 @@ spec fn changes_only_news_of(id: Text, before: Inbox, after: Inbox) -> Bool {
   }
 }
 
+// An overrun that goes on has moved to its latest topic, and any other is kept.
+spec fn follows_overrun(topic: Topic, news: Notice, latest: Update?, after: Inbox) -> Bool {
+  if news is :update(told)
+      and latest is some(update)
+      and told.booking.id == update.booking.id
+      and is_same_overrun(told, update) {
+    after.unread.has(update.topic()) and (topic == update.topic() or not after.unread.has(topic))
+  } else {
+    keeps_overrun(topic, news, after)
+  }
+}
+
+spec fn follows_overruns(standing: Map<Text, Update>, before: Inbox, after: Inbox) -> Bool {
+  every topic, news in before.unread {
+    if news is :update(told) {
+      follows_overrun(topic, news, standing.get(told.booking.id), after)
+    }
+  }
+}
+
 // The update is an overrun that hasn't been announced, or it succeeds an unread notice.
 spec fn is_owed(update: Update, before: Update?, box: Inbox) -> Bool {
   box.unread.has(:appointment(update.booking.id))

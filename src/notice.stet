@@ -33,6 +33,7 @@ pub type Notice = update(Update) | trouble(problem: Text)
 
 // A notice's successor is the next one with the same topic. Each session's overrun has a topic of
 // its own, so that no other news replaces it, even if the desk uses its row for another session.
+// Correcting the row of a running overrun moves its notice to the new topic.
 pub type Topic = file | appointment(id: Text) | overrun(Booking, began: Minute?)
 
 pub fn Update.of(current: Appointment, now: Minute) -> Update {

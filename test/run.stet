@@ -22,6 +22,7 @@ fn wait_for(terminal: net.Conn, edit screen: tui.Pane, text: Str) {
 }
 
 const appointment_count = 20_000
+const header = "id,start,minutes,room,therapist,client,status"
 
 fn time_ago(how_long: Duration) -> Text {
   zone.local(system.time_zone()).format("%H:%M", Clock.now() - how_long)
@@ -30,9 +31,19 @@ fn time_ago(how_long: Duration) -> Text {
 // Saves a day on which every room has an hour's session running, and the last began at this time.
 fn save_day(last_began: Str) {
   start = time_ago(10m)
-  var text = "id,start,minutes,room,therapist,client,status"
+  var text: Text = header
   for id in 1..=appointment_count { text.add("\n{id},{start},60,{id},Ana,Client {id},started") }
   io.save("day.csv", "{text} {last_began}\n")
+}
+
+// Saves a day on which every room has the same hour's appointment.
+fn save_all_alike(start: Str, therapist: Str, status: Str) {
+  var text: Text = header
+  for id in 1..=appointment_count {
+    text.add("\n{id},{start},60,{id},{therapist},Client {id},{status}")
+  }
+
+  io.save("day.csv", text)
 }
 
 fn main() {
@@ -54,6 +65,14 @@ fn main() {
   wait_for(terminal, edit screen, "min Room 20000 Ana >")
   terminal.add("A".bytes)
   wait_for(terminal, edit screen, "Ana: Room 1 ends")
+
+  // Every session overruns, and then one save corrects them all. The first to overrun stays first.
+  terminal.add("\r".bytes)
+  for therapist in ["Ben", "Cat"] {
+    save_all_alike(time_ago(90m), therapist, "started")
+    wait_for(terminal, edit screen, "min Room 20000 {therapist} >")
+  }
+
   terminal.add("q".bytes)
 
   // Read to the end, since it can't end while the terminal's buffer is full.
