@@ -208,6 +208,27 @@ test "a new booking is news, and tidying the file isn't" {
   expect desk.told() == ["Cancelled Ben 12:00 Room 1 Bo", "Booked Ben 13:00 Room 1 Cy"]
 }
 
+test "a booking that's typed in the past is told, unless it's done or cancelled" {
+  var desk = opened("", "13:30")
+  others = "3,9:00,60,1,Ben,Bo,done\n4,10:00,60,1,Ben,Di,cancelled"
+  desk.save("2,2:00,60,1,Ana,Dr Shah,\n{others}")
+  expect desk.told() == ["Missed Ana 2:00 Room 1 Dr Shah"]
+  desk.save("2,14:00,60,1,Ana,Dr Shah,\n{others}")
+  expect desk.told() == ["Changed Ana 14:00 Room 1 Dr Shah was at 2:00"]
+}
+
+test "so is one that's there at the start, and only again if its row changes" {
+  rows = "1,2:00,60,1,Ana,Dr Shah,\n2,8:45,60,2,Ben,Bo,arrived"
+  var desk = opened(rows, "8:30")
+  expect desk.told() == ["Arrived Ben 8:45 Room 2 Bo", "Missed Ana 2:00 Room 1 Dr Shah"]
+  desk.read_all()
+  desk.wait_until("8:40")
+  desk.save(rows)
+  expect desk.told().is_empty()
+  desk.save(rows.replace("2:00", "3:00"))
+  expect desk.told() == ["Missed Ana 3:00 Room 1 Dr Shah was at 2:00"]
+}
+
 test "a mistyped row is reported until it's mended, and its timer keeps running" {
   var desk = opened("{lee},started", "10:30")
   desk.save("{lee},strated")
