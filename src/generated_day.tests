@@ -196,6 +196,8 @@ type Day {
   is_held: Bool = false,
   // The overruns that nobody has read, in the order that they came.
   owed: List<(Id, Visit)> = [],
+  // The rows whose missed bookings nobody has read.
+  owed_missed: Set<Id> = Set(),
   mistakes: Size = 0,
   is_problem_owed: Bool = false,
 }
@@ -234,6 +236,7 @@ fn Day.press(edit self, command: Command) {
     expect not (has_more and line.starts_with("Over"))
     if news is :trouble(_) { @is_problem_owed = false }
     @owed.retain(((id, visit)) => not is_overrun_of(news, id, visit))
+    @owed_missed.retain(id => not is_about(news, id))
   }
 
   if is_obeyed and not @is_held and command is :mark_read | :release { @expect_most_urgent() }
@@ -343,10 +346,17 @@ fn Day.expect_news(edit self, id: Id, before: Visit?, then: Int) {
   is_news = if before is some(last) {
     without_minutes(last.news(then)) != without_minutes(visit.news(@now))
   } else {
-    visit.headline(@now) is not "Done" | "Cancelled" | "Missed"
+    visit.headline(@now) is not "Done" | "Cancelled"
   }
 
   if is_news { expect told.size == 1 }
+
+  // Rule 9: a missed booking is unread until someone reads it, and then only if its row changes.
+  if visit.headline(@now) == "Missed" {
+    if is_news or before != visit { @owed_missed.add(id) }
+    expect (told.size == 1) == @owed_missed.has(id)
+  }
+
   if visit.is_overrunning(@now) {
     if before is some(last) and last != visit { @follow_correction(id, last, then) }
     if is_news

@@ -49,6 +49,11 @@ spec fn tells_of(row: Appointment, now: Minute, box: Inbox) -> Bool {
     and told.stage == stage_of(row, now)
 }
 
+// Nobody came, and the whole of the booked time has passed.
+spec fn is_missed(row: Appointment, now: Minute) -> Bool {
+  row.status is :booked and row.booking.start + row.booking.length <= now
+}
+
 // The notice told of a running overrun, and the row is that same session, still overrunning. It may
 // have been corrected, but not in both its client and its booked start.
 spec fn goes_on_in(news: Notice, row: Appointment, now: Minute) -> Bool {
@@ -73,7 +78,7 @@ pub fn Newsroom.new(reading: Reading, now: Minute) -> Newsroom {
   claim result.appointments == reading.appointments and result.now == now
   claim if reading.problem is some(text) { result.inbox.unread.get(:file) == Notice.trouble(text) }
   claim every row in reading.appointments {
-    if stage_of(row, now) is :overrun(_) { tells_of(row, now, result.inbox) }
+    if stage_of(row, now) is :overrun(_) or is_missed(row, now) { tells_of(row, now, result.inbox) }
   }
 
   var known = Map<Text, Update>()
@@ -140,6 +145,13 @@ pub fn Newsroom.follow(edit self, reading: Reading?, now: Minute) {
         tells_of(row, now, @inbox)
           and (topic == Update.of(row, now).topic() or not @inbox.unread.has(topic))
       }
+    }
+  }
+
+  // A missed booking is told, unless the very same row was there and missed the last time.
+  claim every row in @appointments {
+    if is_missed(row, now) {
+      tells_of(row, now, @inbox) or ((old @appointments).has(row) and is_missed(row, old @now))
     }
   }
 
