@@ -7,7 +7,6 @@
 - **Should unread overruns outlive the program?** The board writes no files. It prints them as it exits, and finds those that are still running when it starts again. One that had ended is lost if the board is killed or its terminal is closed.
 - **Do cells need line breaks?** They're allowed, for notes from a spreadsheet. But two stray quotes look the same, so a note with a line such as `Mon,10:00,60,oil` is reported as a problem, and its row doesn't count until that's reworded. The alternative is to refuse every line break in a cell, which needs no guess.
 - **Is any room number wider than a display?** One that doesn't fit even by itself runs past the last cell, with the `>` after it, so the reader has to pan. So does a word such as `(leaves-by-11:30)`. The alternative is to refuse such a row as a problem, which would stop its timer from starting.
-- **Should a new booking in the past be announced?** A new row that's already missed, done or cancelled isn't news, so that the desk can fill in the morning. But `2:00` typed for 14:00 is then never told, and isn't in the therapist's next hour. The alternative is a "Missed" notice for each such row.
 - **Is the board left on overnight?** The file has no dates. At midnight, a morning session that nobody marked done seems to lie ahead: its unread overrun stays as "Overran", and its timer counts down again. The alternative is a date in the file.
 
 ## Rules that must always hold
@@ -19,6 +18,7 @@
 6. Everything is plain text on one line. Nothing depends on color.
 7. A mistake in the appointment file is reported, and doesn't stop a running timer.
 8. Correcting a session that's still overrunning leaves me one up-to-date notice of that overrun.
+9. A missed booking that's in the file never goes untold.
 
 ## Other rules
 - The line stays still for 5 seconds after it changes by itself, 15 after a key asks for something, and 3 after a hold. Even an overrun waits. A report isn't updated during its pause, and then gives way to the news.
@@ -29,7 +29,8 @@
 - A refused key rings the bell. So does a hold, every 30 seconds, while it keeps an unread overrun off the line.
 - Among notices of one rank, the appointment that has had unread news longest comes first.
 - Unread changes to one appointment merge, and "was" gives the values from before the first. That holds even if its row was deleted in between, or it has become an overrun. A change that's undone is still told. Rewriting the row of a session that's done makes a new appointment, with no "was".
-- At the start, bookings, running sessions and finished ones aren't announced.
+- At the start, bookings that lie ahead, running sessions and finished ones aren't announced.
+- A row that's already missed when the board first meets it, at the start or later, gets the usual "Missed" notice. Once read, that doesn't come back unless the row changes. A new row that's done or cancelled isn't news.
 - Deleting the row of an appointment that's done, missed or cancelled isn't news.
 - A change to the file counts once two looks, a quarter of a second apart, agree on it. Saves that come closer together than that, or while a row can't be read, count as one save of it.
 - A disk that hasn't answered for about 6 seconds is a problem with the file. The timers and keys go on meanwhile.

@@ -236,7 +236,7 @@ fn Day.press(edit self, command: Command) {
     expect not (has_more and line.starts_with("Over"))
     if news is :trouble(_) { @is_problem_owed = false }
     @owed.retain(((id, visit)) => not is_overrun_of(news, id, visit))
-    @owed_missed.retain(id => not is_about(news, id))
+    if line.starts_with("Missed") { @owed_missed.retain(id => not is_about(news, id)) }
   }
 
   if is_obeyed and not @is_held and command is :mark_read | :release { @expect_most_urgent() }

@@ -301,7 +301,7 @@ fn report(edit box: Inbox, before: Update?, update: Update) {
 }
 
 fn is_news(before: Update?, update: Update) -> Bool {
-  last = before else return update.stage is not :done | :cancelled | :missed
+  last = before else return update.stage is not :done | :cancelled
 
   // At midnight the clock starts again, and yesterday's bookings seem to lie ahead.
   if last.stage is :late | :missed and update.stage is :booked {

@@ -29,8 +29,12 @@ test "at the start, only what needs someone is news" {
     "7,9:30,60,3,Cat,Gus,started",
     "8,14:00,60,3,Cat,Hal,",
   ]
-  expect opened(rows.join("\n"), "10:00").told()
-    == ["Overrun 2 min Room 2 Ben Flo", "Arrived Ben 10:15 Room 2 Ed", "Late Ana 9:50 Room 1 Di"]
+  expect opened(rows.join("\n"), "10:00").told() == [
+    "Overrun 2 min Room 2 Ben Flo",
+    "Arrived Ben 10:15 Room 2 Ed",
+    "Late Ana 9:50 Room 1 Di",
+    "Missed Ana 8:30 Room 1 Bo",
+  ]
 }
 
 test "each step of a visit replaces the one before" {
@@ -270,6 +274,7 @@ test "two stray quotes don't swallow the running session between them" {
 
 test "midnight doesn't announce yesterday's bookings again" {
   var desk = opened(lee, "23:59")
+  desk.read_all()
   desk.wait_until("0:00")
   expect desk.told().is_empty()
 }

@@ -65,10 +65,12 @@ spec fn follows_overruns(standing: Map<Text, Update>, before: Inbox, after: Inbo
   }
 }
 
-// The update is an overrun that hasn't been announced, or it succeeds an unread notice.
+// The update is an overrun or a missed booking that hasn't been announced, or it succeeds an unread
+// notice.
 spec fn is_owed(update: Update, before: Update?, box: Inbox) -> Bool {
   box.unread.has(:appointment(update.booking.id))
-    or (update.stage is :overrun(_) and not (before is some(last) and last.is_same_news(update)))
+    or (update.stage is :overrun(_) | :missed
+      and not (before is some(last) and last.is_same_news(update)))
 }
 
 proof fn told_if_unread(row: Appointment, now: Minute, standing: Map<Text, Update>, box: Inbox) {
