@@ -1,8 +1,14 @@
 // The unread notices: at most one for each topic, which is the latest.
 import ./notice { Notice, Topic, Update }
 
-pub type Inbox { pub readonly unread: Map<Topic, Notice> = Map() }
-  claim every topic, news in @unread { news.topic() == topic }
+pub type Inbox {
+  pub readonly unread: Map<Topic, Notice> = Map(),
+  // The order that the topics came in. Keeping `unread` in that order would make each removal go
+  // through all of it, and one save can remove every notice.
+  places: Map<Topic, Int> = Map(),
+  last_place: Int = 0,
+}
+  claim every topic, news in @unread { news.topic() == topic and @places.has(topic) }
 
 // If the notice is an overrun, it's still unread, and its room, therapist, client and times are as
 // they were. This compares them itself, so as not to rely on how topics are chosen.
@@ -51,6 +57,8 @@ pub fn Inbox.post(edit self, news: Notice) {
   claim keeps_overruns(old self, self)
 
   topic = news.topic()
+  @last_place += 1
+  _ = @places.get_or_insert(topic, @last_place)
   @unread[topic] = match (@unread.get(topic), news) {
     (some(:update(earlier)), :update(later)) => :update(later.merged_with(earlier))
     else => news
@@ -70,14 +78,10 @@ pub fn Inbox.post_correction(edit self, outdated: Topic, update: Update) {
   some(:update(earlier)) = @unread.get(outdated) else return @post(:update(update))
   topic = update.topic()
   var merged = update.merged_with(earlier)
-  if @unread.get(topic) is some(:update(earliest)) {
-    merged = merged.merged_with(earliest)
-    @remove(topic)
-  }
-
-  // The new entry is the last, so `swap_remove` moves it into the old one's place.
+  if @unread.get(topic) is some(:update(earliest)) { merged = merged.merged_with(earliest) }
   @unread[topic] = :update(merged)
-  @unread.swap_remove(outdated)
+  @places[topic] = @places[outdated]
+  @remove(outdated)
 }
 
 // Says that a topic has nothing to report any more. Its notice goes, unless it's an overrun, which
@@ -109,11 +113,15 @@ pub fn Inbox.mark_read(edit self, seen: Notice) {
   if @unread.get(seen.topic()) is some(latest) and seen.covers(latest) { @remove(seen.topic()) }
 }
 
-// `retain` keeps the others in the order that they came in.
-fn Inbox.remove(edit self, topic: Topic) { @unread.retain((other, _) => other != topic) }
+fn Inbox.remove(edit self, topic: Topic) {
+  @unread.swap_remove(topic)
+  @places.swap_remove(topic)
+}
 
 // Of two that rank the same, the one that has waited longer comes first.
-pub fn Inbox.ranked(self) -> List<Notice> { @unread.values().sorted_by(news => news.rank()) }
+pub fn Inbox.ranked(self) -> List<Notice> {
+  @unread.values().sorted_by(news => (news.rank(), @places[news.topic()]))
+}
 
 pub fn Inbox.most_urgent(self) -> Notice? {
   claim (result is none) == @unread.is_empty()
