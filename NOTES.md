@@ -1,13 +1,7 @@
 # Notes
 
 ## Open questions
-- **What does the appointment file look like?** The spec doesn't say. It's taken to be a CSV file that the desk edits, with times of day and no dates. A session ends only when the desk marks it done, so one that nobody marks is reported as an overrun.
-- **May a key change a held line?** "Never" is taken at its word. While the line is held, only the keys that let go and quit do anything.
-- **When has a notice been read?** Only when someone says so with a key. The desk is shared, so a therapist can step past a colleague's notice and leave it unread. An overrun can only be marked on its last page, since on a short display the first may not say which room. That costs a key or two, and the alternative is to let `r` dismiss it unseen.
-- **Should unread overruns outlive the program?** The board writes no files. It prints them as it exits, and finds those that are still running when it starts again. One that had ended is lost if the board is killed or its terminal is closed.
-- **Do cells need line breaks?** They're allowed, for notes from a spreadsheet. But two stray quotes look the same, so a note with a line such as `Mon,10:00,60,oil` is reported as a problem, and its row doesn't count until that's reworded. The alternative is to refuse every line break in a cell, which needs no guess.
-- **Is any room number wider than a display?** One that doesn't fit even by itself runs past the last cell, with the `>` after it, so the reader has to pan. So does a word such as `(leaves-by-11:30)`. The alternative is to refuse such a row as a problem, which would stop its timer from starting.
-- **Is the board left on overnight?** The file has no dates. At midnight, a morning session that nobody marked done seems to lie ahead: its unread overrun stays as "Overran", and its timer counts down again. The alternative is a date in the file.
+None.
 
 ## Rules that must always hold
 1. While I hold the line, it doesn't change.
@@ -24,6 +18,7 @@
 - The line stays still for 5 seconds after it changes by itself, 15 after a key asks for something, and 3 after a hold. Even an overrun waits. A report isn't updated during its pause, and then gives way to the news.
 - `r` is refused until the notice has been on the line for a second, and a refusal starts that second again. So a key that's held down, or was meant for the notice before, dismisses nothing.
 - `r` doesn't mark a successor that arrived after the notice on the line, unless only a timer's minutes differ and an overrun hasn't reached its next fifth minute.
+- `r` on an overrun's old wording leaves its correction unread, unless further corrections have brought back that very notice.
 - An overrun that was read comes back at each fifth minute until the session is done.
 - An overrun that's corrected to exactly the booking and real start of an unread "Overran" replaces that too, and keeps its "was".
 - A refused key rings the bell. So does a hold, every 30 seconds, while it keeps an unread overrun off the line.
@@ -44,6 +39,6 @@
 - A word that's too long for a page is hyphenated. A room number or a word with a digit, of any script, never is, and gets a page of its own even if that's wider than the display. The word "Room", or its abbreviation, stays with its number unless the two are too wide for a page.
 - In a terminal that's narrower than `--width`, pages fit the terminal, down to 12 columns. Text that's still too wide, as when a held line's terminal shrinks, continues on the next row. It breaks at a space, even one in a room number, unless a single word is wider than the terminal.
 - A next hour has the therapist's running sessions, late clients, and appointments that start within 60 minutes.
-- Times are today's, by the wall clock. A running session whose start is more than 12 hours ahead is taken to have begun yesterday.
+- Times are today's, by the wall clock. A running session whose start is more than 12 hours ahead is taken to have begun yesterday. At midnight, a morning session's unread overrun stays as "Overran".
 - A key with Alt does nothing, and nor does Escape when another key follows within 50 ms, since a terminal sends those alike.
 - A number of minutes stays on the same page as "min", or its abbreviation, if the two fit.
