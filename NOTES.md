@@ -1,7 +1,8 @@
 # Notes
 
 ## Open questions
-None.
+- Should a session that was started by `s` keep its timer past midnight? The ticket says that marks from another date are ignored, so for now a board that's left on drops them all at midnight, as a restart would.
+- Is an appointment "done" if it's marked done but its row says `cancelled`? It's shown as cancelled. But for now a new client or booked start ends its marks, so that a new booking isn't taken for done.
 
 ## Rules that must always hold
 1. While I hold the line, it doesn't change.
@@ -13,6 +14,10 @@ None.
 7. A mistake in the appointment file is reported, and doesn't stop a running timer.
 8. Correcting a session that's still overrunning leaves me one up-to-date notice of that overrun.
 9. A missed booking that's in the file never goes untold.
+10. A key marks only the appointment that I've been reading, as I read it.
+11. A saved mark is never lost to a restart that day, or to a save that leaves its row as it was.
+12. Marking never drops an overrun that I haven't read.
+13. The board never writes the appointment file.
 
 ## Other rules
 - The line stays still for 5 seconds after it changes by itself, 15 after a key asks for something, and 3 after a hold. Even an overrun waits. A report isn't updated during its pause, and then gives way to the news.
@@ -30,7 +35,7 @@ None.
 - A change to the file counts once two looks, a quarter of a second apart, agree on it. Saves that come closer together than that, or while a row can't be read, count as one save of it.
 - A disk that hasn't answered for about 6 seconds is a problem with the file. The timers and keys go on meanwhile.
 - One notice lists all the file's mistakes, and is unread again whenever that list changes.
-- While the file has a problem, reports begin with "Check file.", and appointments that can't be read keep their last good state. Of two rows with one id, the first counts. But a running session keeps its timer, unless that row has its exact booking and says started, done or cancelled.
+- While the file has a problem, reports begin with "Check file.", and appointments that can't be read keep their last good state. Of two rows with one id, the first counts. But a running session, even one started by a mark, keeps its timer, unless that row has its exact booking and says started, done or cancelled.
 - A quoted cell may have line breaks. If two of its row's lines each have a good start and length, or one of the header's does, it's taken for a stray quote, which is a problem.
 - The header decides whether commas, semicolons, tabs or bars separate the cells.
 - The board won't start if it can't open the appointment file, or if the abbreviations have a mistake.
@@ -42,3 +47,11 @@ None.
 - Times are today's, by the wall clock. A running session whose start is more than 12 hours ahead is taken to have begun yesterday. At midnight, a morning session's unread overrun stays as "Overran".
 - A key with Alt does nothing, and nor does Escape when another key follows within 50 ms, since a terminal sends those alike.
 - A number of minutes stays on the same page as "min", or its abbreviation, if the two fit.
+- `j` and `k` are refused if there's no appointment to step to. They begin afresh if the entry's row has gone, or has left the therapist that they keep to. Marking doesn't end that keeping. Among equal starts, a row that can't be read comes last.
+- A marking key that comes too soon starts the guarding second again, as `r` does. No refusal changes the line.
+- Any change to a row's booking or status stops the marking keys, even one that's undone or that a mark outranks, until the line is written again. A notice that's still the top news when the line is free counts as written again.
+- `u` takes back a mark even if the row's status outranks it. A "Started" that `u` brings back is unread.
+- Whether a save ends an appointment's marks goes by whether it was done before that save, by its row or by a mark.
+- While rows share an id, its marks wait as they do for an absent row. They count only for a row with the client and booked start that they last had, and another row with that id can't be marked.
+- A save of the marks that takes 2 seconds counts as hanging. Once read, `Marks not saved` comes back with the next mark or undo, or if saving recovers and then fails again. Printing it at exit doesn't change the exit code.
+- An empty marks file has no marks, unless it's the appointment file, which is refused. Another date's marks stay in the file until the board next saves.
