@@ -1,12 +1,12 @@
 // Chooses what's on the line, as news comes in and keys are pressed.
 import ./abbreviations { Abbreviations }
-import ./appointment { Minute }
+import ./appointment { Appointment, Minute }
 import ./day_file { Reading }
 import ./inbox { changes_only, has_only_ticked, keeps_overruns }
 import ./layout { Phrase, Width, phrase }
 import ./line { Direction, Line, key_pause, news_pause }
 import ./newsroom { Newsroom }
-import ./notice { Notice }
+import ./notice { Notice, stage_of }
 import ./reports
 import ./wording
 
@@ -24,6 +24,8 @@ const key_help: List<Text> = [
   "r: mark read,",
   "t: timers,",
   "Tab or capital initial: next hour,",
+  "j: next appointment,",
+  "k: previous appointment,",
   "q: quit",
 ]
 
@@ -54,13 +56,28 @@ pub type Command =
   | release
   | turn_page(Direction)
   | step(Direction)
+  | browse(Direction)
   | mark_read
   | show_timers
   | show_next_hour(initial: Char?)
   | show_help
 
-// What a line can be about.
-type Subject = notice(Notice) | no_notices | timers | next_hour(therapist: Text) | help
+// What a line can be about. An entry has the therapist that browsing keeps to, if there is one.
+type Subject =
+  | notice(Notice)
+  | no_notices
+  | timers
+  | next_hour(therapist: Text)
+  | entry(Appointment, therapist: Text?)
+  | help
+
+fn Subject.therapist(self) -> Text? {
+  match self {
+    :next_hour(name) => name
+    :entry(_, name) => name
+    else => none
+  }
+}
 
 // The line is at the first page of an unread notice that no other outranks, which is an overrun if
 // there is one. With nothing unread, it has the timers.
@@ -159,6 +176,10 @@ pub fn Board.obey(edit self, command: Command, now: Duration) -> Bool {
     :release => @show_news(now)
     :turn_page(direction) => return @line.turn_page(direction, now)
     :step(direction) => @show(@neighbor(direction), now, key_pause)
+    :browse(direction) => {
+      next = @next_entry(direction) else return false
+      @show(:entry(next, @shown.therapist()), now, key_pause)
+    }
     :mark_read => return @mark_read(now)
     :show_timers => @show(:timers, now, key_pause)
     :show_help => @show(:help, now, key_pause)
@@ -203,8 +224,26 @@ fn Board.neighbor(self, direction: Direction) -> Subject {
   ranked = @newsroom.inbox.ranked()
   if ranked.is_empty() { return :no_notices }
   position = ranked.find_where(news => @is_showing(news)) else return :notice(ranked[0])
-  offset = if direction is :forward { 1 } else { -1 }
-  :notice(ranked[(position + offset).floor_mod(ranked.size)])
+  :notice(ranked[step_round(position, direction, ranked.size)])
+}
+
+// The appointment after or before the one whose entry is shown. From anything else, it's the first
+// that isn't over.
+fn Board.next_entry(self, direction: Direction) -> Appointment? {
+  day = reports.in_order(@newsroom.appointments, @shown.therapist())
+  if @shown is :entry(seen, _)
+      and day.find_where(current => current.booking.id == seen.booking.id) is some(position) {
+    return day[step_round(position, direction, day.size)]
+  }
+
+  day.first_where(current => stage_of(current, @newsroom.now) is not :done | :cancelled | :missed)
+    else day.first()
+}
+
+fn step_round(position: Size, direction: Direction, count: Size) -> Size {
+  require position < count
+
+  (position + if direction is :forward { 1 } else { -1 }).floor_mod(count)
 }
 
 // Asking again moves on to the next therapist who has that initial.
@@ -243,6 +282,7 @@ fn Board.pages_for(self, subject: Subject) -> List<Text> {
     :timers => @with_warning(reports.timers(@newsroom.appointments, @newsroom.now))
     :next_hour(name) =>
       @with_warning(reports.next_hour(@newsroom.appointments, name, @newsroom.now))
+    :entry(current, _) => @with_warning(reports.entry(current, @newsroom.now))
   }
 
   fit(message, @abbreviations, @width)

@@ -1,4 +1,5 @@
 import ./front_desk { open }
+import ./samples { example_day }
 
 const lee = "1,10:00,60,2,Ana,Mrs Lee"
 
@@ -197,11 +198,64 @@ test "asking again goes round the therapists who share an initial" {
   expect desk.text() == "Arrived Ana 10:00 Room 2 Mrs Lee"
 }
 
+test "j goes round the appointments, from the first that isn't over" {
+  var desk = open(example_day, "11:02", 80)
+  for entry in [
+    "Ana 10:00 Room 2 Mrs Lee 2 min over",
+    "Ben 10:30 Room 1 Ms Varga ends 11:20",
+    "Carla 11:00 Room 3 Mr Diaz here",
+    "Ana 11:15 Room 2 Dr Shah booked",
+    "Ben 13:00 Room 1 Mrs Novak booked",
+    "Ben 9:00 Room 1 Mr Okafor done",
+  ] {
+    expect desk.keys("j") == entry
+  }
+
+  expect desk.keys("k") == "Ben 13:00 Room 1 Mrs Novak booked"
+  expect desk.keys(each("tk", "nnk", "nnj")) == "Ana 10:00 Room 2 Mrs Lee 2 min over"
+}
+
+test "from a next hour, j and k keep to that therapist" {
+  var desk = open(example_day.replace("Ben,Mrs", "BEN,Mrs"), "11:02", 80)
+  expect desk.keys("Bj") == "Ben 10:30 Room 1 Ms Varga ends 11:20"
+  expect desk.keys("j") == "BEN 13:00 Room 1 Mrs Novak booked"
+  expect desk.keys("k") == "Ben 10:30 Room 1 Ms Varga ends 11:20"
+  expect desk.keys("k") == "Ben 9:00 Room 1 Mr Okafor done"
+}
+
+test "entries go by booked start and then by the file, from the very first if all are over" {
+  var desk =
+    open("3,9:00,30,1,Ben,Cy,\n2,9:00,30,1,Ben,Bo,cancelled\n1,8:00,30,1,Ben,Al,done", "9:30")
+  expect desk.keys(each("j", "k")) == "Ben 8:00 Room 1 Al done"
+  expect desk.keys("j") == "Ben 9:00 Room 1 Cy missed"
+  expect desk.keys("j") == "Ben 9:00 Room 1 Bo cancelled"
+}
+
+test "j begins afresh if the entry's row has gone, and is refused if they all have" {
+  var desk = open(busy, "11:02")
+  expect desk.keys("jj") == "Cat 10:50 Room 3 Cy late"
+  desk.save("{lee},started 10:02")
+  expect desk.keys("j") == "Ana 10:00 Room 2 Mrs Lee ends 11:02"
+  desk.save("")
+  expect desk.keys("j") == "bell"
+}
+
+test "an entry warns of a problem, stays for its pause and gives way, like any report" {
+  var desk = open("{lee}\n2,oops", "10:00", 80)
+  desk.keys("j")
+  desk.save("{lee},arrived")
+  desk.wait(14s)
+  expect desk.text() == "Check file. Ana 10:00 Room 2 Mrs Lee booked"
+  desk.wait(1s)
+  expect desk.text() == "Arrived Ana 10:00 Room 2 Mrs Lee"
+}
+
 // The words of the notices, reports and help on a busy day with a bad row, without punctuation.
 fn words_written(short_forms: Str) -> Set<Text> {
   var desk = open("{busy}\n4,oops", "11:02", 200, short_forms), words = Set<Text>()
   commands = [Command.show_timers, :show_help]
     + List.filled(4, Command.step(:forward))
+    + List.filled(3, Command.browse(:forward))
     + List.filled(3, Command.show_next_hour(none))
   for command in commands {
     desk.press(command)

@@ -141,6 +141,7 @@ test "no notice or report loses a letter, or splits a time or a room number" (
   commands = List.filled(narrow.board.newsroom.inbox.unread.size, Command.step(:forward))
     + List.filled(after.size, Command.show_next_hour(none))
     + [Command.show_timers]
+    + List.filled(after.size, Command.browse(:forward))
   for command in commands {
     expect narrow.press(command) and wide.press(command)
     expect_nothing_split(narrow.read_pages(), wide.text(), shorthands, width)

@@ -5,6 +5,7 @@ import ./board { Board, Command }
 import ./layout { Width }
 import ./newsroom { Newsroom }
 import ./samples { at, file_of }
+import ./view
 
 // A board with a clock, which is followed every second.
 pub data Desk { board: Board, opened: Minute, now: Duration = 0s }
@@ -28,6 +29,20 @@ pub fn Desk.wait(edit self, time: Duration) {
 }
 
 pub fn Desk.press(edit self, command: Command) -> ignorable Bool { @board.obey(command, @now) }
+
+// Presses each key after two seconds. Returns what the last one put on the line, without the count
+// of other notices, or "bell" if it was refused.
+pub fn Desk.keys(edit self, keys: Str) -> ignorable Text {
+  var answer = ""
+  for key in keys.chars {
+    @wait(2s)
+    command = view.command_for(if key == '\r' { :enter } else { :char(key) })
+    is_obeyed = @press(command else panic("{key} isn't a key"))
+    answer = if is_obeyed { @text().cut_text(" +").0 } else { "bell" }
+  }
+
+  answer
+}
 
 // Turns to the last page, and returns each one on the way.
 pub fn Desk.read_pages(edit self) -> List<Text> {

@@ -82,6 +82,39 @@ fn next_hour_item(current: Appointment, now: Minute) -> List<Phrase>? {
   }
 }
 
+// Everyone's appointments or one therapist's, by booked start and then in the file's order.
+pub fn in_order(appointments: [Appointment], therapist: Text?) -> List<Appointment> {
+  var chosen = appointments.filter(current => if therapist is some(name) {
+    is_same_name(current.booking.therapist, name)
+  } else {
+    true
+  })
+
+  chosen.sort_by(current => current.booking.start)
+  chosen
+}
+
+// One appointment, and where it stands.
+pub fn entry(current: Appointment, now: Minute) -> List<Phrase> {
+  booking = current.booking
+  wording.visit(booking) + [
+    match current.status {
+      :booked => match stage_of(current, now) {
+        :late => phrase("late")
+        :missed => phrase("missed")
+        else => phrase("booked")
+      }
+      :arrived => phrase("here")
+      :started(at) => match stage_of(current, now) {
+        :overrun(minutes) => phrase("{minutes} min over")
+        else => wording.ends(end_time(at, booking))
+      }
+      :done => phrase("done")
+      :cancelled => phrase("cancelled")
+    },
+  ]
+}
+
 // Joins the items, with a comma after each but the last.
 fn listed(items: [List<Phrase>]) -> List<Phrase> {
   var message = List<Phrase>()

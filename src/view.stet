@@ -8,7 +8,7 @@ import ./board { Board, Command }
 const reminder_interval = 30s
 
 // A capital letter is a therapist's initial, and so is a letter of a script that has no capitals.
-fn command_for(key: tui.Key) -> Command? {
+pub fn command_for(key: tui.Key) -> Command? {
   if key is :char(letter) and unicode.is_letter(letter) and not unicode.is_lower(letter) {
     return :show_next_hour(letter)
   }
@@ -24,6 +24,8 @@ table fixed_command(key: tui.Key) -> Command? {
   :left or :char(',')  => :turn_page(:back)
   :down or :char('n')  => :step(:forward)
   :up or :char('p')    => :step(:back)
+  :char('j')           => :browse(:forward)
+  :char('k')           => :browse(:back)
   :char('r')           => :mark_read
   :char('t')           => :show_timers
   :tab                 => :show_next_hour(none)

@@ -37,8 +37,11 @@ fn describe_stage(update: Update) -> List<Phrase> {
 }
 
 fn about_visit(headline: Str, booking: Booking) -> List<Phrase> {
+  [phrase(headline)] + visit(booking)
+}
+
+pub fn visit(booking: Booking) -> List<Phrase> {
   [
-    phrase(headline),
     phrase(booking.therapist),
     phrase(time_text(booking.start)),
     room(booking),
