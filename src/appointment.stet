@@ -18,7 +18,11 @@ pub data Booking {
 
 pub type Status = booked | arrived | started(at: Minute) | done | cancelled
 
-pub data Appointment { booking: Booking, status: Status }
+pub data Appointment {
+  booking: Booking,
+  status: Status,
+  has_real_start: Bool = false,  // its row gives a time, as in "started 10:07"
+}
 
 pub fn minute_of(time_of_day: time.TimeOfDay) -> Minute {
   time_of_day.hour * 60 + time_of_day.minute

@@ -212,7 +212,7 @@ fn Row.to_appointment(self) -> Appointment {
   }
 
   status = parse_status(@cell(:status), booking) else fail Mistake { message: "bad status" }
-  Appointment { booking, status }
+  Appointment { booking, status, has_real_start: @cell(:status).words().count() == 2 }
 }
 
 fn parse_length(text: Str) -> Length? { Length.of(try text.to_int()) }

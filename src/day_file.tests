@@ -1,8 +1,8 @@
 import random
 import ./samples { at, header, lee }
 
-fn only(status: Status) -> Reading {
-  Reading { appointments: [Appointment { booking: lee(), status }] }
+fn only(status: Status, has_real_start: Bool = false) -> Reading {
+  Reading { appointments: [Appointment { booking: lee(), status, has_real_start }] }
 }
 
 test "each status is read" {
@@ -17,7 +17,7 @@ test "each status is read" {
     (",cancelled", Status.cancelled),
     (",canceled", Status.cancelled),
   )
-  expect parse("{header}1,10:00,60,2,Ana,Mrs Lee{text}") == only(status)
+  expect parse("{header}1,10:00,60,2,Ana,Mrs Lee{text}") == only(status, text.contains(":"))
 }
 
 test "a spreadsheet's file is read, with its own order and extra columns" {

@@ -49,6 +49,11 @@ spec fn tells_of(row: Appointment, now: Minute, box: Inbox) -> Bool {
     and told.stage == stage_of(row, now)
 }
 
+// "started 10:00" and "started" are alike if the booked start is 10:00.
+spec fn has_alike(appointments: [Appointment], row: Appointment) -> Bool {
+  any known in appointments { known.booking == row.booking and known.status == row.status }
+}
+
 // Nobody came, and the whole of the booked time has passed.
 spec fn is_missed(row: Appointment, now: Minute) -> Bool {
   row.status is :booked and row.booking.start + row.booking.length <= now
@@ -132,7 +137,7 @@ pub fn Newsroom.follow(edit self, reading: Reading?, now: Minute) {
   claim every row in @appointments {
     if stage_of(row, now) is :overrun(minutes) {
       tells_of(row, now, @inbox)
-        or ((old @appointments).has(row)
+        or (has_alike(old @appointments, row)
           and stage_of(row, old @now) is :overrun(earlier)
           and earlier / 5 == minutes / 5)
     }
@@ -151,7 +156,7 @@ pub fn Newsroom.follow(edit self, reading: Reading?, now: Minute) {
   // A missed booking is told, unless the very same row was there and missed the last time.
   claim every row in @appointments {
     if is_missed(row, now) {
-      tells_of(row, now, @inbox) or ((old @appointments).has(row) and is_missed(row, old @now))
+      tells_of(row, now, @inbox) or (has_alike(old @appointments, row) and is_missed(row, old @now))
     }
   }
 
@@ -164,7 +169,7 @@ pub fn Newsroom.follow(edit self, reading: Reading?, now: Minute) {
     if @standing.get(row.booking.id) is some(last)
         and last.is_same_news(Update.of(row, now))
         and stage_of(row, now) is :overrun(minutes) {
-      @appointments.has(row)
+      has_alike(@appointments, row)
         and stage_of(row, @now) is :overrun(earlier)
         and earlier / 5 == minutes / 5
     }

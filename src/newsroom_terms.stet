@@ -90,6 +90,8 @@ proof fn was_announced(
   claim if standing.get(row.booking.id) is some(last)
       and last.is_same_news(Update.of(row, now))
       and stage_of(row, now) is :overrun(minutes) {
-    before.has(row) and stage_of(row, then) is :overrun(earlier) and earlier / 5 == minutes / 5
+    has_alike(before, row)
+      and stage_of(row, then) is :overrun(earlier)
+      and earlier / 5 == minutes / 5
   }
 }
