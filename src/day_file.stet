@@ -71,21 +71,24 @@ fn finds_id_column(written: Str, separator: csv.Separator) -> Bool {
 fn column_name(heading: Str) -> Text { plain.tidy(heading).lower_ascii() }
 
 // Returns the day's appointments, given those that were known before. While the file has a problem,
-// one that's missing may only be mistyped, so it's kept as it was.
-pub fn Reading.applied_to(self, before: [Appointment]) -> List<Appointment> {
+// one that's missing may only be mistyped, so it's kept as it was. A row needn't say that its
+// session is running, since a mark may have started it.
+pub fn Reading.applied_to(self, before: [Appointment], running: Set<Booking>) -> List<Appointment> {
   proved require has_distinct_ids(before)
+  proved require every booking in running {
+    any known in before { known.booking == booking }
+  }
+
   claim has_distinct_ids(result)
   claim if @problem is none { result == @appointments }
   claim every known in before {
-    if @problem is not none and known.status is :started(_) { @spares(known, result) }
+    if @problem is not none and running.has(known.booking) { @spares(known, result) }
   }
 
   // A mistake in one row doesn't hold up the others.
   claim every row in @appointments { @repeated_ids.has(row.booking.id) or result.has(row) }
 
   if @problem is none { return @appointments }
-  running =
-    Set.of(before.filter(known => known.status is :started(_)).map(known => copy known.booking))
   running_ids = Set.of(running.map(booking => copy booking.id))
 
   // A row that has taken a running session's id mustn't stop its timer.
@@ -95,18 +98,12 @@ pub fn Reading.applied_to(self, before: [Appointment]) -> List<Appointment> {
   })
 
   prove every known in before {
-    if known.status is :started(_) {
-      running.has(known.booking) and running_ids.has(known.booking.id)
-    }
-  }
-
-  prove every booking in running {
-    any known in before { known.booking == booking }
+    if running.has(known.booking) { running_ids.has(known.booking.id) }
   }
 
   prove every known in before {
     every row in trusted {
-      if known.status is :started(_)
+      if running.has(known.booking)
           and row.booking.id == known.booking.id
           and @repeated_ids.has(row.booking.id) {
         row.booking == known.booking and row.status is :started(_) | :done | :cancelled

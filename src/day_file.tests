@@ -134,10 +134,12 @@ test "a name that isn't UTF-8 doesn't lose its row" {
 
 test "an appointment is only taken away by a file with no problems" {
   before = only(:started(at("10:00"))).appointments
-  expect parse(each("", "{header}1,10:00,60,2,Ana,Mrs Lee,dnoe")).applied_to(before) == before
-  expect parse("{header}1,10:00,60,2,Ana,Mrs Lee,done\n2").applied_to(before)
+  running = Set.of([lee()])
+  expect parse(each("", "{header}1,10:00,60,2,Ana,Mrs Lee,dnoe")).applied_to(before, running)
+    == before
+  expect parse("{header}1,10:00,60,2,Ana,Mrs Lee,done\n2").applied_to(before, running)
     == only(:done).appointments
-  expect parse(header).applied_to(before).is_empty()
+  expect parse(header).applied_to(before, running).is_empty()
 }
 
 test "no cell can bring a control character onto the line" (cell: Text) {

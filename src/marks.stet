@@ -26,6 +26,10 @@ pub fn Marks.applied_to(self, row: Appointment) -> Appointment {
   Appointment { ..row, status: further_along(row, furthest) }
 }
 
+pub fn Marks.applied_to_all(self, rows: [Appointment]) -> List<Appointment> {
+  rows.map(row => @applied_to(row))
+}
+
 fn further_along(row: Appointment, mark: Mark) -> Status {
   match (row.status, mark) {
     (:cancelled | :done, _) => row.status
@@ -80,7 +84,7 @@ fn Marks.follow_row(edit self, row: Appointment) {
   if marked.is_ended_by(row) {
     @by_id.swap_remove(row.booking.id)
   } else {
-    @by_id[row.booking.id] = Marked.of(row, marked.made)
+    @by_id[row.booking.id] = Marked.of(row, copy marked.made)
   }
 }
 

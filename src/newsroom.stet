@@ -1,12 +1,17 @@
-// Follows the appointments and the clock, and turns each change into a notice.
+// Follows the appointments, their marks and the clock, and turns each change into a notice.
 part newsroom_terms
 
-import ./appointment { Appointment, Minute }
+import ./appointment { Appointment, Booking, Minute }
 import ./day_file { Reading, has_distinct_ids }
 import ./inbox { Inbox, changes_only, keeps_overrun, keeps_overruns }
+import ./marks { Action, Marks }
 import ./notice { Notice, Topic, Update, stage_of }
 
 pub type Newsroom {
+  // What the desk has written. The view copies the board at each event, and can share these.
+  pub readonly rows: Frozen<List<Appointment>>,
+  pub readonly marks: Marks,
+  // The rows with their marks applied, which is what every timer, report and notice goes by.
   pub readonly appointments: List<Appointment> = [],
   pub readonly problem: Text? = none,
   pub readonly now: Minute,
@@ -14,6 +19,7 @@ pub type Newsroom {
   // Where each appointment stood at the last review, by its id.
   standing: Map<Text, Update> = Map(),
 }
+  claim @appointments == @marks.applied_to_all(@rows.value)
   claim has_distinct_ids(@appointments)
   claim is_standing_of(@appointments, @now, @standing)
   claim agrees_with(@standing, @inbox)
@@ -79,15 +85,19 @@ pub spec fn Newsroom.drops_no_overrun(self, before: Inbox) -> Bool {
 }
 
 // At the start, only what someone has to act on is news.
-pub fn Newsroom.new(reading: Reading, now: Minute) -> Newsroom {
-  claim result.appointments == reading.appointments and result.now == now
+pub fn Newsroom.new(reading: Reading, now: Minute, saved: Marks = Marks.new()) -> Newsroom {
+  claim result.rows.value == reading.appointments and result.now == now
   claim if reading.problem is some(text) { result.inbox.unread.get(:file) == Notice.trouble(text) }
-  claim every row in reading.appointments {
+  claim every row in result.appointments {
     if stage_of(row, now) is :overrun(_) or is_missed(row, now) { tells_of(row, now, result.inbox) }
   }
 
+  var kept = saved
+  kept.follow(reading)
+  appointments = kept.applied_to_all(reading.appointments)
+
   var known = Map<Text, Update>()
-  for current in reading.appointments {
+  for current in appointments {
     invariant every id, update in known {
       update.booking.id == id and update.stage is :booked | :started(_)
     }
@@ -98,9 +108,11 @@ pub fn Newsroom.new(reading: Reading, now: Minute) -> Newsroom {
 
   var box = Inbox.new()
   report_problem(edit box, reading.problem)
-  standing = review(edit box, known, reading.appointments, now)
+  standing = review(edit box, known, appointments, now)
   Newsroom {
-    appointments: reading.appointments,
+    rows: Frozen.of(reading.appointments),
+    marks: kept,
+    appointments,
     problem: reading.problem,
     now,
     inbox: box,
@@ -123,13 +135,13 @@ pub fn Newsroom.follow(edit self, reading: Reading?, now: Minute) {
             if known.status is :started(_) { changed.spares(known, @appointments) }
           }
       } else {
-        @appointments == changed.appointments
+        @rows.value == changed.appointments
       }
   }
 
   claim if reading is some(changed) {
     every row in changed.appointments {
-      changed.repeated_ids.has(row.booking.id) or @appointments.has(row)
+      changed.repeated_ids.has(row.booking.id) or @rows.value.has(row)
     }
   }
 
@@ -184,7 +196,9 @@ pub fn Newsroom.follow(edit self, reading: Reading?, now: Minute) {
   if reading is none and now == @now { return }
   @now = now
   if reading is some(changed) {
-    @appointments = changed.applied_to(@appointments)
+    @rows = Frozen.of(changed.applied_to(@rows.value, running_sessions(@appointments)))
+    @marks.follow(changed)
+    @appointments = @marks.applied_to_all(@rows.value)
     if changed.problem != @problem { report_problem(edit @inbox, changed.problem) }
     @problem = changed.problem
   }
@@ -196,6 +210,28 @@ pub fn Newsroom.mark_read(edit self, seen: Notice) {
   claim changes_only(seen.topic(), old @inbox, @inbox)
 
   @inbox.mark_read(seen)
+}
+
+// Makes the notices that the same change in the file would.
+pub fn Newsroom.mark(edit self, action: Action, row: Appointment) {
+  proved require @marks.allows(action, row)
+
+  @marks.record(action, row, @now)
+  @appointments = @marks.applied_to_all(@rows.value)
+  @standing = review(edit @inbox, @standing, @appointments, @now)
+
+  // Whoever pressed the key knows this already.
+  topic = Topic.appointment(row.booking.id)
+  if action is :start | :finish
+      and @inbox.unread.get(topic) is some(:update(told))
+      and told.stage is :started(_) | :done
+      and told.was is none {
+    @inbox.close(topic)
+  }
+}
+
+fn running_sessions(appointments: [Appointment]) -> Set<Booking> {
+  Set.of(appointments.filter(known => known.status is :started(_)).map(known => copy known.booking))
 }
 
 // Reports what has changed since `before`, and returns where each appointment now stands.

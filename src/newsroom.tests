@@ -279,6 +279,74 @@ test "midnight doesn't announce yesterday's bookings again" {
   expect desk.told().is_empty()
 }
 
+fn Newsroom.mark_first(edit self, action: Action) { @mark(action, @rows.value[0]) }
+
+test "a mark makes the file's notices, but its own Started and Done count as read" {
+  var desk = opened(lee, "10:07")
+  desk.mark_first(:arrive)
+  expect desk.told() == ["Arrived Ana 10:00 Room 2 Mrs Lee"]
+  for action in [Action.start, :finish] {
+    desk.mark_first(action)
+    expect desk.told().is_empty()
+  }
+
+  desk.mark_first(:undo)
+  expect desk.told() == ["Started Room 2 Ana Mrs Lee ends 11:07"]
+  desk.wait_until("11:08")
+  expect desk.told() == ["Overrun 1 min Room 2 Ana Mrs Lee"]
+  desk.mark_first(:undo)
+  expect desk.told() == ["Overran 1 min Room 2 Ana Mrs Lee", "Arrived Ana 10:00 Room 2 Mrs Lee"]
+}
+
+test "they stay unread if they tell of a change" {
+  var desk = opened(lee, "10:00")
+  desk.save("1,10:00,60,3,Ana,Mrs Lee")
+  desk.mark_first(:start)
+  expect desk.told() == ["Started Room 3 Ana Mrs Lee ends 11:00 was Room 2"]
+  desk.mark_first(:finish)
+  expect desk.told() == ["Done Room 3 Ana Mrs Lee was Room 2"]
+}
+
+test "so does the warning for a session that's nearly over as it starts" {
+  var desk = opened("1,10:00,5,2,Ana,Mrs Lee", "10:00")
+  desk.mark_first(:start)
+  expect desk.told() == ["5 min left Room 2 Ana Mrs Lee"]
+}
+
+test "the desk's catching up with a mark isn't news" {
+  var desk = opened(lee, "10:07")
+  desk.mark_first(:start)
+  desk.save("{lee},{each("arrived", "started", "started 10:07")}")
+  expect desk.told().is_empty()
+}
+
+test "no mistake in the file stops a timer that a mark started" {
+  var desk = opened(lee, "10:07")
+  desk.mark_first(:start)
+  desk.save(each("{lee},strated", "1,9:00,30,1,Ben,Bo,done\n{lee}", "{lee}\n{lee}"))
+  desk.wait_until("11:08")
+  expect desk.told()[0] == "Overrun 1 min Room 2 Ana Mrs Lee"
+  desk.save(lee)
+  expect desk.told() == ["Overrun 1 min Room 2 Ana Mrs Lee"]
+}
+
+test "at the start, all that has changed since the marks were saved counts as one save" {
+  var desk = opened(lee, "10:00")
+  desk.mark_first(:arrive)
+  expect Newsroom.new(file_of("1,10:00,60,2,Ana,Bo"), desk.now, desk.marks).told()
+    == ["Arrived Ana 10:00 Room 2 Bo"]
+  expect Newsroom.new(file_of("1,12:00,60,2,Ana,Bo"), desk.now, desk.marks).marks == Marks.new()
+}
+
+test "marks outlast a start at which another row has their id" {
+  var before = opened(lee, "10:00")
+  before.mark_first(:arrive)
+  var desk = Newsroom.new(file_of("1,12:00,60,2,Ana,Bo\n{lee}"), before.now, before.marks)
+  desk.follow(Reading.unreadable("it's missing"), desk.now)
+  desk.save(lee)
+  expect desk.appointments[0].status == :arrived
+}
+
 // One row is rewritten and deleted, and its news is sometimes read. In the end it overruns.
 test "a notice says what its appointment was when its news was last read" (seed: u64) {
   var rng = random.new(seed), desk = opened("", "9:00")
