@@ -52,6 +52,6 @@
 - Any change to a row's booking or status stops the marking keys, even one that's undone or that a mark outranks, until the line is written again. A notice that's still the top news when the line is free counts as written again.
 - `u` takes back a mark even if the row's status outranks it. A "Started" that `u` brings back is unread.
 - Whether a save ends an appointment's marks goes by whether it was done before that save, by its row or by a mark.
-- While rows share an id, its marks wait as they do for an absent row. They count only for a row with the client and booked start that they last had, and another row with that id can't be marked.
+- While rows share an id, its marks wait as they do for an absent row. They count only for a row with the client and booked start that they last had, and another row with that id can't be marked. Which of the rows counts is only decided at a save.
 - A save of the marks that takes 2 seconds counts as hanging. Once read, `Marks not saved` comes back with the next mark or undo, or if saving recovers and then fails again. Printing it at exit doesn't change the exit code.
 - An empty marks file has no marks, unless it's the appointment file, which is refused. Another date's marks stay in the file until the board next saves.

@@ -5,6 +5,7 @@ import ./day_file { Reading }
 import ./inbox { changes_only, has_only_ticked, keeps_overruns }
 import ./layout { Phrase, Width, phrase }
 import ./line { Direction, Line, key_pause, news_pause }
+import ./marks { Action, Mark }
 import ./newsroom { Newsroom }
 import ./notice { Notice, stage_of }
 import ./reports
@@ -26,6 +27,10 @@ const key_help: List<Text> = [
   "Tab or capital initial: next hour,",
   "j: next appointment,",
   "k: previous appointment,",
+  "a: arrived,",
+  "s: start,",
+  "d: done,",
+  "u: undo,",
   "q: quit",
 ]
 
@@ -34,7 +39,10 @@ pub type Board {
   pub readonly line: Line = Line.new(),
   abbreviations: Abbreviations,
   width: Width,
+  takes_marks: Bool,
   shown: Subject = :timers,
+  // What a marking key would act on. It's none once that has changed, even if it changes back.
+  target: Target? = none,
   can_mark_from: Duration = 0s,
   // The number of unread notices, and the width, when the line was last written.
   shown_with: ProofOnly<(Size, Width)> = proof_only((0, layout.min_width)),
@@ -47,7 +55,7 @@ pub type Board {
   claim every method {
     if (old self).line.is_held { @line.text() == (old self).line.text() }
   }
-  claim every method except [follow, obey, mark_read] {
+  claim every method except [follow, obey, mark_read, mark] {
     keeps_overruns((old self).newsroom.inbox, @newsroom.inbox)
   }
 
@@ -58,6 +66,7 @@ pub type Command =
   | step(Direction)
   | browse(Direction)
   | mark_read
+  | mark(Action)
   | show_timers
   | show_next_hour(initial: Char?)
   | show_help
@@ -79,6 +88,19 @@ fn Subject.therapist(self) -> Text? {
   }
 }
 
+type Target { row: Appointment, marks: List<Mark> }
+
+fn Subject.target_in(self, newsroom: Newsroom) -> Target? {
+  booking = match self {
+    :entry(seen, _) => seen.booking
+    :notice(:update(told)) if told.stage is not :overran(_) => told.booking
+    else => return none
+  }
+
+  row = try newsroom.rows.value.first_where(known => known.booking == booking)
+  Target { row, marks: newsroom.marks.on(row) }
+}
+
 // The line is at the first page of an unread notice that no other outranks, which is an overrun if
 // there is one. With nothing unread, it has the timers.
 spec fn Board.shows_most_urgent(self) -> Bool {
@@ -94,10 +116,15 @@ spec fn Board.gives_time_to_read(self, before: Board, now: Duration) -> Bool {
   @can_mark_from == now + 1s or (@shown == before.shown and @can_mark_from == before.can_mark_from)
 }
 
-pub fn Board.new(newsroom: Newsroom, abbreviations: Abbreviations, width: Width) -> Board {
+pub fn Board.new(
+  newsroom: Newsroom,
+  abbreviations: Abbreviations,
+  width: Width,
+  takes_marks: Bool,
+) -> Board {
   claim result.shows_most_urgent()
 
-  var board = Board { newsroom, abbreviations, width }
+  var board = Board { newsroom, abbreviations, width, takes_marks }
   board.show_news(0s)
   board
 }
@@ -114,15 +141,20 @@ pub fn Board.follow(edit self, reading: Reading?, time_of_day: Minute, now: Dura
   claim @newsroom.now == time_of_day
   claim if reading is some(changed) {
     @newsroom.problem == changed.problem
-      and if changed.problem is none { @newsroom.appointments == changed.appointments }
+      and if changed.problem is none { @newsroom.rows.value == changed.appointments }
   }
 
   @newsroom.follow(reading, time_of_day)
+  if @target != @shown.target_in(@newsroom) { @target = none }
   if not @line.is_free(now) { return }
 
   // Two notices can read the same, so the subject counts as well as the text.
   top = @top_subject()
-  if @shown != top or not @line.is_at_start_of(@pages_for(top)) { @show_news(now) }
+  if @shown != top or not @line.is_at_start_of(@pages_for(top)) { return @show_news(now) }
+
+  // A change that left the notice as it was mustn't stop the marking keys for as long as it's
+  // shown.
+  @target = top.target_in(@newsroom)
 }
 
 // What's on the line keeps its pages until the line next changes.
@@ -181,6 +213,7 @@ pub fn Board.obey(edit self, command: Command, now: Duration) -> Bool {
       @show(:entry(next, @shown.therapist()), now, key_pause)
     }
     :mark_read => return @mark_read(now)
+    :mark(action) => return @mark(action, now)
     :show_timers => @show(:timers, now, key_pause)
     :show_help => @show(:help, now, key_pause)
     :show_next_hour(initial) => {
@@ -215,6 +248,28 @@ fn Board.mark_read(edit self, now: Duration) -> Bool {
 
   @newsroom.mark_read(seen)
   @show_news(now)
+  true
+}
+
+fn Board.mark(edit self, action: Action, now: Duration) -> Bool {
+  proved require not @line.is_held
+
+  if not @takes_marks { return false }
+  if now < @can_mark_from {
+    @can_mark_from = now + shortest_reading
+    return false
+  }
+
+  row = @target?.row else return false
+  if not @newsroom.marks.allows(action, row) { return false }
+
+  if action is :finish and @shown is :notice(seen) and seen.is_overrun() and not @line.has_more() {
+    @newsroom.mark_read(seen)
+  }
+
+  @newsroom.mark(action, row)
+  @target = none
+  @show(:entry(@newsroom.marks.applied_to(row), @shown.therapist()), now, key_pause)
   true
 }
 
@@ -270,6 +325,7 @@ fn Board.show(edit self, subject: Subject, now: Duration, pause: Duration) {
 
   @line.show(@pages_for(subject), now + pause)
   @shown = subject
+  @target = subject.target_in(@newsroom)
   @shown_with = proof_only((@newsroom.inbox.unread.size, @width))
   @can_mark_from = now + shortest_reading
 }

@@ -12,7 +12,10 @@ pub data Desk { board: Board, opened: Minute, now: Duration = 0s }
 
 pub fn open(rows: Str, time: Str, width: Width = 40, short_forms: Str = "") -> Desk {
   newsroom = Newsroom.new(file_of(rows), at(time))
-  Desk { board: Board.new(newsroom, abbreviations.parse(short_forms), width), opened: at(time) }
+  Desk {
+    board: Board.new(newsroom, abbreviations.parse(short_forms), width, takes_marks: true),
+    opened: at(time),
+  }
 }
 
 pub fn Desk.text(self) -> Str { @board.line.text() }

@@ -6,6 +6,7 @@ import ./board { Command }
 import ./follower { Follower, Look }
 import ./front_desk { Desk, open }
 import ./layout
+import ./marks { Action }
 import ./notice { Notice }
 import ./samples { header }
 import ./wording
@@ -52,6 +53,7 @@ type Visit {
   therapist: Therapist,
   client: Client,
   entry: Entry,
+  keyed_start: Int? = none,  // only `Day.with_marks` gives this a meaning
 }
 
 // `id_taken` puts another row above, with the same id.
@@ -59,7 +61,8 @@ type Typo = bad_start | bad_status | cut_short | id_taken(Visit)
 type Mishap = missing | emptied | bad_header | stray_quotes
 type Detail = start | length | room | therapist | client | real_start
 
-// `correct` copies one detail from the visit into the row.
+// `correct` copies one detail from the visit into the row. `mark` is the desk's
+// typing a status, and `find_and_press` is a therapist's marking.
 type Step =
   | write(Id, Visit)
   | correct(Id, Detail, Visit)
@@ -70,6 +73,7 @@ type Step =
   | mend
   | wait(Seconds)
   | press(Command)
+  | find_and_press(Id, Action)
   | read_it
   | resize(Cells)
 
@@ -80,7 +84,7 @@ fn Visit.minutes(self) -> Int {
 fn Visit.is_running(self) -> Bool { @entry is :started | :started_late }
 
 fn Visit.began(self) -> Int {
-  if @entry is :started_late { 2 } else { @start.minute }
+  if @entry is :started_late { 2 } else { @keyed_start else @start.minute }
 }
 
 fn Visit.minutes_left(self, now: Int) -> Int { @began() + @minutes() - now }
@@ -140,6 +144,18 @@ fn Visit.news(self, now: Int) -> Text {
   "{@headline(now)} {details} {@client.text}"
 }
 
+fn Visit.entry_text(self, now: Int) -> Text {
+  end = 600 + @began() + @minutes()
+  standing: Text = match @entry {
+    :arrived => "here"
+    _ if @is_overrunning(now) => "{-@minutes_left(now)} min over"
+    _ if @is_running() => "ends {end / 60}:{(end % 60).zero_pad(2)}"
+    else => @headline(now).lower_ascii()
+  }
+
+  "{@therapist.text} {@start.text} Room {@room.text} {@client.text} {standing}"
+}
+
 // Leaves out the numbers of minutes, which may have ticked.
 fn without_minutes(text: Str) -> Text {
   var words = List<Str>()
@@ -190,7 +206,12 @@ type Day {
   rows: Map<Id, Visit> = Map(),
   typos: Map<Id, Typo> = Map(),
   mishap: Mishap? = none,
-  // What the board should take the rows to be, and the minute at which it last looked.
+  last_save: Look? = none,
+  // Each row's remaining marks with their minutes, and the row that they last went with.
+  marks: Map<Id, (List<(Action, Int)>, Visit)> = Map(),
+  // What the board should take the rows to be, without their marks and with them, and the minute at
+  // which it last looked.
+  filed: Map<Id, Visit> = Map(),
   known: Map<Id, Visit> = Map(),
   now: Int = 0,
   is_held: Bool = false,
@@ -198,6 +219,8 @@ type Day {
   owed: List<(Id, Visit)> = [],
   // The rows whose missed bookings nobody has read.
   owed_missed: Set<Id> = Set(),
+  // The row whose "Started" or "Done" has just counted as read.
+  self_told: Id? = none,
   mistakes: Size = 0,
   is_problem_owed: Bool = false,
 }
@@ -216,6 +239,7 @@ fn Day.act(edit self, step: Step) {
     :mend => (@typos, @mishap) = (Map(), none)
     :wait(seconds) => @desk.now += Duration.from_seconds(seconds)
     :press(command) => @press(command)
+    :find_and_press(id, action) => @find_and_press(id, action)
     :read_it => @press(:mark_read)
     :resize(width) => @desk.board.set_width(width)
   }
@@ -224,6 +248,11 @@ fn Day.act(edit self, step: Step) {
 // Rule 2: a key only takes away a notice whose words are on the line, and an overrun only at its
 // end.
 fn Day.press(edit self, command: Command) {
+  if command is :mark(action) {
+    _ = @press_mark(action)
+    return
+  }
+
   before = unread(@desk)
   line = whole_line(@desk)
   has_more = @desk.text().ends_with(" >")
@@ -241,6 +270,108 @@ fn Day.press(edit self, command: Command) {
 
   if is_obeyed and not @is_held and command is :mark_read | :release { @expect_most_urgent() }
   if command is :hold | :release { @is_held = command is :hold }
+}
+
+// Whether the id has marks that are waiting for another row.
+fn Day.is_stranger(self, id: Id) -> Bool {
+  (_, owner) = @marks.get(id) else return false
+  (owner.client, owner.start) != (@filed[id].client, @filed[id].start)
+}
+
+fn Day.with_marks(self, id: Id) -> Visit {
+  var visit = Visit { ..@filed[id], keyed_start: none }
+  if not @marks.has(id) or @is_stranger(id) { return visit }
+  for (action, minute) in @marks[id].0 {
+    match (action, visit.entry) {
+      (:arrive, :booked) => visit.entry = :arrived
+
+      // Sessions that began at the same minute have to be equal.
+      (:start, :booked | :arrived | :started) => {
+        visit.entry = if minute == 2 { :started_late } else { :started }
+        if visit.began() != minute { visit.keyed_start = minute }
+      }
+      (:finish, _) if visit.entry is not :cancelled =>
+        (visit.entry, visit.keyed_start) = (:done, none)
+      else => {}
+    }
+  }
+
+  visit
+}
+
+fn Day.allows(self, id: Id, action: Action) -> Bool {
+  not @is_stranger(id) and match action {
+    :arrive => @known[id].headline(@now) is "Booked" | "Late" | "Missed"
+    :start => @known[id].headline(@now) is "Booked" | "Late" | "Missed" | "Arrived"
+    :finish => @known[id].is_running()
+    :undo => @marks.has(id)
+  }
+}
+
+// Every appointment can be found, and takes just the keys that it should.
+fn Day.find_and_press(edit self, id: Id, action: Action) {
+  if @is_held or not @known.has(id) { return }
+  wanted = @known[id].entry_text(@now)
+  @press(:show_timers)  // Otherwise the search might keep to one therapist.
+  for _ in 0..3 {
+    @press(:browse(:forward))
+    if whole_line(@desk).ends_with(wanted) { break }
+  }
+
+  expect whole_line(@desk).trim_prefix("Check file. ") == wanted
+
+  // If two entries read alike, this may be the other one.
+  has_twin = @known.count((_, visit) => visit.entry_text(@now) == wanted) > 1
+  @desk.now += 1s
+  @look()
+  is_allowed = @allows(id, action)
+  expect @press_mark(action) == is_allowed or has_twin
+}
+
+// Rules 10 and 12: only the appointment whose words are on the line is marked, and an overrun is
+// only read by d at its end.
+fn Day.press_mark(edit self, action: Action) -> Bool {
+  (before, marks_before) = (unread(@desk), copy @desk.board.newsroom.marks.by_id)
+  line = whole_line(@desk)
+  has_more = @desk.text().ends_with(" >")
+  is_obeyed = @desk.press(:mark(action))
+  ids: List<Id> = [0, 1, 2]
+  changed =
+    ids.filter(row => @desk.board.newsroom.marks.by_id.get("{row}") != marks_before.get("{row}"))
+  expect changed.size == if is_obeyed { 1 } else { 0 }
+  id = changed.first() else return false
+
+  visit = @known[id]
+  expect not @is_held and not line.starts_with("Overran") and @allows(id, action)
+  expect [visit.therapist.text, visit.client.text, visit.room.text].all(word => line.contains(word))
+  edit made = @marks.get_or_insert(id, ([], @filed[id])).0
+  if action is :undo { _ = made.pop() } else { made.push((action, @now)) }
+  if made.is_empty() { @marks.swap_remove(id) }
+
+  has_was = before.any(
+    news => is_about(news, id) and not news.is_overrun() and words_of(news).contains(" was ")
+  )
+  if action is :start | :finish and not has_was { @self_told = id }
+  if action is :finish
+      and line.starts_with("Overrun")
+      and not has_more
+      and not unread(@desk).any(news => is_overrun_of(news, id, visit)) {
+    @owed.retain(overrun => overrun != (id, visit))
+  }
+
+  true
+}
+
+// Rule 11: marks only end when their own row is reused.
+fn Day.follow_marks(edit self, id: Id, visit: Visit) {
+  (made, last) = @marks.get(id) else return
+  changes = [visit.client != last.client, visit.start != last.start].count(differs => differs)
+  was_done = last.entry is :done or made.any(((action, _)) => action is :finish)
+  if changes >= if was_done { 1 } else { 2 } {
+    @marks.swap_remove(id)
+  } else {
+    @marks[id].1 = visit
+  }
 }
 
 fn Day.file(self) -> Look {
@@ -269,17 +400,22 @@ fn Day.has_problem(self) -> Bool { @mishap is not none or not @typos.is_empty() 
 
 // Rule 7: good rows count, and the rest stay as they were.
 fn Day.take_in_rows(edit self) {
-  if not @has_problem() { @known.clear() }
+  if @last_save == @file() { return }
+  @last_save = @file()
+  if not @has_problem() { @filed.clear() }
   if @mishap is not none { return }
-  for id, visit in @rows {
+  for id, visit in copy @rows {
     match (@typos.get(id), @known.get(id)) {
-      (none, _) => @known[id] = visit
+      (none, _) => {
+        @filed[id] = visit
+        @follow_marks(id, visit)
+      }
       (some(:id_taken(other)), some(last)) if last.is_running() => if other.booking(id)
             == last.booking(id)
           and other.entry is not :booked | :arrived {
-        @known[id] = other
+        @filed[id] = other
       }
-      (some(:id_taken(other)), _) => @known[id] = other
+      (some(:id_taken(other)), _) => @filed[id] = other
       else => {}
     }
   }
@@ -303,6 +439,7 @@ fn Day.look(edit self) {
   expect @follower.observe(@file()) is none
   @desk.board.follow(@follower.observe(@file()), @desk.time_of_day(), @desk.now)
   @take_in_rows()
+  @known = Map.of(@filed.keys(), id => (id, @with_marks(id)))
   @now = @desk.now.seconds() / 60
 
   expect @desk.board.newsroom.appointments.size == @known.size
@@ -315,6 +452,7 @@ fn Day.look(edit self) {
     @expect_news(id, before.get(id), then)
   }
 
+  @self_told = none
   @expect_overruns()
   if was_free { @expect_most_urgent() }
 }
@@ -349,7 +487,11 @@ fn Day.expect_news(edit self, id: Id, before: Visit?, then: Int) {
     visit.headline(@now) is not "Done" | "Cancelled"
   }
 
-  if is_news { expect told.size == 1 }
+  if @self_told == id and visit.headline(@now) is "Started" | "Done" {
+    expect told.is_empty()
+  } else if is_news {
+    expect told.size == 1
+  }
 
   // Rule 9: a missed booking is unread until someone reads it, and then only if its row changes.
   if visit.headline(@now) == "Missed" {
@@ -474,4 +616,22 @@ test "and on a day when sessions overrun while the desk keeps correcting them" (
   }
 
   play(steps, 80)
+}
+
+test "and on a day when the therapists mark while the desk edits" (seed: u64) {
+  var rng = random.new(seed), steps = List<Step>()
+  for _ in 0..30 {
+    (id, action) = (rng.below(3), Action.all[rng.below(4)])
+    steps.push(random_step(edit rng))
+    steps.push(match rng.below(4) {
+      0 => :write(id, random_visit(edit rng))
+      1 => :correct(id, Detail.all[rng.below(6)], random_visit(edit rng))
+      else => :wait([1, 20, 200][rng.below(3)])
+    })
+
+    steps.push(:wait(1))
+    steps.push(if rng.below(2) == 0 { :press(:mark(action)) } else { :find_and_press(id, action) })
+  }
+
+  play(steps, 40)
 }

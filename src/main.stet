@@ -100,6 +100,7 @@ fn load(contents: [u8], options: Options, clock: BoardClock) -> State {
       newsroom,
       load_abbreviations(options.abbreviations),
       line_width(options.width),
+      takes_marks: false,
     ),
     started: Clock.monotonic(),
   }

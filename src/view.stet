@@ -27,6 +27,10 @@ table fixed_command(key: tui.Key) -> Command? {
   :char('j')           => :browse(:forward)
   :char('k')           => :browse(:back)
   :char('r')           => :mark_read
+  :char('a')           => :mark(:arrive)
+  :char('s')           => :mark(:start)
+  :char('d')           => :mark(:finish)
+  :char('u')           => :mark(:undo)
   :char('t')           => :show_timers
   :tab                 => :show_next_hour(none)
   :char('?')           => :show_help
