@@ -1,4 +1,5 @@
 // What the keys have recorded of each appointment, and how that combines with the desk's file.
+import json { Json }
 import ./appointment { Appointment, Minute, Status }
 import ./day_file { Reading }
 
@@ -10,6 +11,8 @@ pub type Action = arrive | start | finish | undo
 pub data Marked { made: List<Mark>, client: Text, start: Minute, is_row_done: Bool }
 
 pub type Marks { pub readonly by_id: Map<Text, Marked> }
+
+pub Marks is Json
 
 pub fn Marks.new() -> Marks { Marks { by_id: Map() } }
 
