@@ -157,6 +157,8 @@ pub fn Board.follow(edit self, reading: Reading?, time_of_day: Minute, now: Dura
   @target = top.target_in(@newsroom)
 }
 
+pub fn Board.follow_saving(edit self, is_stuck: Bool) { @newsroom.follow_saving(is_stuck) }
+
 // What's on the line keeps its pages until the line next changes.
 pub fn Board.set_width(edit self, width: Width) { @width = width }
 

@@ -14,6 +14,7 @@ pub type Newsroom {
   // The rows with their marks applied, which is what every timer, report and notice goes by.
   pub readonly appointments: List<Appointment> = [],
   pub readonly problem: Text? = none,
+  is_saving_stuck: Bool = false,
   pub readonly now: Minute,
   pub readonly inbox: Inbox = Inbox.new(),
   // Where each appointment stood at the last review, by its id.
@@ -24,7 +25,9 @@ pub type Newsroom {
   claim is_standing_of(@appointments, @now, @standing)
   claim agrees_with(@standing, @inbox)
   // No unread notice is out of date.
-  claim every _, news in @inbox.unread { is_true_now(news, @appointments, @problem, @now) }
+  claim every _, news in @inbox.unread {
+    is_true_now(news, @appointments, @problem, @is_saving_stuck, @now)
+  }
 
 // An overrun is in the past tense only if it has ended, and a row that has gone is removed or
 // cancelled. Any other notice gives its row's booking and stage as they are at this minute.
@@ -32,10 +35,12 @@ spec fn is_true_now(
   news: Notice,
   appointments: [Appointment],
   problem: Text?,
+  is_saving_stuck: Bool,
   now: Minute,
 ) -> Bool {
   match news {
     :trouble(text) => problem == text
+    :unsaved => is_saving_stuck
     :update(told) if told.stage is :overran(_) => every row in appointments {
       Update.of(row, now).topic() != told.topic()
     }
@@ -228,6 +233,19 @@ pub fn Newsroom.mark(edit self, action: Action, row: Appointment) {
       and told.was is none {
     @inbox.close(topic)
   }
+
+  // They may not be the one who read this warning.
+  if @is_saving_stuck { @inbox.post(:unsaved) }
+}
+
+pub fn Newsroom.follow_saving(edit self, is_stuck: Bool) {
+  claim @inbox.unread.has(:saving)
+    == (is_stuck and (not old @is_saving_stuck or (old @inbox).unread.has(:saving)))
+  claim changes_only(:saving, old @inbox, @inbox)
+
+  if is_stuck == @is_saving_stuck { return }
+  @is_saving_stuck = is_stuck
+  if is_stuck { @inbox.post(:unsaved) } else { @inbox.close(:saving) }
 }
 
 fn running_sessions(appointments: [Appointment]) -> Set<Booking> {

@@ -347,6 +347,21 @@ test "marks outlast a start at which another row has their id" {
   expect desk.appointments[0].status == :arrived
 }
 
+test "marks that aren't saved are told once, and again with the next mark, until they are" {
+  var desk = opened(lee, "10:00")
+  desk.mark_first(:start)
+  desk.follow_saving(is_stuck: true)
+  expect desk.told() == ["Marks not saved"]
+  desk.read_all()
+  desk.follow_saving(is_stuck: true)
+  desk.save("{lee}\n2,oops")
+  expect desk.told() == ["File problem: line 3: bad start"]
+  desk.mark_first(:finish)
+  expect desk.told() == ["File problem: line 3: bad start", "Marks not saved"]
+  desk.follow_saving(is_stuck: false)
+  expect desk.told() == ["File problem: line 3: bad start"]
+}
+
 // One row is rewritten and deleted, and its news is sometimes read. In the end it overruns.
 test "a notice says what its appointment was when its news was last read" (seed: u64) {
   var rng = random.new(seed), desk = opened("", "9:00")

@@ -29,12 +29,12 @@ pub data Update {
   is_undone: Bool = false,  // the unread changes have undone each other, and `was` is from the last
 }
 
-pub type Notice = update(Update) | trouble(problem: Text)
+pub type Notice = update(Update) | trouble(problem: Text) | unsaved
 
 // A notice's successor is the next one with the same topic. Each session's overrun has a topic of
 // its own, so that no other news replaces it, even if the desk uses its row for another session.
 // Correcting the row of a running overrun moves its notice to the new topic.
-pub type Topic = file | appointment(id: Text) | overrun(Booking, began: Minute?)
+pub type Topic = file | saving | appointment(id: Text) | overrun(Booking, began: Minute?)
 
 pub fn Update.of(current: Appointment, now: Minute) -> Update {
   began = if current.status is :started(at) { at } else { none }
@@ -70,6 +70,7 @@ pub fn Notice.topic(self) -> Topic {
   match self {
     :update(update) => update.topic()
     :trouble(_) => :file
+    :unsaved => :saving
   }
 }
 

@@ -47,6 +47,7 @@ test "overruns come first, and routine news last" {
 
 test "every other stage ranks with one of those" {
   expect about(:time_up).rank() == about(:ending(5)).rank()
+  expect Notice.unsaved.rank() == Notice.trouble("it's empty").rank()
   expect about(:removed).rank() == about(:cancelled).rank()
 
   routine = each(Stage.missed, Stage.started(at("11:00")), Stage.done)

@@ -3,12 +3,15 @@ import ./appointment { Booking, Minute, time_text }
 import ./layout { Phrase, phrase }
 import ./notice { Notice, Update }
 
+pub const not_saved = "Marks not saved"
+
 pub fn describe(news: Notice) -> List<Phrase> {
   claim if news is :update(update) { result.has(room(update.booking)) }
 
   match news {
     :update(update) => describe_stage(update) + describe_change(update)
     :trouble(problem) => [phrase("File problem:"), phrase(problem)]
+    :unsaved => [phrase(not_saved)]
   }
 }
 
