@@ -1,9 +1,8 @@
 // These tests run the real main on a simulated machine, where waiting takes no time.
-import time
 import extra/tui
 import server/scenarios { HostProcess, becomes_true, consistently, remove_file, run_command }
-import server/scenarios { set_disk_fault, start_command, wait, write_file }
-import ./samples { header }
+import server/scenarios { read_file, set_disk_fault, start_command, wait, write_file }
+import ./samples { example_day, header }
 
 const lee = "1,10:00,60,2,Ana,Mrs Lee"
 
@@ -374,5 +373,156 @@ test "every kind of line is plain text on the first row, whatever the files hold
 
     quit(app)
     expect screen(app) == "Unread: Overrun 2 min Room ?[7m2 Ana ?[31mLee"
+  })
+}
+
+const overrun = "Overrun 2 min Room 2 Ana Mrs Lee"
+const diaz_started = "Carla 11:00 Room 3 Mr Diaz ends 11:32"
+
+fn start_marking(clock: Str = "11:02") -> HostProcess {
+  write_file("own/other", "")  // This makes the folder, which a test can stall by itself.
+  start("--clock {clock} --width 80 --marks own/marks.json")
+}
+
+// Types each key after two seconds, and returns the line at once, without its count.
+fn keys(app: HostProcess, typed: Str) -> ignorable Text {
+  for key in typed.chars {
+    wait(2s)
+    app.type_text("{key}")
+  }
+
+  wait(10ms)
+  screen(app).cut_text(" +").0
+}
+
+fn kill(app: HostProcess) {
+  app.signal(:kill)
+  _ = app.wait_for_exit(1s)
+}
+
+test "without a marks file, j and k work, and the marking keys only ring the bell" with scenarios {
+  scenarios.run(main, autostart: false, () => {
+    save(example_day)
+    app = start("--clock 11:02 --width 80")
+    expect keys(app, "jd") == "Ana 10:00 Room 2 Mrs Lee 2 min over"
+    expect keys(app, "kkasu") == "Ben 13:00 Room 1 Mrs Novak booked"
+    expect app.terminal_output().count("\x07") == 4
+    quit(app)
+  })
+}
+
+test "a mark or an undo survives a kill a second later" with scenarios {
+  scenarios.run(main, autostart: false, () => {
+    save(example_day)
+    var app = start_marking()
+    expect keys(app, "ns") == diaz_started
+    wait(1s)
+    kill(app)
+    app = start_marking("11:10")
+    expect keys(app, "t") == "Room 2: 10 min over, Room 1: 10 min, Room 3: 22 min"
+    expect keys(app, "Cju") == "Carla 11:00 Room 3 Mr Diaz here"
+    wait(1s)
+    kill(app)
+    app = start_marking("11:10")
+    expect keys(app, "Cj") == "Carla 11:00 Room 3 Mr Diaz here"
+    quit(app)
+    expect read_file("day.csv") == "{header}{example_day}"
+  })
+}
+
+test "marks that a save has ended don't come back at a restart" with scenarios {
+  scenarios.run(main, autostart: false, () => {
+    save(example_day)
+    var app = start_marking()
+    keys(app, "d\rs")
+    save("2,15:00,60,2,Ana,Mrs Lee,\n4,11:30,30,3,Carla,Ms Bo,")
+    wait(2s)
+    kill(app)
+    is_put_back = each(false, true)
+    if is_put_back { save(example_day) }
+    app = start_marking()
+    expect keys(app, "Aj").ends_with(if is_put_back { "2 min over" } else { "Mrs Lee booked" })
+    expect keys(app, "Cj").ends_with(if is_put_back { "here" } else { "Ms Bo booked" })
+    quit(app)
+  })
+}
+
+test "marks that two corrections have kept are there after a restart" with scenarios {
+  scenarios.run(main, autostart: false, () => {
+    save(example_day)
+    var app = start_marking()
+    keys(app, "ns")
+    for booked in ["11:00", "11:05"] {
+      save("4,{booked},30,3,Carla,Mr Dias,")
+      wait(2s)
+    }
+
+    kill(app)
+    app = start_marking()
+    expect keys(app, "j") == "Carla 11:05 Room 3 Mr Dias ends 11:32"
+    quit(app)
+  })
+}
+
+test "while saving fails or hangs, the board says so, goes on and keeps trying" with scenarios {
+  scenarios.run(main, autostart: false, () => {
+    save(example_day)
+    var app = start_marking()
+    keys(app, "n")
+    set_disk_fault(each(:full, :error, :stalled("own")))
+    expect keys(app, "s") == diaz_started
+    expect keys(app, "n") == overrun and keys(app, "n") == "Marks not saved"
+    expect keys(app, "n") == overrun
+    expect keys(app, "Ajja") == "Ana 11:15 Room 2 Dr Shah here"
+    wait(1m)
+    expect keys(app, "t") == "Room 2: 3 min over, Room 1: 17 min, Room 3: 29 min"
+    set_disk_fault(:ok)
+    expect keys(app, "nn") == "Arrived Ana 11:15 Room 2 Dr Shah"
+    kill(app)
+    app = start_marking()
+    expect keys(app, "Cj") == diaz_started and keys(app, "Ajj").ends_with("Dr Shah here")
+    quit(app)
+  })
+}
+
+test "however it's stopped, it saves what's waiting" with scenarios {
+  scenarios.run(main, autostart: false, () => {
+    save(example_day)
+    var app = start_marking()
+    keys(app, "n")
+    set_disk_fault(:full)
+    keys(app, "st")
+    set_disk_fault(:ok)
+    (typed, exit_code) = each((some("q"), 0), (some("\x03"), 130), (none, 143))
+    if typed is some(key) { app.type_text(key) } else { app.signal(:term) }
+    expect app.wait_for_exit(1s) == exit_code and screen(app) == "Unread: {overrun}"
+    app = start_marking()
+    expect keys(app, "Cj") == diaz_started
+    quit(app)
+  })
+}
+
+test "or says that it couldn't" with scenarios {
+  scenarios.run(main, autostart: false, () => {
+    save(example_day)
+    app = start_marking()
+    keys(app, "n")
+    set_disk_fault(each(:full, :stalled("own")))
+    keys(app, "sq")
+    expect app.wait_for_exit(4s) == 0 and screen(app) == "Marks not saved\nUnread: {overrun}"
+  })
+}
+
+test "it won't start with a marks file that it can't use, or write the desk's" with scenarios {
+  scenarios.run(main, autostart: false, () => {
+    contents: Text = each("{header}{example_day}", "")
+    write_file("day.csv", contents)
+    write_file("notes.txt", "hello")
+    for name in ["day.csv", "./day.csv", "notes.txt", "nowhere/marks.json"] {
+      result = run_command("day.csv --marks {name}")
+      expect result.exit_code == 1 and result.stderr.contains("can't use the marks")
+    }
+
+    expect read_file("day.csv") == contents and read_file("notes.txt") == "hello"
   })
 }
