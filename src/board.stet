@@ -55,7 +55,7 @@ pub type Board {
   claim every method {
     if (old self).line.is_held { @line.text() == (old self).line.text() }
   }
-  claim every method except [follow, obey, mark_read, mark] {
+  claim every method except [follow, obey, mark_read, mark, forget_marks] {
     keeps_overruns((old self).newsroom.inbox, @newsroom.inbox)
   }
 
@@ -158,6 +158,13 @@ pub fn Board.follow(edit self, reading: Reading?, time_of_day: Minute, now: Dura
 }
 
 pub fn Board.follow_saving(edit self, is_stuck: Bool) { @newsroom.follow_saving(is_stuck) }
+
+pub fn Board.forget_marks(edit self) {
+  claim @newsroom.drops_no_overrun(old @newsroom.inbox)
+
+  @newsroom.forget_marks()
+  @target = none
+}
 
 // What's on the line keeps its pages until the line next changes.
 pub fn Board.set_width(edit self, width: Width) { @width = width }

@@ -81,6 +81,9 @@ fn local_zone() -> Zone {
   zone.local(system.time_zone()) catch e { fail Failure { message: "{e}" } }
 }
 
+// Marks go by the computer's calendar even in practice. Without them, there's no need for one.
+fn today(calendar: Zone?) -> Date? { calendar.map(here => here.to_local(Clock.now()).date) }
+
 type BoardClock = local(Zone) | practice(from: Minute, since: MonotonicTime)
 
 fn BoardClock.new(practice_time: PracticeTime?) -> BoardClock {
@@ -107,14 +110,14 @@ fn load_abbreviations(file: cli.File?) -> Abbreviations {
   }
 }
 
-fn load_marks(file: cli.File?, appointments: Path) -> MarksFile? {
+fn load_marks(file: cli.File?, appointments: Path, calendar: Zone?) -> MarksFile? {
   named = file else return none
   path = named.path()
-  today = local_zone().to_local(Clock.now()).date
+  date = try today(calendar)
   {
     // An appointment file that's empty would pass for a new marks file.
     if io.is_same_file(path, appointments) { fail marks_file.NotMarks {} }
-    marks_file.open(path, today)
+    marks_file.open(path, date)
   } catch e {
     reason: LogLine = match e {
       io.Error(error) => "{error}"
@@ -146,22 +149,28 @@ fn load(contents: [u8], saved: MarksFile?, options: Options, clock: BoardClock) 
   }
 }
 
-fn follow(edit state: State, cells: Width, clock: BoardClock) {
+fn follow(edit state: State, cells: Width, clock: BoardClock, calendar: Zone?) {
   if ui.every("tick", tick_interval) {
     state.board.set_width(line_width(cells))
     state.board.follow_saving(Saving.is_stuck())
     state.board.follow(Changes.collect(), clock.time_of_day(), state.elapsed())
+
+    date = today(calendar)
+    if date != state.date {
+      state.board.forget_marks()
+      state.date = date
+    }
   }
 }
 
-fn show_board(edit state: State, cells: Width, clock: BoardClock) -> ui.Ending {
+fn show_board(edit state: State, cells: Width, clock: BoardClock, calendar: Zone?) -> ui.Ending {
   // No key or timer is handled while the view waits, and a disk may never answer.
   claim never uses files
 
   // Without `uses_alt`, Alt and a letter would arrive as Escape, which lets go of a hold.
   settings = ui.Options { uses_mouse: false, uses_alt: true }
   ui.run(edit state, settings, (edit draft, edit provider) => with ui.View = edit provider {
-    follow(edit draft, cells, clock)
+    follow(edit draft, cells, clock, calendar)
     view.show(edit draft.board, draft.elapsed())
     draft.offer_marks()
   })
@@ -189,14 +198,15 @@ fn run(options: Options) -> ui.Ending {
   clock = BoardClock.new(options.clock)
   path = options.file.path()
   contents = io.read(path) catch e { fail Failure { message: "can't read the appointments: {e}" } }
-  saved = load_marks(options.marks, path)
+  calendar = if options.marks is none { none } else { local_zone() }
+  saved = load_marks(options.marks, path, calendar)
   var state = load(contents, saved, options, clock)
 
   (ending, received) = with Saving = Outbox { latest: saved } {
     outcome = terminal.full_screen(time_to_stop, screen => {
       with ScreenIo = screen.io(), Changes = Tray {} {
         tasks.cancel_when(
-          () => show_board(edit state, options.width, clock),
+          () => show_board(edit state, options.width, clock, calendar),
           () => _ =
             tasks.all(() => watcher.watch(path, contents), () => keep_saving(options.marks)),
         )

@@ -1,7 +1,7 @@
 // These tests run the real main on a simulated machine, where waiting takes no time.
 import extra/tui
 import server/scenarios { HostProcess, becomes_true, consistently, remove_file, run_command }
-import server/scenarios { read_file, set_disk_fault, start_command, wait, write_file }
+import server/scenarios { move_clock, read_file, set_disk_fault, start_command, wait, write_file }
 import ./samples { example_day, header }
 
 const lee = "1,10:00,60,2,Ana,Mrs Lee"
@@ -524,5 +524,49 @@ test "it won't start with a marks file that it can't use, or write the desk's" w
     }
 
     expect read_file("day.csv") == contents and read_file("notes.txt") == "hello"
+  })
+}
+
+test "marks end with the local date, and later ones belong to the next" with scenarios {
+  scenarios.run(main, autostart: false, settings: ["TZ=JST-9"], () => {
+    save(example_day)
+    now = appointment.minute_of(time.time_of_day(Clock.now() + 9h))
+    var app = start_marking()
+    keys(app, "ns")
+    move_clock(1m * (minutes_per_day - 2 - now))
+    is_restarted = each(true, false)
+    for entry in [diaz_started, "Carla 11:00 Room 3 Mr Diaz here"] {
+      if is_restarted {
+        quit(app)
+        app = start_marking()
+      }
+
+      expect keys(app, "Cj") == entry
+      move_clock(2m)
+    }
+
+    keys(app, "Ajja")
+    quit(app)
+    app = start_marking()
+    expect keys(app, "Cj").ends_with("Mr Diaz here") and keys(app, "Ajj").ends_with("Dr Shah here")
+    quit(app)
+  })
+}
+
+test "no kill, power cut or bad disk during a save spoils an earlier mark" with scenarios {
+  scenarios.run(main, autostart: false, () => {
+    save(example_day)
+    var app = start_marking()
+    keys(app, "nsAjj")
+    wait(2s)
+    simulate(() => {
+      app.type_text("a")
+      wait(1s)
+    })
+
+    kill(app)
+    app = start_marking()
+    expect keys(app, "Cj") == diaz_started
+    quit(app)
   })
 }

@@ -238,6 +238,12 @@ pub fn Newsroom.mark(edit self, action: Action, row: Appointment) {
   if @is_saving_stuck { @inbox.post(:unsaved) }
 }
 
+pub fn Newsroom.forget_marks(edit self) {
+  @marks = Marks.new()
+  @appointments = @marks.applied_to_all(@rows.value)
+  @standing = review(edit @inbox, @standing, @appointments, @now)
+}
+
 pub fn Newsroom.follow_saving(edit self, is_stuck: Bool) {
   claim @inbox.unread.has(:saving)
     == (is_stuck and (not old @is_saving_stuck or (old @inbox).unread.has(:saving)))
