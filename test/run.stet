@@ -7,6 +7,7 @@ import net
 import settings
 import system
 import tasks
+import time
 import zone
 import extra/tui
 
@@ -46,18 +47,20 @@ fn save_all_alike(start: Str, therapist: Str, status: Str) {
   io.save("day.csv", text)
 }
 
-fn main() {
-  program = settings.program("PROGRAM") else panic("PROGRAM isn't set")
-  options = exec.Start {
+fn on_terminal() -> exec.Start {
+  exec.Start {
     input: :terminal,
     output: :terminal,
     rows: 24,
     columns: 80,
     input_permit: exec.any_input(),
   }
+}
 
+fn follow_the_desk() {
+  program = settings.program("PROGRAM") else panic("PROGRAM isn't set")
   save_day(time_ago(10m))
-  :started(child) = exec.start("{program} day.csv", options) else panic("it didn't start")
+  :started(child) = exec.start("{program} day.csv", on_terminal()) else panic("it didn't start")
   terminal = Exec.stream(child, :input) else panic("it has no terminal")
   var screen = tui.Pane.new(80, 24, 0)
   wait_for(terminal, edit screen, "Room 1: ")
@@ -78,4 +81,51 @@ fn main() {
   // Read to the end, since it can't end while the terminal's buffer is full.
   while tasks.limit_waits(30s, () => terminal.next()) is not none {}
   if not exec.wait_for_end(child) is :exited(0) { panic("it didn't end cleanly") }
+}
+
+// Runs the board with a marks file, and kills it at the end.
+fn with_marks<E>(time_zone: Setting, scene: fn(net.Conn, edit tui.Pane) fails E) {
+  options = exec.Start { ..on_terminal(), settings: [exec.EnvVar { name: "TZ", value: time_zone }] }
+  :started(child) = exec.start("./board day.csv --clock 11:02 --marks own/marks.json", options)
+    else panic("it didn't start")
+  terminal = Exec.stream(child, :input) else panic("it has no terminal")
+  var screen = tui.Pane.new(80, 24, 0)
+  scene(terminal, edit screen)
+  if Exec.signal(child, :kill, false) is not :done { panic("it couldn't be killed") }
+  _ = exec.wait_for_end(child)
+}
+
+fn mark_while_the_folder_is_away() {
+  // It's daytime in this zone, so the date can't change during the run.
+  time_zone: system.Setting = if time.time_of_day(Clock.now()).hour is 6..=17 {
+    "UTC0"
+  } else {
+    "FAR-12"
+  }
+
+  save_all_alike("11:15", "Ana", "")
+  io.make_folders("own")
+
+  // A command with options has to be written out whole, so the program needs a fixed name.
+  io.copy_file(settings.path("PROGRAM") else panic("PROGRAM isn't set"), "board")
+  with_marks(time_zone, (terminal, edit screen) => {
+    wait_for(terminal, edit screen, "No sessions running")
+    io.rename("own", "away")
+    io.save("own", "")
+    terminal.add("jk".bytes)
+    wait_for(terminal, edit screen, "Room 20000 Client 20000 booked")
+    _ = tasks.sleep(1100ms)
+    terminal.add("s\r".bytes)
+    wait_for(terminal, edit screen, "Marks not saved")
+    io.remove("own")
+    io.rename("away", "own")
+    wait_for(terminal, edit screen, "Room 20000: ")
+  })
+
+  with_marks(time_zone, (terminal, edit screen) => wait_for(terminal, edit screen, "Room 20000: "))
+}
+
+fn main() {
+  follow_the_desk()
+  mark_while_the_folder_is_away()
 }
