@@ -46,10 +46,18 @@ pub type Board {
   can_mark_from: Duration = 0s,
   // The number of unread notices, and the width, when the line was last written.
   shown_with: ProofOnly<(Size, Width)> = proof_only((0, layout.min_width)),
+  // The time of day, and the file's problem, at that moment.
+  shown_at: ProofOnly<(Minute, Text?)> = proof_only((0, none)),
 }
   // The notice that's recorded as shown is the one whose words are on the line.
   claim if @shown is :notice(seen) {
     @line.pages == notice_pages(seen, @shown_with.0, @abbreviations, @shown_with.1)
+  }
+  claim if @shown is :entry(seen, _) {
+    @line.pages == entry_pages(seen, @shown_at.0, @shown_at.1, @abbreviations, @shown_with.1)
+  }
+  claim if @target is some(target) {
+    @newsroom.rows.value.has(target.row) and @shown.is_about(target.row)
   }
   // These also cover any method that's added later.
   claim every method {
@@ -90,6 +98,13 @@ fn Subject.therapist(self) -> Text? {
 
 type Target { row: Appointment, marks: List<Mark> }
 
+spec fn Subject.is_about(self, row: Appointment) -> Bool {
+  (self is :entry(seen, _) and seen.booking == row.booking)
+    or (self is :notice(:update(told))
+      and told.booking == row.booking
+      and told.stage is not :overran(_))
+}
+
 fn Subject.target_in(self, newsroom: Newsroom) -> Target? {
   booking = match self {
     :entry(seen, _) => seen.booking
@@ -114,6 +129,30 @@ spec fn Board.shows_most_urgent(self) -> Bool {
 // What has just come onto the line can't be marked read for a second.
 spec fn Board.gives_time_to_read(self, before: Board, now: Duration) -> Bool {
   @can_mark_from == now + 1s or (@shown == before.shown and @can_mark_from == before.can_mark_from)
+}
+
+// One mark or undo has been recorded, for a row whose whole booking is that of the entry or notice
+// that had been on the line for a second.
+spec fn Board.has_marked_what_was_read(self, before: Board, action: Action, now: Duration) -> Bool {
+  before.takes_marks
+    and not before.line.is_held
+    and now >= before.can_mark_from
+    and before.target is some(target)
+    and before.shown.is_about(target.row)
+    and before.newsroom.rows.value.has(target.row)
+    and @newsroom.marks.has_recorded(before.newsroom.marks, action, target.row, before.newsroom.now)
+}
+
+// Each unread overrun still is, unless d was pressed where r would have marked it read.
+spec fn Board.spares_unread_overruns(self, before: Board, action: Action) -> Bool {
+  every topic, news in before.newsroom.inbox.unread {
+    @newsroom.still_tells(topic, news)
+      or (action is :finish
+        and before.shown is :notice(seen)
+        and seen.topic() == topic
+        and has_only_ticked(seen, news)
+        and before.line.page + 1 == before.line.pages.size)
+  }
 }
 
 pub fn Board.new(
@@ -141,6 +180,7 @@ pub fn Board.follow(edit self, reading: Reading?, time_of_day: Minute, now: Dura
   claim @newsroom.now == time_of_day
   claim if reading is some(changed) {
     @newsroom.problem == changed.problem
+      and @newsroom.marks.outlast(old @newsroom.marks, changed)
       and if changed.problem is none { @newsroom.rows.value == changed.appointments }
   }
 
@@ -174,16 +214,22 @@ pub fn Board.obey(edit self, command: Command, now: Duration) -> Bool {
   claim if old @line.is_held { @line.text() == (old @line).text() }
   claim @line.is_held == (command is :hold or (old @line.is_held and command is not :release))
 
-  // The only notice that a key takes away is the one that's on the line.
+  claim if command is :mark(action) and result {
+    @has_marked_what_was_read(old self, action, now) and @spares_unread_overruns(old self, action)
+  } else {
+    identical(@newsroom.marks, old @newsroom.marks)
+  }
+
+  // Apart from marking, the only notice that a key takes away is the one that's on the line.
   claim if command is :mark_read and old @shown is :notice(seen) {
     changes_only(seen.topic(), old @newsroom.inbox, @newsroom.inbox)
   } else {
-    identical(@newsroom.inbox, old @newsroom.inbox)
+    (command is :mark(_) and result) or identical(@newsroom.inbox, old @newsroom.inbox)
   }
 
   // No overrun goes while some of it is still to come.
   claim every topic, news in old @newsroom.inbox.unread {
-    if news.is_overrun() and not @newsroom.inbox.unread.has(topic) {
+    if command is not :mark(_) and news.is_overrun() and not @newsroom.inbox.unread.has(topic) {
       old @line.page + 1 == old @line.pages.size
     }
   }
@@ -336,6 +382,7 @@ fn Board.show(edit self, subject: Subject, now: Duration, pause: Duration) {
   @shown = subject
   @target = subject.target_in(@newsroom)
   @shown_with = proof_only((@newsroom.inbox.unread.size, @width))
+  @shown_at = proof_only((@newsroom.now, @newsroom.problem))
   @can_mark_from = now + shortest_reading
 }
 
@@ -344,10 +391,14 @@ fn Board.pages_for(self, subject: Subject) -> List<Text> {
     :notice(news) => return notice_pages(news, @newsroom.inbox.unread.size, @abbreviations, @width)
     :help => key_help.map(text => phrase(text))
     :no_notices => [phrase("No unread notices")]
-    :timers => @with_warning(reports.timers(@newsroom.appointments, @newsroom.now))
-    :next_hour(name) =>
-      @with_warning(reports.next_hour(@newsroom.appointments, name, @newsroom.now))
-    :entry(current, _) => @with_warning(reports.entry(current, @newsroom.now))
+    :timers =>
+      with_warning(@newsroom.problem, reports.timers(@newsroom.appointments, @newsroom.now))
+    :next_hour(name) => with_warning(
+      @newsroom.problem,
+      reports.next_hour(@newsroom.appointments, name, @newsroom.now),
+    )
+    :entry(current, _) =>
+      return entry_pages(current, @newsroom.now, @newsroom.problem, @abbreviations, @width)
   }
 
   fit(message, @abbreviations, @width)
@@ -369,6 +420,16 @@ fn notice_pages(
   pages
 }
 
+fn entry_pages(
+  current: Appointment,
+  now: Minute,
+  problem: Text?,
+  abbreviations: Abbreviations,
+  width: Width,
+) -> List<Text> {
+  fit(with_warning(problem, reports.entry(current, now)), abbreviations, width)
+}
+
 fn fit(message: [Phrase], abbreviations: Abbreviations, width: Width) -> List<Text> {
   claim every part in message {
     if part.is_whole { layout.is_kept_whole(abbreviations.shorten(part), result) }
@@ -378,6 +439,6 @@ fn fit(message: [Phrase], abbreviations: Abbreviations, width: Width) -> List<Te
 }
 
 // A report may be out of date for as long as the file has a problem, even if its notice was read.
-fn Board.with_warning(self, report: [Phrase]) -> List<Phrase> {
-  if @newsroom.problem is none { report } else { [phrase("Check file.")] + report }
+fn with_warning(problem: Text?, report: [Phrase]) -> List<Phrase> {
+  if problem is none { report } else { [phrase("Check file.")] + report }
 }

@@ -14,6 +14,49 @@ pub type Marks { pub readonly by_id: Map<Text, Marked> }
 
 pub Marks is Json
 
+spec fn progress(status: Status) -> Int {
+  match status {
+    :booked => 0
+    :arrived => 1
+    :started(_) => 2
+    :done => 3
+    :cancelled => 4
+  }
+}
+
+// The row's marks have gained the action's, or lost their latest, and no other id's have changed.
+pub spec fn Marks.has_recorded(
+  self,
+  before: Marks,
+  action: Action,
+  row: Appointment,
+  now: Minute,
+) -> Bool {
+  (had, has) = (before.on(row), @on(row))
+  (every id: Text {
+    id == row.booking.id or @by_id.get(id) == before.by_id.get(id)
+  })
+    and match action {
+      :arrive => has == had + [Mark.arrived]
+      :start => has == had + [Mark.started(now)]
+      :finish => has == had + [Mark.done]
+      :undo => had.size > 0 and has == had[..had.size - 1]
+    }
+}
+
+// A save only touches the marks of an id that has one good row, and keeps those too if the row has
+// the client and booked start that it had.
+pub spec fn Marks.outlast(self, before: Marks, reading: Reading) -> Bool {
+  (every id: Text {
+    @by_id.get(id) == before.by_id.get(id)
+      or (not reading.repeated_ids.has(id)
+        and any row in reading.appointments { row.booking.id == id })
+  })
+    and every row in reading.appointments {
+      before.on(row).is_empty() or @on(row) == before.on(row)
+    }
+}
+
 pub fn Marks.new() -> Marks { Marks { by_id: Map() } }
 
 // Another row can have a marked appointment's id by mistake, and doesn't get its marks.
@@ -24,6 +67,22 @@ pub fn Marks.on(self, row: Appointment) -> List<Mark> {
 
 // Returns the appointment as the board takes it to be.
 pub fn Marks.applied_to(self, row: Appointment) -> Appointment {
+  claim result.booking == row.booking
+
+  // No mark sets an appointment back, overrides a cancellation or moves a real start.
+  claim progress(result.status) >= progress(row.status)
+  claim if row.status is :started(_) and row.has_real_start {
+    result.status == row.status or result.status is :done
+  }
+
+  claim match @on(row).last() {
+    none => result == row
+    some(:arrived) => result.status == if row.status is :booked { :arrived } else { row.status }
+    some(:started(at)) => progress(result.status) == max(progress(row.status), 2)
+      and if progress(row.status) <= 2 and not row.has_real_start { result.status == :started(at) }
+    some(:done) => progress(result.status) == max(progress(row.status), 3)
+  }
+
   // A mark is only allowed if it goes further than those before it.
   furthest = @on(row).last() else return row
   Appointment { ..row, status: further_along(row, furthest) }
@@ -58,6 +117,7 @@ pub fn Marks.allows(self, action: Action, row: Appointment) -> Bool {
 
 pub fn Marks.record(edit self, action: Action, row: Appointment, now: Minute) {
   proved require @allows(action, row)
+  claim @has_recorded(old self, action, row, now)
 
   var made = @on(row)
   match action {
@@ -77,6 +137,8 @@ pub fn Marks.record(edit self, action: Action, row: Appointment, now: Minute) {
 // Takes in a save. Marks wait while their row is absent, and while rows share their id, since it
 // isn't clear which is theirs.
 pub fn Marks.follow(edit self, reading: Reading) {
+  claim @outlast(old self, reading)
+
   for row in reading.appointments {
     if not reading.repeated_ids.has(row.booking.id) { @follow_row(row) }
   }

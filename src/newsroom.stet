@@ -83,15 +83,18 @@ spec fn goes_on_in(news: Notice, row: Appointment, now: Minute) -> Bool {
 // Each overrun that was unread still is, unless its session goes on overrunning, and an unread
 // notice says so.
 pub spec fn Newsroom.drops_no_overrun(self, before: Inbox) -> Bool {
-  every topic, news in before.unread {
-    keeps_overrun(topic, news, @inbox)
-      or any row in @appointments { goes_on_in(news, row, @now) and tells_of(row, @now, @inbox) }
-  }
+  every topic, news in before.unread { @still_tells(topic, news) }
+}
+
+pub spec fn Newsroom.still_tells(self, topic: Topic, news: Notice) -> Bool {
+  keeps_overrun(topic, news, @inbox)
+    or any row in @appointments { goes_on_in(news, row, @now) and tells_of(row, @now, @inbox) }
 }
 
 // At the start, only what someone has to act on is news.
 pub fn Newsroom.new(reading: Reading, now: Minute, saved: Marks = Marks.new()) -> Newsroom {
   claim result.rows.value == reading.appointments and result.now == now
+  claim result.marks.outlast(saved, reading)
   claim if reading.problem is some(text) { result.inbox.unread.get(:file) == Notice.trouble(text) }
   claim every row in result.appointments {
     if stage_of(row, now) is :overrun(_) or is_missed(row, now) { tells_of(row, now, result.inbox) }
@@ -130,14 +133,21 @@ pub fn Newsroom.follow(edit self, reading: Reading?, now: Minute) {
   claim @drops_no_overrun(old @inbox)
   claim @now == now
   claim if reading is none { @appointments == old @appointments }
+  claim if reading is some(changed) {
+    @marks.outlast(old @marks, changed)
+  } else {
+    identical(@marks, old @marks)
+  }
 
   // A new mistake in the file is reported, and no mistake stops a timer.
   claim if reading is some(changed) {
     @problem == changed.problem
       and if changed.problem is some(text) {
         (old @problem == text or @inbox.unread.get(:file) == Notice.trouble(text))
-          and every known in old @appointments {
-            if known.status is :started(_) { changed.spares(known, @appointments) }
+          and every known in old @rows.value {
+            if (old @marks).applied_to(known).status is :started(_) {
+              changed.spares(known, @rows.value)
+            }
           }
       } else {
         @rows.value == changed.appointments
@@ -208,7 +218,9 @@ pub fn Newsroom.follow(edit self, reading: Reading?, now: Minute) {
     @problem = changed.problem
   }
 
+  prove changes_only(:file, old @inbox, @inbox)
   @standing = review(edit @inbox, @standing, @appointments, now)
+  prove follows_overruns(@standing, old @inbox, @inbox)
 }
 
 pub fn Newsroom.mark_read(edit self, seen: Notice) {
@@ -220,6 +232,18 @@ pub fn Newsroom.mark_read(edit self, seen: Notice) {
 // Makes the notices that the same change in the file would.
 pub fn Newsroom.mark(edit self, action: Action, row: Appointment) {
   proved require @marks.allows(action, row)
+  claim @marks.has_recorded(old @marks, action, row, @now)
+  claim @drops_no_overrun(old @inbox)
+
+  // An outdated notice gets an unread successor, unless that's the key's own "Started" or "Done".
+  claim every current in @appointments {
+    if (old @inbox).unread.has(:appointment(current.booking.id)) {
+      tells_of(current, @now, @inbox)
+        or (current.booking.id == row.booking.id
+          and action is :start | :finish
+          and stage_of(current, @now) is :started(_) | :done)
+    }
+  }
 
   @marks.record(action, row, @now)
   @appointments = @marks.applied_to_all(@rows.value)
@@ -239,6 +263,8 @@ pub fn Newsroom.mark(edit self, action: Action, row: Appointment) {
 }
 
 pub fn Newsroom.forget_marks(edit self) {
+  claim @drops_no_overrun(old @inbox)
+
   @marks = Marks.new()
   @appointments = @marks.applied_to_all(@rows.value)
   @standing = review(edit @inbox, @standing, @appointments, @now)
@@ -268,7 +294,7 @@ fn review(
   proved require has_distinct_ids(appointments) and agrees_with(before, box)
   proved require every id, last in before { last.booking.id == id }
   claim follows_overruns(result, old box, box)
-  claim box.unread.get(:file) == (old box).unread.get(:file)
+  claim keeps_warnings(old box, box)
   claim is_standing_of(appointments, now, result)
   claim agrees_with(result, box)
   claim every row in appointments {
@@ -278,7 +304,7 @@ fn review(
   var standing = Map<Text, Update>()
   for done, current in appointments {
     invariant follows_overruns(standing, old box, box)
-    invariant box.unread.get(:file) == (old box).unread.get(:file)
+    invariant keeps_warnings(old box, box)
     invariant is_standing_of(appointments[..done], now, standing)
     invariant every id, update in standing {
       update.booking.id == id
@@ -313,7 +339,7 @@ fn review(
     }
 
     invariant follows_overruns(standing, old box, box)
-    invariant box.unread.get(:file) == (old box).unread.get(:file)
+    invariant keeps_warnings(old box, box)
     invariant every _, news in box.unread {
       if news is :update(told) {
         agrees(told, standing.get(told.booking.id) else _rest.get(told.booking.id))

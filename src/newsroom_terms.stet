@@ -37,6 +37,11 @@ spec fn agrees_on(id: Text, latest: Update?, box: Inbox) -> Bool {
   }
 }
 
+spec fn keeps_warnings(before: Inbox, after: Inbox) -> Bool {
+  after.unread.get(:file) == before.unread.get(:file)
+    and after.unread.get(:saving) == before.unread.get(:saving)
+}
+
 spec fn changes_only_news_of(id: Text, before: Inbox, after: Inbox) -> Bool {
   every topic: Topic {
     topic == :appointment(id)
