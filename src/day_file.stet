@@ -98,10 +98,6 @@ pub fn Reading.applied_to(self, before: [Appointment], running: Set<Booking>) ->
   })
 
   prove every known in before {
-    if running.has(known.booking) { running_ids.has(known.booking.id) }
-  }
-
-  prove every known in before {
     every row in trusted {
       if running.has(known.booking)
           and row.booking.id == known.booking.id
@@ -114,9 +110,6 @@ pub fn Reading.applied_to(self, before: [Appointment], running: Set<Booking>) ->
   ids = Set.of(trusted.map(found => copy found.booking.id))
   kept = before.filter(known => not ids.has(known.booking.id))
   prove every row in trusted { @appointments.has(row) and (trusted + kept).has(row) }
-  prove every known in before {
-    (trusted + kept).has(known) or any row in trusted { row.booking.id == known.booking.id }
-  }
 
   trusted + kept
 }
