@@ -485,6 +485,25 @@ test "while saving fails or hangs, the board says so, goes on and keeps trying" 
   })
 }
 
+test "a mark that's made during a save is saved too" with scenarios {
+  scenarios.run(main, autostart: false, () => {
+    save(example_day)
+    var app = start_marking()
+    keys(app, "n")
+    set_disk_fault(:stalled("own"))
+    keys(app, "s")
+    wait(1200ms)
+    app.type_text("d")
+    wait(100ms)
+    set_disk_fault(:ok)
+    wait(900ms)
+    kill(app)
+    app = start_marking()
+    expect keys(app, "Cj") == "Carla 11:00 Room 3 Mr Diaz done"
+    quit(app)
+  })
+}
+
 test "however it's stopped, it saves what's waiting" with scenarios {
   scenarios.run(main, autostart: false, () => {
     save(example_day)
