@@ -264,6 +264,9 @@ pub fn Newsroom.mark(edit self, action: Action, row: Appointment) {
 
 pub fn Newsroom.forget_marks(edit self) {
   claim @drops_no_overrun(old @inbox)
+  claim every row in @appointments {
+    if (old @inbox).unread.has(:appointment(row.booking.id)) { tells_of(row, @now, @inbox) }
+  }
 
   @marks = Marks.new()
   @appointments = @marks.applied_to_all(@rows.value)
