@@ -1,8 +1,8 @@
 # Notes
 
 ## Open questions
-- Should a session that was started by `s` keep its timer past midnight? The ticket says that marks from another date are ignored, so for now a board that's left on drops them all at midnight, as a restart would.
-- Is an appointment "done" if it's marked done but its row says `cancelled`? It's shown as cancelled. But for now a new client or booked start ends its marks, so that a new booking isn't taken for done.
+- Should `c` clear an overrun that hasn't been read? The ticket has it clear the unread notices, but rule 2 and SPEC.md say that an unread overrun is never dropped. So for now `c` leaves every "Overrun" and "Overran", except the one on the line where `r` would mark it read.
+- Should `c` also leave a "Missed" or a "File problem" that has never been on the line? For now it clears them. I take rules 7 and 9 to ask that the notice is made, and the ticket says that a cleared notice counts as read.
 
 ## Rules that must always hold
 1. While I hold the line, it doesn't change.
@@ -18,12 +18,16 @@
 11. A saved mark is never lost to a restart that day, or to a save that leaves its row as it was.
 12. Marking never drops an overrun that I haven't read.
 13. The board never writes the appointment file.
+14. Clearing changes no appointment, no timer and no mark.
+15. News that comes after I've cleared is told as usual.
 
 ## Other rules
 - The line stays still for 5 seconds after it changes by itself, 15 after a key asks for something, and 3 after a hold. Even an overrun waits. A report isn't updated during its pause, and then gives way to the news.
 - `r` is refused until the notice has been on the line for a second, and a refusal starts that second again. So a key that's held down, or was meant for the notice before, dismisses nothing.
 - `r` doesn't mark a successor that arrived after the notice on the line, unless only a timer's minutes differ and an overrun hasn't reached its next fifth minute.
 - `r` on an overrun's old wording leaves its correction unread, unless further corrections have brought back that very notice.
+- `c` shares the second that guards `r`, and a refusal starts it again, even for having nothing to clear. Overruns that it has to leave count as nothing to clear.
+- Unlike `r`, `c` also clears a successor that arrived after the notice on the line, unless that's an overrun.
 - An overrun that was read comes back at each fifth minute until the session is done.
 - An overrun that's corrected to exactly the booking and real start of an unread "Overran" replaces that too, and keeps its "was".
 - A refused key rings the bell. So does a hold, every 30 seconds, while it keeps an unread overrun off the line.
@@ -51,7 +55,7 @@
 - A marking key that comes too soon starts the guarding second again, as `r` does. No refusal changes the line.
 - Any change to a row's booking or status stops the marking keys, even one that's undone or that a mark outranks, until the line is written again. A notice that's still the top news when the line is free counts as written again.
 - `u` takes back a mark even if the row's status outranks it. A "Started" that `u` brings back is unread.
-- Whether a save ends an appointment's marks goes by whether it was done before that save, by its row or by a mark.
+- Whether a save ends an appointment's marks goes by whether it was done before that save, by its row or by a mark. A mark counts even if the row says `cancelled`.
 - While rows share an id, its marks wait as they do for an absent row. They count only for a row with the client and booked start that they last had, and another row with that id can't be marked. Which of the rows counts is only decided at a save.
 - A save of the marks that takes 2 seconds counts as hanging. Once read, `Marks not saved` comes back with the next mark or undo, or if saving recovers and then fails again. Printing it at exit doesn't change the exit code.
 - An empty marks file has no marks, unless it's the appointment file, which is refused. Another date's marks stay in the file until the board next saves.
