@@ -23,6 +23,7 @@ const key_help: List<Text> = [
   "n: next,",
   "p: previous,",
   "r: mark read,",
+  "c: clear,",
   "t: timers,",
   "Tab or capital initial: next hour,",
   "j: next appointment,",
@@ -74,6 +75,7 @@ pub type Command =
   | step(Direction)
   | browse(Direction)
   | mark_read
+  | clear
   | mark(Action)
   | show_timers
   | show_next_hour(initial: Char?)
@@ -268,6 +270,7 @@ pub fn Board.obey(edit self, command: Command, now: Duration) -> Bool {
       @show(:entry(next, @shown.therapist()), now, key_pause)
     }
     :mark_read => return @mark_read(now)
+    :clear => return @clear(now)
     :mark(action) => return @mark(action, now)
     :show_timers => @show(:timers, now, key_pause)
     :show_help => @show(:help, now, key_pause)
@@ -306,6 +309,32 @@ fn Board.mark_read(edit self, now: Duration) -> Bool {
   true
 }
 
+// Of the overruns, it takes only the one that r would, since an unread overrun is never dropped.
+fn Board.clear(edit self, now: Duration) -> Bool {
+  proved require not @line.is_held
+
+  if now < @can_mark_from or not @has_notices_to_clear() {
+    @can_mark_from = now + shortest_reading
+    return false
+  }
+
+  if @overrun_at_last_page() is some(seen) { @newsroom.mark_read(seen) }
+  @newsroom.clear_all_but_overruns()
+  @show_news(now)
+  true
+}
+
+fn Board.has_notices_to_clear(self) -> Bool {
+  seen = @overrun_at_last_page()
+  @newsroom.inbox.unread.any(
+    (_, news) => not news.is_overrun() or (seen is some(overrun) and overrun.covers(news))
+  )
+}
+
+fn Board.overrun_at_last_page(self) -> Notice? {
+  if @shown is :notice(seen) and seen.is_overrun() and not @line.has_more() { seen } else { none }
+}
+
 fn Board.mark(edit self, action: Action, now: Duration) -> Bool {
   proved require not @line.is_held
 
@@ -318,10 +347,7 @@ fn Board.mark(edit self, action: Action, now: Duration) -> Bool {
   row = @target?.row else return false
   if not @newsroom.marks.allows(action, row) { return false }
 
-  if action is :finish and @shown is :notice(seen) and seen.is_overrun() and not @line.has_more() {
-    @newsroom.mark_read(seen)
-  }
-
+  if action is :finish and @overrun_at_last_page() is some(seen) { @newsroom.mark_read(seen) }
   @newsroom.mark(action, row)
   @target = none
   @show(:entry(@newsroom.marks.applied_to(row), @shown.therapist()), now, key_pause)

@@ -6,6 +6,7 @@ import ./layout { Width }
 import ./newsroom { Newsroom }
 import ./samples { at, file_of }
 import ./view
+import ./wording
 
 // A board with a clock, which is followed every second.
 pub data Desk { board: Board, opened: Minute, now: Duration = 0s }
@@ -16,6 +17,11 @@ pub fn open(rows: Str, time: Str, width: Width = 40, short_forms: Str = "") -> D
     board: Board.new(newsroom, abbreviations.parse(short_forms), width, takes_marks: true),
     opened: at(time),
   }
+}
+
+// The unread notices, in order.
+pub fn told(desk: Desk) -> List<Text> {
+  desk.board.newsroom.inbox.ranked().map(news => layout.joined(wording.describe(news)))
 }
 
 pub fn Desk.text(self) -> Str { @board.line.text() }

@@ -253,6 +253,8 @@ fn Day.press(edit self, command: Command) {
     return
   }
 
+  if command is :clear { return @press_clear() }
+
   before = unread(@desk)
   line = whole_line(@desk)
   has_more = @desk.text().ends_with(" >")
@@ -270,6 +272,32 @@ fn Day.press(edit self, command: Command) {
 
   if is_obeyed and not @is_held and command is :mark_read | :release { @expect_most_urgent() }
   if command is :hold | :release { @is_held = command is :hold }
+}
+
+// Rule 2: c takes every notice but the overruns, and one of those only from the end of its words.
+// The look that follows checks rules 14 and 15, since the model's rows and marks stay as they were.
+fn Day.press_clear(edit self) {
+  before = unread(@desk)
+  (line, page) = (whole_line(@desk), "{@desk.text()}")
+  is_obeyed = @desk.press(:clear)
+  after = unread(@desk)
+  if not is_obeyed {
+    expect after == before and @desk.text() == page
+    return
+  }
+
+  expect not @is_held and after.size < before.size
+  expect after.all(news => before.has(news) and words_of(news).starts_with("Over"))
+  gone = before.filter(news => words_of(news).starts_with("Over") and not after.has(news))
+  expect gone.size <= 1
+  for news in gone {
+    expect without_minutes(words_of(news)) == without_minutes(line) and not page.ends_with(" >")
+    @owed.retain(((id, visit)) => not is_overrun_of(news, id, visit))
+  }
+
+  @is_problem_owed = false
+  @owed_missed.clear()
+  @expect_most_urgent()
 }
 
 // Whether the id has marks that are waiting for another row.
@@ -634,4 +662,18 @@ test "and on a day when the therapists mark while the desk edits" (seed: u64) {
   }
 
   play(steps, 40)
+}
+
+test "and on a day when they keep clearing the notices" (seed: u64, width: Cells) {
+  var rng = random.new(seed), steps = List<Step>()
+  for _ in 0..30 {
+    for _ in 0..3 { steps.push(random_step(edit rng)) }
+    if rng.below(4) == 0 {
+      steps.push(:find_and_press(rng.below(3), Action.all[rng.below(4)]))
+    }
+
+    steps.extend([Step.wait(1), :press(:clear)])
+  }
+
+  play(steps, width)
 }

@@ -113,6 +113,13 @@ pub fn Inbox.mark_read(edit self, seen: Notice) {
   if @unread.get(seen.topic()) is some(latest) and seen.covers(latest) { @remove(seen.topic()) }
 }
 
+// An overrun can only be marked read by itself.
+pub fn Inbox.clear_all_but_overruns(edit self) {
+  for topic in @unread.keys() {
+    if topic is not :overrun(_, _) { @remove(topic) }
+  }
+}
+
 fn Inbox.remove(edit self, topic: Topic) {
   @unread.swap_remove(topic)
   @places.swap_remove(topic)

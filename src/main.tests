@@ -206,7 +206,7 @@ test "each key does its job" with scenarios {
       ("t", "Room 2: 2 min over"),
       ("?", "Right: more, Left: back, Space: hold, >"),
       ("\x1b[C", "Enter: let go, n: next, p: previous, >"),
-      (".", "r: mark read, t: timers, >"),
+      (".", "r: mark read, c: clear, t: timers, >"),
       (",", "Enter: let go, n: next, p: previous, >"),
       ("\x1b[D", "Right: more, Left: back, Space: hold, >"),
       ("\x1b", "Arrived Ben 11:00 Room 1 Bo +1"),

@@ -1,8 +1,7 @@
 // The marking keys, on the example day.
-import ./front_desk { Desk, open }
+import ./front_desk { Desk, open, told }
 import ./layout { Width }
 import ./samples { example_day }
-import ./wording
 
 const overrun = "Overrun 2 min Room 2 Ana Mrs Lee"
 const overran = "Overran 2 min Room 2 Ana Mrs Lee"
@@ -10,10 +9,6 @@ const arrival = "Arrived Carla 11:00 Room 3 Mr Diaz"
 const diaz = "4,11:00,30,3,Carla,Mr Diaz,arrived"
 
 fn example(width: Width = 80) -> Desk { open(example_day, "11:02", width) }
-
-fn told(desk: Desk) -> List<Text> {
-  desk.board.newsroom.inbox.ranked().map(news => layout.joined(wording.describe(news)))
-}
 
 test "an arrival is marked, and taken back" {
   var desk = example()

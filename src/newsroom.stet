@@ -229,6 +229,8 @@ pub fn Newsroom.mark_read(edit self, seen: Notice) {
   @inbox.mark_read(seen)
 }
 
+pub fn Newsroom.clear_all_but_overruns(edit self) { @inbox.clear_all_but_overruns() }
+
 // Makes the notices that the same change in the file would.
 pub fn Newsroom.mark(edit self, action: Action, row: Appointment) {
   proved require @marks.allows(action, row)

@@ -15,6 +15,15 @@ pub fn lee() -> Booking {
 
 pub fn file_of(rows: Str) -> Reading { day_file.parse("{header}{rows}") }
 
+// At 11:16, this has three notices and no overrun.
+pub const piled_up_day = """
+  1,10:00,60,2,Ana,Mrs Lee,done
+  2,10:30,45,1,Ben,Ms Varga,started 10:35
+  3,11:00,30,3,Carla,Mr Diaz,arrived
+  4,11:10,60,2,Ana,Dr Shah,
+  5,13:00,90,1,Ben,Mrs Novak,
+  """
+
 // The rows of example/day.csv.
 pub const example_day = """
   1,9:00,45,1,Ben,Mr Okafor,done

@@ -27,6 +27,7 @@ table fixed_command(key: tui.Key) -> Command? {
   :char('j')           => :browse(:forward)
   :char('k')           => :browse(:back)
   :char('r')           => :mark_read
+  :char('c')           => :clear
   :char('a')           => :mark(:arrive)
   :char('s')           => :mark(:start)
   :char('d')           => :mark(:finish)
