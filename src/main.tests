@@ -2,7 +2,7 @@
 import extra/tui
 import server/scenarios { HostProcess, becomes_true, consistently, remove_file, run_command }
 import server/scenarios { move_clock, read_file, set_disk_fault, start_command, wait, write_file }
-import ./samples { example_day, header }
+import ./samples { example_day, header, piled_up_day }
 
 const lee = "1,10:00,60,2,Ana,Mrs Lee"
 
@@ -407,6 +407,33 @@ test "without a marks file, j and k work, and the marking keys only ring the bel
     expect keys(app, "jd") == "Ana 10:00 Room 2 Mrs Lee 2 min over"
     expect keys(app, "kkasu") == "Ben 13:00 Room 1 Mrs Novak booked"
     expect app.terminal_output().count("\x07") == 4
+    quit(app)
+  })
+}
+
+test "c clears the notices with or without a marks file, and then rings the bell" with scenarios {
+  scenarios.run(main, autostart: false, () => {
+    save(piled_up_day)
+    app = if each(true, false) { start_marking("11:16") } else { start("--clock 11:16 --width 80") }
+    expect keys(app, "c") == "Room 1: 4 min" and keys(app, "n") == "No unread notices"
+    before = app.terminal_output()
+    keys(app, "c")
+    expect app.terminal_output() == "{before}\x07"
+    quit(app)
+  })
+}
+
+test "clearing changes neither file" with scenarios {
+  scenarios.run(main, autostart: false, () => {
+    save(piled_up_day)
+    app = start_marking("11:16")
+    expect keys(app, "ns") == "Carla 11:00 Room 3 Mr Diaz ends 11:46"
+    wait(1s)
+    saved = read_file("own/marks.json") else panic("the mark wasn't saved")
+    expect keys(app, "c") == "Room 1: 4 min, Room 3: 30 min"
+    wait(2s)
+    expect read_file("own/marks.json") == saved and read_file("day.csv") == "{header}{piled_up_day}"
+    expect keys(app, "Cju") == "Carla 11:00 Room 3 Mr Diaz here"
     quit(app)
   })
 }

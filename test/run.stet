@@ -85,6 +85,10 @@ fn follow_the_desk() {
 
 // Runs the board with a marks file, and kills it at the end.
 fn with_marks<E>(time_zone: Setting, scene: fn(net.Conn, edit tui.Pane) fails E) {
+  io.make_folders("own")
+
+  // A command with options has to be written out whole, so the program needs a fixed name.
+  io.copy_file(settings.path("PROGRAM") else panic("PROGRAM isn't set"), "board")
   options = exec.Start { ..on_terminal(), settings: [exec.EnvVar { name: "TZ", value: time_zone }] }
   :started(child) = exec.start("./board day.csv --clock 11:02 --marks own/marks.json", options)
     else panic("it didn't start")
@@ -104,10 +108,6 @@ fn mark_while_the_folder_is_away() {
   }
 
   save_all_alike("11:15", "Ana", "")
-  io.make_folders("own")
-
-  // A command with options has to be written out whole, so the program needs a fixed name.
-  io.copy_file(settings.path("PROGRAM") else panic("PROGRAM isn't set"), "board")
   with_marks(time_zone, (terminal, edit screen) => {
     wait_for(terminal, edit screen, "No sessions running")
     io.rename("own", "away")
@@ -125,7 +125,18 @@ fn mark_while_the_folder_is_away() {
   with_marks(time_zone, (terminal, edit screen) => wait_for(terminal, edit screen, "Room 20000: "))
 }
 
+fn clear_every_arrival() {
+  save_all_alike("11:15", "Ana", "arrived")
+  with_marks("UTC0", (terminal, edit screen) => {
+    wait_for(terminal, edit screen, "Arrived Ana 11:15 Room 1 ")
+    _ = tasks.sleep(1100ms)
+    terminal.add("cn".bytes)
+    wait_for(terminal, edit screen, "No unread notices")
+  })
+}
+
 fn main() {
   follow_the_desk()
   mark_while_the_folder_is_away()
+  clear_every_arrival()
 }
