@@ -2,12 +2,12 @@
 import ./abbreviations { Abbreviations }
 import ./appointment { Appointment, Minute }
 import ./day_file { Reading }
-import ./inbox { changes_only, has_only_ticked, keeps_overruns }
+import ./inbox { changes_only, has_only_ticked, keeps_overrun, keeps_overruns }
 import ./layout { Phrase, Width, phrase }
 import ./line { Direction, Line, key_pause, news_pause }
 import ./marks { Action, Mark }
 import ./newsroom { Newsroom }
-import ./notice { Notice, stage_of }
+import ./notice { Notice, Topic, stage_of }
 import ./reports
 import ./wording
 
@@ -64,7 +64,7 @@ pub type Board {
   claim every method {
     if (old self).line.is_held { @line.text() == (old self).line.text() }
   }
-  claim every method except [follow, obey, mark_read, mark, forget_marks] {
+  claim every method except [follow, obey, mark_read, clear, mark, forget_marks] {
     keeps_overruns((old self).newsroom.inbox, @newsroom.inbox)
   }
 
@@ -157,6 +157,26 @@ spec fn Board.spares_unread_overruns(self, before: Board, action: Action) -> Boo
   }
 }
 
+// A notice can be cleared unless it's an overrun. That has to be on the line, at its last page, in
+// words that still say all that it does.
+spec fn Board.can_clear(self, news: Notice) -> Bool {
+  not news.is_overrun()
+    or (@shown is :notice(seen)
+      and seen.topic() == news.topic()
+      and has_only_ticked(seen, news)
+      and @line.page + 1 == @line.pages.size)
+}
+
+// Just the notices that could be cleared have gone, and the rest are as they were.
+spec fn Board.has_cleared(self, before: Board) -> Bool {
+  every topic: Topic {
+    @newsroom.inbox.unread.get(topic) == match before.newsroom.inbox.unread.get(topic) {
+      some(news) if before.can_clear(news) => none
+      untouched => untouched
+    }
+  }
+}
+
 pub fn Board.new(
   newsroom: Newsroom,
   abbreviations: Abbreviations,
@@ -222,11 +242,12 @@ pub fn Board.obey(edit self, command: Command, now: Duration) -> Bool {
     identical(@newsroom.marks, old @newsroom.marks)
   }
 
-  // Apart from marking, the only notice that a key takes away is the one that's on the line.
+  // Apart from marking and clearing, the only notice that a key takes away is the one that's on the
+  // line.
   claim if command is :mark_read and old @shown is :notice(seen) {
     changes_only(seen.topic(), old @newsroom.inbox, @newsroom.inbox)
   } else {
-    (command is :mark(_) and result) or identical(@newsroom.inbox, old @newsroom.inbox)
+    (command is :mark(_) | :clear and result) or identical(@newsroom.inbox, old @newsroom.inbox)
   }
 
   // No overrun goes while some of it is still to come.
@@ -253,8 +274,27 @@ pub fn Board.obey(edit self, command: Command, now: Duration) -> Bool {
         and not (seen.is_overrun() and (old @line).has_more()))
   }
 
+  claim if command is :clear {
+    result
+      == (not old @line.is_held
+        and now >= old @can_mark_from
+        and any _, news in old @newsroom.inbox.unread { (old self).can_clear(news) })
+  }
+
+  claim if command is :clear {
+    @newsroom.differs_only_in_inbox(old @newsroom)
+      and if result { @has_cleared(old self) } else { identical(@line, old @line) }
+  }
+
+  // The only overrun that any key but a mark can take away is the one that's on the line.
+  claim every topic, news in old @newsroom.inbox.unread {
+    command is :mark(_)
+      or keeps_overrun(topic, news, @newsroom.inbox)
+      or (now >= old @can_mark_from and old @shown is :notice(seen) and seen.topic() == topic)
+  }
+
   claim @gives_time_to_read(old self, now)
-  claim if result and not old @line.is_held and command is :release | :mark_read {
+  claim if result and not old @line.is_held and command is :release | :mark_read | :clear {
     @shows_most_urgent()
   }
 

@@ -25,6 +25,12 @@ pub spec fn keeps_overruns(before: Inbox, after: Inbox) -> Bool {
   every topic, news in before.unread { keeps_overrun(topic, news, after) }
 }
 
+pub spec fn has_just_the_overruns(before: Inbox, after: Inbox) -> Bool {
+  every topic: Topic {
+    after.unread.get(topic) == if topic is :overrun(_, _) { before.unread.get(topic) } else { none }
+  }
+}
+
 pub spec fn changes_only(topic: Topic, before: Inbox, after: Inbox) -> Bool {
   every other: Topic {
     other == topic or after.unread.get(other) == before.unread.get(other)
@@ -115,9 +121,10 @@ pub fn Inbox.mark_read(edit self, seen: Notice) {
 
 // An overrun can only be marked read by itself.
 pub fn Inbox.clear_all_but_overruns(edit self) {
-  for topic in @unread.keys() {
-    if topic is not :overrun(_, _) { @remove(topic) }
-  }
+  claim has_just_the_overruns(old self, self)
+
+  @unread.retain((topic, _) => topic is :overrun(_, _))
+  @places.retain((topic, _) => topic is :overrun(_, _))
 }
 
 fn Inbox.remove(edit self, topic: Topic) {

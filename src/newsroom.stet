@@ -3,7 +3,7 @@ part newsroom_terms
 
 import ./appointment { Appointment, Booking, Minute }
 import ./day_file { Reading, has_distinct_ids }
-import ./inbox { Inbox, changes_only, keeps_overrun, keeps_overruns }
+import ./inbox { Inbox, changes_only, has_just_the_overruns, keeps_overrun, keeps_overruns }
 import ./marks { Action, Marks }
 import ./notice { Notice, Topic, Update, stage_of }
 
@@ -89,6 +89,12 @@ pub spec fn Newsroom.drops_no_overrun(self, before: Inbox) -> Bool {
 pub spec fn Newsroom.still_tells(self, topic: Topic, news: Notice) -> Bool {
   keeps_overrun(topic, news, @inbox)
     or any row in @appointments { goes_on_in(news, row, @now) and tells_of(row, @now, @inbox) }
+}
+
+// Nothing differs but the unread notices: no row, mark or time, nor what new changes are told
+// against.
+pub spec fn Newsroom.differs_only_in_inbox(self, before: Newsroom) -> Bool {
+  identical(self, Newsroom { ..before, inbox: @inbox })
 }
 
 // At the start, only what someone has to act on is news.
@@ -229,7 +235,11 @@ pub fn Newsroom.mark_read(edit self, seen: Notice) {
   @inbox.mark_read(seen)
 }
 
-pub fn Newsroom.clear_all_but_overruns(edit self) { @inbox.clear_all_but_overruns() }
+pub fn Newsroom.clear_all_but_overruns(edit self) {
+  claim has_just_the_overruns(old @inbox, @inbox)
+
+  @inbox.clear_all_but_overruns()
+}
 
 // Makes the notices that the same change in the file would.
 pub fn Newsroom.mark(edit self, action: Action, row: Appointment) {
