@@ -43,3 +43,40 @@ I saw each of these. They fit the rules as written, but could hurt someone.
 - **A restart loses unread news.** An "Overran" goes after a kill, as README.md says. So does a "Cancelled", which it doesn't say.
 - **Marks can go without a warning.** A second board on the same marks file starts, and overwrites the first one's marks. A marks file that's deleted while the board runs isn't written again at `q`. At midnight, a session that `s` started goes back to "Booked".
 - **The `>` can fall off the display.** At 12 cells, `Treatment 12 >` and `07700900123 >` feel like last pages, though the number itself fits.
+
+## 2027-01-08, at 71d42d9
+I typed into the built program, looking where the review above didn't. I tried notices that begin alike on short displays; spreadsheets' separators, line endings and encodings; names and initials in other scripts, also drawn in tmux; odd abbreviation files; time zones and clock changes; console keys, pastes, a stopped process and terminals with no size; a marks disk that's slow, full or stuck at the rename; a replaced folder; very long cells; and memory over a few minutes. I found four more bugs. Those above still stand, since the code hasn't changed. I had no real braille display.
+
+Each case begins with the command and the day of the review above, unless it says otherwise.
+
+### Bugs, worst first
+1. **On a short display, a key can mark a colleague's appointment that I've never read.**
+   - Input: `--clock 11:02 --width 20`, with just the rows `1,10:00,60,2,Ana,Mrs Lee,started` and `2,10:00,60,1,Ben,Ms Varga,started`. Ben presses `n`, period and comma, and reads `Overrun 2 min >`, `Room 1 Ben Ms Varga` and `Overrun 2 min >`. He presses `d` 17 seconds later.
+   - Right: Ms Varga is done, or the key is refused. Rule 10 says that a key marks only the appointment that I've been reading.
+   - Seen: Ana's Mrs Lee is marked done, and her timer stops while Ben's runs on. The board had gone back to her notice, whose first page is the same, without sending the terminal a byte or a bell. Holding the line, letting go and pressing `d` five seconds later does the same.
+   - At 12 cells, two arrivals both begin `Arrived >`, and the same steps with `s` start the wrong client. At 14 cells and 10:57, with `3 min left >` on the line for Ana, the desk marks her row done. Her own `d` then ends Ben's session.
+2. **Saving the same rows in another encoding erases a mark.**
+   - Input: row 2's client is `Frau Müller`. Start at 11:26, press `d`, and save the unchanged day as Windows-1252, which is what Excel's plain "CSV" writes in western Europe.
+   - Right: the session stays done, or there's a "File problem" and the mark waits. Rule 11 says that no mark is lost to a save that leaves its row as it was, and README.md asks for no encoding.
+   - Seen: `Overrun 6 min Room 1 Ben Frau M�ller`, with no "File problem". Saving as UTF-8 again doesn't bring the mark back. In such a file, `E` and `É` also only ring the bell for a therapist called Émile.
+3. **A corrected real start isn't told in a session's last five minutes.**
+   - Input: press `r` or `c` on `4 min left Room 1 Ben Ms Varga`, and save row 2 as `started 10:32`.
+   - Right: an unread `1 min left Room 1 Ben Ms Varga`. The ticket says that the next change to a cleared notice's appointment is a new notice, and at 11:06 the same save does make one.
+   - Seen: no notice. The timers are right, but after `r` the line stays on Carla's arrival, so Ben still thinks that he has four minutes.
+4. **Abbreviations that run together are accepted, and garble the line.**
+   - Input: `Room = r` and `min = m`, with a lone carriage return after each. The appointment file may end its lines that way.
+   - Right: `4 m left r 1 Ben Ms Varga`, or a refusal to start, as NOTES.md has it for a mistake.
+   - Seen: `4 min left r min = m 1 Ben Ms Varga`, and the same in every other notice.
+
+### Gaps for the owner to decide
+I saw each of these. They fit the rules as written, but could hurt someone.
+
+- **"Nothing more today" can be wrong.** With Carla's 9:00 done and an 11:30 booked for `Ana & Carla`, `C` says `Carla: nothing more today`, however often it's pressed. If that row says `Carla.`, or has a pasted zero-width space, only a second `C` finds it.
+- **Renumbering the rows moves a timer to another client.** Mrs Lee and Ms Varga are both booked for 11:00, and `s` starts Mrs Lee. Swap their ids, as sorting and renumbering would. Mrs Lee's timer stops, and Ms Varga, who hasn't come, is "Started", though the client, therapist, room and length all differ.
+- **A look at tomorrow's file erases today's marks.** Press `n s q`, and open a file that has another id 3 with the same `--marks`. Quit at once. Back in today's file, Mr Diaz's timer has gone, with no warning.
+- **While any row has a mistake, no deletion counts.** With a stray `Lunch 12-1` line in the file, deleting row 5 gives no "Removed", and its entry still says `booked`. Changing row 2's id gives Room 1 two timers. "Check file." is the only hint.
+- **An overrun can go before its room has been read.** At 11:26 and 20 cells, period and `r` typed together dismiss `Overrun 6 min >`. README.md names this.
+- **A change on a later page can't be felt.** At 20 cells, with `Late Ana 11:10 >` on a free line and all of it read, the desk changes its room. The line stays the same, and `r` two seconds later dismisses the change.
+- **A client who's over an hour early is left out of the next hour.** With row 2 done and row 5 arrived, `B` says `Ben: free until 13:00`.
+- **Timers follow the wall clock.** A change to or from summer time turned `30 min` into `30 min over` or `90 min`.
+- **A slow rename freezes the board without a word,** as README.md says. With each one taking 12 seconds, a `c` typed meanwhile took effect afterwards, and `q` hadn't ended the board 16 seconds later.
