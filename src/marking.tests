@@ -150,3 +150,32 @@ test "the help lists the keys" {
   var desk = example(300)
   expect desk.keys("?").contains(" {each("j", "k", "a", "s", "d", "u")}: ")
 }
+
+const overruns_alike = "1,10:00,60,2,Ana,Mrs Lee,started\n2,10:00,60,1,Ben,Ms Varga,started"
+
+test "d on a first page doesn't end the session of a colleague whose notice begins alike" {
+  var desk = open(overruns_alike, "11:02", 20)
+  expect desk.keys("n") == "Overrun 2 min >"
+  expect desk.keys(".") == "Room 1 Ben Ms Varga"
+  expect desk.keys(",") == "Overrun 2 min >"
+  desk.wait(each(0s, 15s))
+  expect desk.keys("d") == "bell" and desk.text() == "Overrun 2 min >"
+  expect desk.board.newsroom.appointments.all(current => current.status is :started(_))
+}
+
+test "nor does s start the wrong client" {
+  var desk = open(overruns_alike.replace("started", "arrived"), "10:00", 12)
+  expect desk.keys("n.,") == "Arrived >"
+  desk.wait(15s)
+  expect desk.keys("s") == "bell" and desk.board.newsroom.marks.by_id.is_empty()
+}
+
+test "a notice is marked from its last page, and an entry from any" {
+  var desk = open(overruns_alike, "11:02", 20)
+  (keys, line, timer) = each(
+    ("n.", "Room 1 Ben Ms Varga", "Room 2: 2 min over"),
+    ("j", "Ana 10:00 Room 2 >", "Room 1: 2 min over"),
+  )
+  expect desk.keys(keys) == line
+  expect desk.keys("d") != "bell" and desk.keys("t") == timer
+}
