@@ -134,11 +134,12 @@ spec fn Board.gives_time_to_read(self, before: Board, now: Duration) -> Bool {
 }
 
 // One mark or undo has been recorded, for a row whose whole booking is that of the entry or notice
-// that had been on the line for a second.
+// that had been on the line for a second. A notice was at its last page.
 spec fn Board.has_marked_what_was_read(self, before: Board, action: Action, now: Duration) -> Bool {
   before.takes_marks
     and not before.line.is_held
     and now >= before.can_mark_from
+    and (before.shown is :entry(_, _) or before.line.page + 1 == before.line.pages.size)
     and before.target is some(target)
     and before.shown.is_about(target.row)
     and before.newsroom.rows.value.has(target.row)

@@ -356,8 +356,8 @@ fn Day.find_and_press(edit self, id: Id, action: Action) {
   expect @press_mark(action) == is_allowed or has_twin
 }
 
-// Rules 10 and 12: only the appointment whose words are on the line is marked, and an overrun is
-// only read by d at its end.
+// Rules 10 and 12: only the appointment whose words are on the line is marked, by a notice only at
+// its end, and an overrun is only read by d.
 fn Day.press_mark(edit self, action: Action) -> Bool {
   (before, marks_before) = (unread(@desk), copy @desk.board.newsroom.marks.by_id)
   line = whole_line(@desk)
@@ -372,6 +372,8 @@ fn Day.press_mark(edit self, action: Action) -> Bool {
   visit = @known[id]
   expect not @is_held and not line.starts_with("Overran") and @allows(id, action)
   expect [visit.therapist.text, visit.client.text, visit.room.text].all(word => line.contains(word))
+  is_entry = Therapist.all.any(who => line.trim_prefix("Check file. ").starts_with(who.text))
+  expect is_entry or not has_more
   edit made = @marks.get_or_insert(id, ([], @filed[id])).0
   if action is :undo { _ = made.pop() } else { made.push((action, @now)) }
   if made.is_empty() { @marks.swap_remove(id) }
@@ -382,7 +384,6 @@ fn Day.press_mark(edit self, action: Action) -> Bool {
   if action is :start | :finish and not has_was { @self_told = id }
   if action is :finish
       and line.starts_with("Overrun")
-      and not has_more
       and not unread(@desk).any(news => is_overrun_of(news, id, visit)) {
     @owed.retain(overrun => overrun != (id, visit))
   }
@@ -646,7 +647,7 @@ test "and on a day when sessions overrun while the desk keeps correcting them" (
   play(steps, 80)
 }
 
-test "and on a day when the therapists mark while the desk edits" (seed: u64) {
+test "and on a day when the therapists mark while the desk edits" (seed: u64, width: Cells) {
   var rng = random.new(seed), steps = List<Step>()
   for _ in 0..30 {
     (id, action) = (rng.below(3), Action.all[rng.below(4)])
@@ -661,7 +662,7 @@ test "and on a day when the therapists mark while the desk edits" (seed: u64) {
     steps.push(if rng.below(2) == 0 { :press(:mark(action)) } else { :find_and_press(id, action) })
   }
 
-  play(steps, 40)
+  play(steps, width)
 }
 
 test "and on a day when they keep clearing the notices" (seed: u64, width: Cells) {
