@@ -14,7 +14,7 @@
 7. A mistake in the appointment file is reported, and doesn't stop a running timer.
 8. Correcting a session that's still overrunning leaves me one up-to-date notice of that overrun.
 9. A missed booking that's in the file never goes untold.
-10. A key marks only the appointment that I've been reading, as I read it.
+10. A key marks only the appointment that I've been reading, as I read it. On a notice, it marks only where I've reached the notice's end.
 11. A saved mark is never lost to a restart that day, or to a save that leaves its row as it was.
 12. Marking never drops an overrun that I haven't read.
 13. The board never writes the appointment file.
@@ -52,7 +52,7 @@
 - A key with Alt does nothing, and nor does Escape when another key follows within 50 ms, since a terminal sends those alike.
 - A number of minutes stays on the same page as "min", or its abbreviation, if the two fit.
 - `j` and `k` are refused if there's no appointment to step to. They begin afresh if the entry's row has gone, or has left the therapist that they keep to. Marking doesn't end that keeping. Among equal starts, a row that can't be read comes last.
-- A marking key that comes too soon starts the guarding second again, as `r` does. No refusal changes the line.
+- A marking key that comes too soon starts the guarding second again, as `r` does, but one that's only on the wrong page doesn't. No refusal changes the line.
 - Any change to a row's booking or status stops the marking keys, even one that's undone or that a mark outranks, until the line is written again. A notice that's still the top news when the line is free counts as written again.
 - `u` takes back a mark even if the row's status outranks it. A "Started" that `u` brings back is unread.
 - Whether a save ends an appointment's marks goes by whether it was done before that save, by its row or by a mark. A mark counts even if the row says `cancelled`.

@@ -385,6 +385,9 @@ fn Board.mark(edit self, action: Action, now: Duration) -> Bool {
     return false
   }
 
+  // Two notices can have the same first page, so that nobody can tell when the board switches.
+  if @shown is :notice(_) and @line.has_more() { return false }
+
   row = @target?.row else return false
   if not @newsroom.marks.allows(action, row) { return false }
 

@@ -43,10 +43,9 @@ test "d on an overrun's last page marks it read" {
   expect told(desk) == [overrun, arrival]
 }
 
-test "d anywhere else leaves it unread" {
-  (width, keys) = each((80, "jd"), (20, "d"))
-  var desk = example(width)
-  desk.keys(keys)
+test "d on its entry leaves it unread" {
+  var desk = example(each(80, 20))
+  desk.keys("jd")
   expect told(desk) == [overran, arrival]
   desk.keys("u")
   expect told(desk) == [overrun, arrival]
@@ -178,4 +177,10 @@ test "a notice is marked from its last page, and an entry from any" {
   )
   expect desk.keys(keys) == line
   expect desk.keys("d") != "bell" and desk.keys("t") == timer
+}
+
+test "a key that's refused on an earlier page doesn't start the guarding second again" {
+  var desk = example(20)
+  expect desk.keys("d") == "bell" and told(desk) == [overrun, arrival]
+  expect desk.press(:turn_page(:forward)) and desk.press(:mark(:finish))
 }
