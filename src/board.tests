@@ -20,7 +20,7 @@ test "even an overrun waits until the line has been still for five seconds" {
 }
 
 test "news is shown at once on a line that has long been still" {
-  var desk = open(lee, "9:50")
+  var desk = open("{lee},", "9:50")
   desk.wait(21s)
   desk.save("{lee},arrived")
   expect desk.text() == "Arrived Ana 10:00 Room 2 Mrs Lee"
@@ -174,14 +174,14 @@ test "the notice that's marked is the one on the line, even if the last one read
 }
 
 test "the timers can be asked for, and warn of a problem with the file" {
-  var desk = open("{lee},started\n2,oops", "10:20")
+  var desk = open("{lee},started\n2,oops,,,,,", "10:20")
   expect desk.text() == "File problem: line 3: bad start"
   desk.press(:show_timers)
   expect desk.text() == "Check file. Room 2: 40 min"
 }
 
 test "asking again goes round the therapists who share an initial" {
-  var desk = open("{lee},arrived\n2,12:00,30,1,Ben,Bo\n3,9:00,30,3,Amir,Cy,done", "9:55")
+  var desk = open("{lee},arrived\n2,12:00,30,1,Ben,Bo,\n3,9:00,30,3,Amir,Cy,done", "9:55")
   for text in [
     "Amir: nothing more today",
     "Ana: 10:00 Room 2 Mrs Lee here",
@@ -241,7 +241,7 @@ test "j begins afresh if the entry's row has gone, and is refused if they all ha
 }
 
 test "an entry warns of a problem, stays for its pause and gives way, like any report" {
-  var desk = open("{lee}\n2,oops", "10:00", 80)
+  var desk = open("{lee},\n2,oops,,,,,", "10:00", 80)
   desk.keys("j")
   desk.save("{lee},arrived")
   desk.wait(14s)
@@ -252,7 +252,7 @@ test "an entry warns of a problem, stays for its pause and gives way, like any r
 
 // The words of the notices, reports and help on a busy day with a bad row, without punctuation.
 fn words_written(short_forms: Str) -> Set<Text> {
-  var desk = open("{busy}\n4,oops", "11:02", 200, short_forms), words = Set<Text>()
+  var desk = open("{busy}\n4,oops,,,,,", "11:02", 200, short_forms), words = Set<Text>()
   commands = [Command.show_timers, :show_help]
     + List.filled(4, Command.step(:forward))
     + List.filled(3, Command.browse(:forward))

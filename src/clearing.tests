@@ -95,13 +95,13 @@ test "c that's held down doesn't clear the news that comes meanwhile" {
 }
 
 test "warnings and missed bookings are cleared as if they'd been read" {
-  var desk = open("1,9:00,30,1,Ben,Bo,\n2,oops", "10:00")
+  var desk = open("1,9:00,30,1,Ben,Bo,\n2,oops,,,,,", "10:00")
   desk.board.follow_saving(true)
   expect told(desk).size == 3 and desk.keys("c") == "Check file. No sessions running"
   desk.board.follow_saving(true)
   desk.wait(1m)
   expect told(desk).is_empty()
-  desk.save("1,9:00,30,1,Ben,Bo,\n\n2,oops")
+  desk.save("1,9:00,30,1,Ben,Bo,\n\n2,oops,,,,,")
   desk.keys("ja")
   expect told(desk)
     == ["File problem: line 4: bad start", "Marks not saved", "Arrived Ben 9:00 Room 1 Bo"]

@@ -2,7 +2,7 @@ import ./samples { file_of, header }
 
 fn found(rows: Str) -> Look { :contents(copy "{header}{rows}".bytes) }
 
-const lee = "1,10:00,60,2,Ana,Mrs Lee"
+const lee = "1,10:00,60,2,Ana,Mrs Lee,"
 
 test "a change is reported once, at the second look" {
   var follower = Follower.new(found(""))

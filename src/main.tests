@@ -50,7 +50,7 @@ fn quit(app: HostProcess) {
 
 test "the line follows the file and the clock" with scenarios {
   scenarios.run(main, autostart: false, () => {
-    save(lee)
+    save("{lee},")
     app = start("--clock 10:00")
     expect_line(app, "No sessions running")
     save("{lee},arrived")
@@ -175,7 +175,7 @@ test "Ctrl-C isn't a success" with scenarios {
 
 test "it says why it can't start" with scenarios {
   scenarios.run(main, autostart: false, () => {
-    save(lee)
+    save("{lee},")
     write_file("short.txt", "Room = R\n10:30 = half")
     for (arguments, code, message) in [
       ("other.csv", 1, "can't read the appointments"),
@@ -359,7 +359,7 @@ test "every kind of line is plain text on the first row, whatever the files hold
       "2,10:05,60,1,B\u{9b}1men,\"Bo\r\nOde\",started",
       "3,11:00,30,3,Cat,\x1b]8;;x\x07Cy,arrived",
       "4,10:50,30,4,Cat,\u{202e}Di\x0e,",
-      "5,oops",
+      "5,oops,,,,,",
     ]
     save(rows.join("\n"))
     write_file("short.txt", "Overrun = \x1b[5mOver")

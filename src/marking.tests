@@ -32,7 +32,7 @@ test "a session is started from its client's arrival" {
 
 test "a client who's late or has missed it can still arrive, and gets the full length" {
   (now, end) = each(("10:10", "11:10"), ("12:00", "13:00"))
-  var desk = open("1,10:00,60,2,Ana,Mrs Lee", now)
+  var desk = open("1,10:00,60,2,Ana,Mrs Lee,", now)
   expect desk.keys(each("s", "as")) == "Ana 10:00 Room 2 Mrs Lee ends {end}"
 }
 
@@ -111,7 +111,7 @@ test "a change to another row doesn't get in the way" {
 }
 
 test "a notice that a save has left as it was can be marked once its pause is over" {
-  var desk = open("1,10:00,60,2,Ana,Mrs Lee", "10:00")
+  var desk = open("1,10:00,60,2,Ana,Mrs Lee,", "10:00")
   expect desk.keys("ja\r") == "Arrived Ana 10:00 Room 2 Mrs Lee"
   desk.save("1,10:00,60,2,Ana,Mrs Lee,arrived")
   expect desk.keys("s") == "bell"

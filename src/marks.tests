@@ -7,7 +7,7 @@ fn row_of(text: Str) -> Appointment { file_of(text).appointments[0] }
 // Mrs Lee's marks, all made at 10:07.
 fn marked(actions: [Action]) -> Marks {
   var marks = Marks.new()
-  for action in actions { marks.record(action, row_of(lee), at("10:07")) }
+  for action in actions { marks.record(action, row_of("{lee},"), at("10:07")) }
   marks
 }
 
@@ -39,11 +39,11 @@ fn Marks.allowed(self, row: Str) -> List<Action> {
 }
 
 test "a mark has to move the appointment on, and an undo needs a mark" {
-  expect marked([]).allowed(lee) == [Action.arrive, :start]
+  expect marked([]).allowed("{lee},") == [Action.arrive, :start]
   expect marked([]).allowed("{lee},arrived") == [Action.start]
   expect marked([]).allowed("{lee},started") == [Action.finish]
   expect marked([]).allowed("{lee},{each("done", "cancelled")}").is_empty()
-  expect marked([:start]).allowed(lee) == [Action.finish, :undo]
+  expect marked([:start]).allowed("{lee},") == [Action.finish, :undo]
   expect marked([:start]).allowed("{lee},cancelled") == [Action.undo]
 }
 
@@ -54,17 +54,17 @@ test "marks are taken back one at a time, latest first" {
 
 test "marks stay through corrections, even of the client and then the start" {
   var marks = marked([:arrive])
-  expect marks.save("1,10:00,30,3,Ben,Mrs Lee") == :arrived
-  expect marks.save("1,10:00,30,3,Ben,Bo") == :arrived
-  expect marks.save("1,12:00,30,3,Ben,Bo") == :arrived
+  expect marks.save("1,10:00,30,3,Ben,Mrs Lee,") == :arrived
+  expect marks.save("1,10:00,30,3,Ben,Bo,") == :arrived
+  expect marks.save("1,12:00,30,3,Ben,Bo,") == :arrived
 }
 
 test "they end for good when both change at once, even while the row is absent" {
   var marks = marked([:arrive])
   if each(true, false) { marks.follow(file_of("")) }
   expect marks == marked([:arrive])
-  expect marks.save("1,12:00,60,2,Ana,Bo") == :booked
-  expect marks.save(lee) == :booked
+  expect marks.save("1,12:00,60,2,Ana,Bo,") == :booked
+  expect marks.save("{lee},") == :booked
 }
 
 test "or when either does, if it was done by a mark or by its row" {
@@ -72,12 +72,12 @@ test "or when either does, if it was done by a mark or by its row" {
   var marks = if typed == "done" { marked([:start]) } else { marked([:start, :finish]) }
   marks.save("1,10:00,30,3,Ben,Mrs Lee,{typed}")
   expect marks.by_id.size == 1
-  expect marks.save(each("1,12:00,60,2,Ana,Mrs Lee", "1,10:00,60,2,Ana,Bo")) == :booked
+  expect marks.save(each("1,12:00,60,2,Ana,Mrs Lee,", "1,10:00,60,2,Ana,Bo,")) == :booked
 }
 
 test "a row that repeats a marked id neither gets, ends nor replaces its marks" {
   var marks = marked([:start, :finish])
-  other = each("1,12:00,30,1,Ben,Bo", "1,12:00,60,2,Ana,Mrs Lee")
-  expect marks.save("{other}\n{lee}") == :booked and marks.allowed(other).is_empty()
-  expect marks.save(lee) == :done
+  other = each("1,12:00,30,1,Ben,Bo,", "1,12:00,60,2,Ana,Mrs Lee,")
+  expect marks.save("{other}\n{lee},") == :booked and marks.allowed(other).is_empty()
+  expect marks.save("{lee},") == :done
 }

@@ -38,7 +38,7 @@ test "at the start, only what needs someone is news" {
 }
 
 test "each step of a visit replaces the one before" {
-  var desk = opened(lee, "10:00")
+  var desk = opened("{lee},", "10:00")
   desk.wait_until("10:05")
   expect desk.told() == ["Late Ana 10:00 Room 2 Mrs Lee"]
   desk.save("{lee},arrived")
@@ -59,7 +59,7 @@ test "an unread overrun outlasts whatever happens to its row" {
     ("{lee},cancelled", "Cancelled Ana 10:00 Room 2 Mrs Lee"),
     ("", "Removed Ana 10:00 Room 2 Mrs Lee"),
     ("{lee},started 10:30", "Started Room 2 Ana Mrs Lee ends 11:30"),
-    ("1,12:00,60,2,Ana,Bo", "Changed Ana 12:00 Room 2 Bo was at 10:00 Mrs Lee"),
+    ("1,12:00,60,2,Ana,Bo,", "Changed Ana 12:00 Room 2 Bo was at 10:00 Mrs Lee"),
   )
   desk.save(row)
   desk.wait_until("11:20")
@@ -157,7 +157,7 @@ test "a session that was marked done by mistake goes on with the overrun that it
 }
 
 test "a row that's deleted and comes back as an overrun is no longer said to be gone" {
-  var desk = opened(lee, "11:07")
+  var desk = opened("{lee},", "11:07")
   desk.save(each("{lee},cancelled", "{lee},arrived"))
   desk.save("")
   desk.save("{lee},started")
@@ -177,38 +177,38 @@ test "an overrun that was read comes back every five minutes, until it's done" {
 }
 
 test "unread changes merge with each other, and with an arrival" {
-  var desk = opened(lee, "9:00")
-  desk.save("1,10:30,60,2,Ana,Mrs Lee")
-  desk.save("1,11:00,60,2,Ben,Mrs Lee")
+  var desk = opened("{lee},", "9:00")
+  desk.save("1,10:30,60,2,Ana,Mrs Lee,")
+  desk.save("1,11:00,60,2,Ben,Mrs Lee,")
   expect desk.told() == ["Changed Ben 11:00 Room 2 Mrs Lee was Ana at 10:00"]
   desk.save("1,11:00,60,2,Ben,Mrs Lee,arrived")
   expect desk.told() == ["Arrived Ben 11:00 Room 2 Mrs Lee was Ana at 10:00"]
 }
 
 test "an unread removal isn't lost when its id is used again" {
-  var desk = opened(lee, "9:00")
+  var desk = opened("{lee},", "9:00")
   desk.save("")
-  desk.save("1,12:00,60,2,Ben,Bo")
+  desk.save("1,12:00,60,2,Ben,Bo,")
   expect desk.told() == ["Changed Ben 12:00 Room 2 Bo was Ana at 10:00 Mrs Lee"]
 }
 
 test "a change after one that was undone still says who had the appointment" {
-  var desk = opened(lee, "9:00")
-  for therapist in ["Ben", "Ana", "Cat"] { desk.save(lee.replace("Ana", therapist)) }
+  var desk = opened("{lee},", "9:00")
+  for therapist in ["Ben", "Ana", "Cat"] { desk.save("1,10:00,60,2,{therapist},Mrs Lee,") }
   expect desk.told() == ["Changed Cat 10:00 Room 2 Mrs Lee was Ana"]
 }
 
 test "a finished session's unread change isn't passed on to the next use of its row" {
-  var desk = opened(lee, "9:00")
+  var desk = opened("{lee},", "9:00")
   desk.save("1,10:00,60,3,Ana,Mrs Lee,done")
-  desk.save("1,12:00,60,1,Ben,Bo")
+  desk.save("1,12:00,60,1,Ben,Bo,")
   expect desk.told() == ["Booked Ben 12:00 Room 1 Bo"]
 }
 
 test "a new booking is news, and tidying the file isn't" {
-  var desk = opened("{lee},started\n2,12:00,30,1,Ben,Bo", "10:30")
+  var desk = opened("{lee},started\n2,12:00,30,1,Ben,Bo,", "10:30")
   desk.save("{lee},done\n2,12:00,30,1,Ben,Bo,cancelled")
-  desk.save("3,13:00,30,1,Ben,Cy")
+  desk.save("3,13:00,30,1,Ben,Cy,")
   expect desk.told() == ["Cancelled Ben 12:00 Room 1 Bo", "Booked Ben 13:00 Room 1 Cy"]
 }
 
@@ -243,9 +243,9 @@ test "a mistyped row is reported until it's mended, and its timer keeps running"
 }
 
 test "a second mistake is reported, though the first was read and left as it is" {
-  var desk = opened("9,oops\n{lee}", "10:00")
+  var desk = opened("9,oops,,,,,\n{lee},", "10:00")
   desk.read_all()
-  desk.save("9,oops\n{lee},arived")
+  desk.save("9,oops,,,,,\n{lee},arived")
   expect desk.told() == ["File problem: line 2: bad start, line 3: bad status"]
 }
 
@@ -260,7 +260,7 @@ test "a row that repeats a running session's id doesn't stop its timer" {
 
 test "but its own row can still end it" {
   var desk = opened("{lee},started", "10:30")
-  desk.save("{lee},done\n1,12:00,30,1,Ben,Bo")
+  desk.save("{lee},done\n1,12:00,30,1,Ben,Bo,")
   expect desk.told() == ["File problem: line 3: id used twice", "Done Room 2 Ana Mrs Lee"]
 }
 
@@ -273,7 +273,7 @@ test "two stray quotes don't swallow the running session between them" {
 }
 
 test "midnight doesn't announce yesterday's bookings again" {
-  var desk = opened(lee, "23:59")
+  var desk = opened("{lee},", "23:59")
   desk.read_all()
   desk.wait_until("0:00")
   expect desk.told().is_empty()
@@ -282,7 +282,7 @@ test "midnight doesn't announce yesterday's bookings again" {
 fn Newsroom.mark_first(edit self, action: Action) { @mark(action, @rows.value[0]) }
 
 test "a mark makes the file's notices, but its own Started and Done count as read" {
-  var desk = opened(lee, "10:07")
+  var desk = opened("{lee},", "10:07")
   desk.mark_first(:arrive)
   expect desk.told() == ["Arrived Ana 10:00 Room 2 Mrs Lee"]
   for action in [Action.start, :finish] {
@@ -299,8 +299,8 @@ test "a mark makes the file's notices, but its own Started and Done count as rea
 }
 
 test "they stay unread if they tell of a change" {
-  var desk = opened(lee, "10:00")
-  desk.save("1,10:00,60,3,Ana,Mrs Lee")
+  var desk = opened("{lee},", "10:00")
+  desk.save("1,10:00,60,3,Ana,Mrs Lee,")
   desk.mark_first(:start)
   expect desk.told() == ["Started Room 3 Ana Mrs Lee ends 11:00 was Room 2"]
   desk.mark_first(:finish)
@@ -308,53 +308,53 @@ test "they stay unread if they tell of a change" {
 }
 
 test "so does the warning for a session that's nearly over as it starts" {
-  var desk = opened("1,10:00,5,2,Ana,Mrs Lee", "10:00")
+  var desk = opened("1,10:00,5,2,Ana,Mrs Lee,", "10:00")
   desk.mark_first(:start)
   expect desk.told() == ["5 min left Room 2 Ana Mrs Lee"]
 }
 
 test "the desk's catching up with a mark isn't news" {
-  var desk = opened(lee, "10:07")
+  var desk = opened("{lee},", "10:07")
   desk.mark_first(:start)
   desk.save("{lee},{each("arrived", "started", "started 10:07")}")
   expect desk.told().is_empty()
 }
 
 test "no mistake in the file stops a timer that a mark started" {
-  var desk = opened(lee, "10:07")
+  var desk = opened("{lee},", "10:07")
   desk.mark_first(:start)
-  desk.save(each("{lee},strated", "1,9:00,30,1,Ben,Bo,done\n{lee}", "{lee}\n{lee}"))
+  desk.save(each("{lee},strated", "1,9:00,30,1,Ben,Bo,done\n{lee},", "{lee},\n{lee},"))
   desk.wait_until("11:08")
   expect desk.told()[0] == "Overrun 1 min Room 2 Ana Mrs Lee"
-  desk.save(lee)
+  desk.save("{lee},")
   expect desk.told() == ["Overrun 1 min Room 2 Ana Mrs Lee"]
 }
 
 test "at the start, all that has changed since the marks were saved counts as one save" {
-  var desk = opened(lee, "10:00")
+  var desk = opened("{lee},", "10:00")
   desk.mark_first(:arrive)
-  expect Newsroom.new(file_of("1,10:00,60,2,Ana,Bo"), desk.now, desk.marks).told()
+  expect Newsroom.new(file_of("1,10:00,60,2,Ana,Bo,"), desk.now, desk.marks).told()
     == ["Arrived Ana 10:00 Room 2 Bo"]
-  expect Newsroom.new(file_of("1,12:00,60,2,Ana,Bo"), desk.now, desk.marks).marks == Marks.new()
+  expect Newsroom.new(file_of("1,12:00,60,2,Ana,Bo,"), desk.now, desk.marks).marks == Marks.new()
 }
 
 test "marks outlast a start at which another row has their id" {
-  var before = opened(lee, "10:00")
+  var before = opened("{lee},", "10:00")
   before.mark_first(:arrive)
-  var desk = Newsroom.new(file_of("1,12:00,60,2,Ana,Bo\n{lee}"), before.now, before.marks)
+  var desk = Newsroom.new(file_of("1,12:00,60,2,Ana,Bo,\n{lee},"), before.now, before.marks)
   desk.follow(Reading.unreadable("it's missing"), desk.now)
-  desk.save(lee)
+  desk.save("{lee},")
   expect desk.appointments[0].status == :arrived
 }
 
 test "marks that aren't saved are told once, and again with the next mark, until they are" {
-  var desk = opened(lee, "10:00")
+  var desk = opened("{lee},", "10:00")
   desk.mark_first(:start)
   desk.follow_saving(is_stuck: true)
   expect desk.told() == ["Marks not saved"]
   desk.read_all()
   desk.follow_saving(is_stuck: true)
-  desk.save("{lee}\n2,oops")
+  desk.save("{lee},\n2,oops,,,,,")
   expect desk.told() == ["File problem: line 3: bad start"]
   desk.mark_first(:finish)
   expect desk.told() == ["File problem: line 3: bad start", "Marks not saved"]

@@ -40,7 +40,7 @@ test "the next hour is in order, without what's cancelled or missed" {
 
 test "therapists are found by their initial, whatever its case or accent" {
   names = ["Eve", "Ben", "Émile", "eve"]
-  rows = names.map(name => "{name},9:00,30,1,{name},Bo").join("\n")
+  rows = names.map(name => "{name},9:00,30,1,{name},Bo,").join("\n")
   expect therapists(file_of(rows).appointments, 'E') == ["Eve", "Émile"]
   expect therapists(file_of(rows).appointments, 'É') == ["Émile"]
   expect therapists(file_of(rows).appointments, none) == ["Ben", "Eve", "Émile"]
