@@ -438,6 +438,21 @@ test "clearing changes neither file" with scenarios {
   })
 }
 
+test "a save that stalls in the middle of a name erases no mark" with scenarios {
+  scenarios.run(main, autostart: false, () => {
+    save(piled_up_day)
+    app = start_marking("11:16")
+    expect keys(app, "Ajsd") == "Ana 11:10 Room 2 Dr Shah done"
+    save("{piled_up_day.cut_text("Dr Shah").0}Dr Sh")
+    wait(1s)
+    save(piled_up_day)
+    expect keys(app, "Ajk") == "Ana 11:10 Room 2 Dr Shah done"
+    expect keys(app, "n") == "4 min left Room 1 Ben Ms Varga" and screen(app).ends_with(" +1")
+    expect keys(app, "n") == "Arrived Carla 11:00 Room 3 Mr Diaz"
+    quit(app)
+  })
+}
+
 test "a mark or an undo survives a kill a second later" with scenarios {
   scenarios.run(main, autostart: false, () => {
     save(example_day)
