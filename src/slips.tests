@@ -1,6 +1,11 @@
 // Slips at the desk, which mustn't cost a timer, a mark or another row.
+import random
+import ./appointment { Appointment }
+import ./day_file
 import ./front_desk { open, told }
-import ./samples { piled_up_day }
+import ./marks { Action }
+import ./newsroom { Newsroom }
+import ./samples { at, piled_up_day }
 
 const varga = "2,10:30,45,1,Ben,Ms Varga,started 10:35"
 
@@ -36,4 +41,103 @@ test "a row needs all its cells, even an empty status" {
   expect told(desk) == ["File problem: line 7: too few cells"]
   desk.save("{piled_up_day}\n6,14:00,60,1,Ben,Mr Ito,")
   expect told(desk) == ["Booked Ben 14:00 Room 1 Mr Ito"]
+}
+
+// A file as the desk might lay it out. Its first row is the header.
+type Sheet { rows: List<Text>, separator: Text }
+
+fn Sheet.text(self) -> Text { @rows.join("\n") }
+
+// Returns a day of four rows, with the columns in any order, and the same day when some of its rows
+// have moved on. The row at `steady` hasn't.
+fn draw_sheets(edit rng: random.Rng, steady: Size) -> (Sheet, Sheet) {
+  separator = [",", ";", "\t", "|"][rng.below(4)]
+  names: List<Text> = ["id", "start", "minutes", "room", "therapist", "client", "status", "notes"]
+  var order = List.filled_by(7 + rng.below(2), column => column)
+  rng.shuffle(edit order)
+
+  statuses = ["", "arrived", "started 10:35", "done"]
+  var before = Sheet { rows: [row_of(names, order, separator)], separator }, after = before
+  for id in 1..=4 {
+    client = ["Lee", "Ms Varga"][rng.below(2)]
+    notes = ["", "oil"][rng.below(2)]
+    progress = rng.below(3)
+    var cells: List<Text> = [
+      "{id}",
+      "10:30",
+      "45",
+      "{1 + rng.below(4)}",
+      "Ben",
+      client,
+      statuses[progress],
+      notes,
+    ]
+    before.rows.push(row_of(cells, order, separator))
+    if id != steady { cells[6] = statuses[progress + rng.below(2)] }
+    after.rows.push(row_of(cells, order, separator))
+  }
+
+  (before, after)
+}
+
+fn row_of(cells: [Text], order: [Int], separator: Str) -> Text {
+  order.map(column => copy cells[column]).join(separator)
+}
+
+fn marked_day(edit rng: random.Rng, sheet: Sheet) -> Newsroom {
+  var desk = Newsroom.new(day_file.parse(sheet.text()), at("11:00"))
+  expect desk.problem is none and desk.appointments.size == 4
+  for row in copy desk.rows.value {
+    for action in [Action.arrive, :start, :finish] {
+      if rng.below(2) == 0 and desk.marks.allows(action, row) { desk.mark(action, row) }
+    }
+  }
+
+  desk
+}
+
+fn by_id(desk: Newsroom) -> List<Appointment> {
+  desk.appointments.sorted_by(current => copy current.booking.id)
+}
+
+// Draws a day, and saves it with each slip that `slips_of` makes of one row. That row's line has to
+// be reported, and all else has to be as it would without the slip, both then and once it's mended.
+fn expect_slips_cost_nothing(seed: u64, slips_of: fn(Str, Str) -> List<Text>) {
+  var rng = random.new(seed)
+  place = 1 + rng.below(4)
+  (before, after) = draw_sheets(edit rng, place)
+  start = marked_day(edit rng, before)
+  var right = copy start
+  right.follow(day_file.parse(after.text()), at("11:30"))
+
+  for slip in slips_of(after.rows[place], after.separator) {
+    var desk = copy start, slipped = copy after
+    slipped.rows[place] = slip
+    desk.follow(day_file.parse(slipped.text()), at("11:30"))
+    problem = desk.problem else "none in {slipped.text()}"
+    expect problem.starts_with("line {place + 1}: ") and problem.count("line ") == 1
+    expect by_id(desk) == by_id(right)
+    desk.follow(day_file.parse(after.text()), at("11:30"))
+    expect by_id(desk) == by_id(right) and desk.marks == right.marks
+  }
+}
+
+fn places_of(character: Str, row: Str) -> List<Int> {
+  List.filled_by(row.size, at => at).filter(at => row[at..].starts_with(character))
+}
+
+test "whichever separator a row loses, that's reported and costs nothing" (seed: u64) {
+  expect_slips_cost_nothing(
+    seed,
+    (row, separator) => places_of(separator, row).map(at => "{row[..at]}{row[at + 1..]}"),
+  )
+}
+
+test "and so wherever it's cut short before its last cell" (seed: u64) {
+  expect_slips_cost_nothing(seed, (row, separator) => {
+    cuts = List.filled_by(places_of(separator, row).max() else 0, at => "{row[..at + 1]}")
+
+    // Separators alone make a blank row.
+    cuts.filter(cut => not cut.replace(separator, "").is_empty())
+  })
 }
