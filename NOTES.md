@@ -11,7 +11,7 @@
 4. I'm not left with old news: an outdated notice is replaced by its successor.
 5. When the board chooses what to show, it chooses the most urgent unread notice.
 6. Everything is plain text on one line. Nothing depends on color.
-7. A mistake in the appointment file is reported, and doesn't stop a running timer.
+7. A mistake in the appointment file is reported, and doesn't stop a running timer. A lost comma in one row costs no mark and no other row either.
 8. Correcting a session that's still overrunning leaves me one up-to-date notice of that overrun.
 9. A missed booking that's in the file never goes untold.
 10. A key marks only the appointment that I've been reading, as I read it. On a notice, it marks only where I've reached the notice's end.
@@ -40,6 +40,7 @@
 - A disk that hasn't answered for about 6 seconds is a problem with the file. The timers and keys go on meanwhile.
 - One notice lists all the file's mistakes, and is unread again whenever that list changes.
 - While the file has a problem, reports begin with "Check file.", and appointments that can't be read keep their last good state. Of two rows with one id, the first counts. But a running session, even one started by a mark, keeps its timer, unless that row has its exact booking and says started, done or cancelled.
+- A row that has lost a comma is taken to have the id that's now in its id column, since it may be a running session's own row. If that's another row's id, they share it until the slip is mended.
 - A quoted cell may have line breaks. If two of its row's lines each have a good start and length, or one of the header's does, it's taken for a stray quote, which is a problem.
 - The header decides whether commas, semicolons, tabs or bars separate the cells.
 - The board won't start if it can't open the appointment file, or if the abbreviations have a mistake.

@@ -177,7 +177,7 @@ fn count_rows_in_lines(cells: [Text], header: [Text], separator: csv.Separator) 
 
 type Row { header: [Text], cells: List<Text> }
 
-// A row may leave off empty cells at its end.
+// A row with a mistake may not reach that far.
 fn Row.cells_from(self, column: Column, count: Size) -> [Text] {
   position = @header.find_where(name => name == column.name) else panic("the header was checked")
   @cells[min(position, @cells.size)..].first_items(count)
@@ -191,6 +191,8 @@ fn Row.required(self, column: Column) -> Text {
 }
 
 fn Row.to_appointment(self) -> Appointment {
+  // Even an empty status can't be left off, since a row that has lost a comma would look the same.
+  if @cells.size < @header.size { fail Mistake { message: "too few cells" } }
   if @cells.size > @header.size { fail Mistake { message: "too many cells" } }
   booking = Booking {
     id: @required(:id),

@@ -7,7 +7,6 @@ fn only(status: Status, has_real_start: Bool = false) -> Reading {
 
 test "each status is read" {
   (text, status) = each(
-    ("", Status.booked),
     (",", Status.booked),
     (",booked", Status.booked),
     (", Arrived ", Status.arrived),
@@ -42,7 +41,9 @@ test "a bad row is reported, and the rows around it are kept" {
     ("2,11:00,0,2,Ana,Bo,", "bad minutes"),
     ("2,11:00,1441,2,Ana,Bo,", "bad minutes"),
     ("2,11:00,60,,Ana,Bo,", "no room"),
-    ("2,11:00,60,2", "no therapist"),
+    ("2,11:00,60,2,,,", "no therapist"),
+    ("2,11:00,60,2", "too few cells"),
+    ("2,11:00,60,2,Ana,Bo", "too few cells"),
     ("2,11:00,60,2,Ana,Bo,here", "bad status"),
     ("2,11:00,60,2,Ana,Bo,started soon", "bad status"),
     ("2,11:00,60,2,Ana,Bo, Jr,done", "too many cells"),
@@ -50,6 +51,10 @@ test "a bad row is reported, and the rows around it are kept" {
   reading = parse("{header}1,10:00,60,2,Ana,Mrs Lee,\n{row}\n3,12:00,30,1,Ben,Cy \"Doc\" Ode,\n")
   expect reading.problem == "line 3: {problem}"
   expect reading.appointments.map(found => copy found.booking.client) == ["Mrs Lee", `Cy "Doc" Ode`]
+}
+
+test "a blank row is ignored, however few cells it has" {
+  expect parse("{header}{each("", " ", ",,", `""`)}\n1,10:00,60,2,Ana,Mrs Lee,") == only(:booked)
 }
 
 test "a file that can't be followed to its end says why" {

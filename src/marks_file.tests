@@ -7,7 +7,7 @@ fn january(day: Int) -> Date { Date.of(2027, 1, day) else panic("there's no such
 
 fn sample() -> MarksFile {
   var made = Marks.new()
-  row = file_of(`1,10:00,60,2,Ana,"Zoë ""Z"" Lee"`).appointments[0]
+  row = file_of(`1,10:00,60,2,Ana,"Zoë ""Z"" Lee",`).appointments[0]
   for action in [marks.Action.arrive, :start, :finish] { made.record(action, row, at("10:07")) }
   MarksFile { date: january(7), marks: made }
 }
