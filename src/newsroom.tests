@@ -258,6 +258,15 @@ test "a row that repeats a running session's id doesn't stop its timer" {
   expect first == "Overrun 1 min Room 2 Ana Mrs Lee" and second.starts_with("File problem: line 3")
 }
 
+test "even if the session's own row has lost a comma or has a stray quote" {
+  var desk = opened("{lee},started", "10:30")
+  other = "1,9:00,30,1,Ben,Bo,done"
+  own = each("{lee} started", "\"{lee},started", "{lee},\"start\"ed")
+  desk.save(each("{other}\n{own}", "{own}\n{other}"))
+  desk.wait_until("11:01")
+  expect desk.told()[0] == "Overrun 1 min Room 2 Ana Mrs Lee"
+}
+
 test "but its own row can still end it" {
   var desk = opened("{lee},started", "10:30")
   desk.save("{lee},done\n1,12:00,30,1,Ben,Bo,")

@@ -43,6 +43,42 @@ test "a row needs all its cells, even an empty status" {
   expect told(desk) == ["Booked Ben 14:00 Room 1 Mr Ito"]
 }
 
+test "a misplaced quote doesn't hide the rows below it" {
+  var desk = open(piled_up_day, "11:16", 80)
+  desk.keys("c")
+  (client, mistake) = each((`"Bo" Lee`, "misplaced quote"), (`"Mrs Lee`, "a quote isn't closed"))
+  desk.save(
+    piled_up_day
+      .replace("Mrs Lee", client)
+      .replace("Diaz,arrived", "Diaz,started 10:40")
+      .replace("Shah,", "Shah,arrived")
+      .replace("13:00", "25:00")
+  )
+  expect told(desk) == [
+    "Overrun 6 min Room 3 Carla Mr Diaz",
+    "File problem: line 2: {mistake}, line 6: bad start",
+    "Arrived Ana 11:10 Room 2 Dr Shah",
+  ]
+}
+
+test "nor does a properly quoted cell further down close it" {
+  rows = piled_up_day.replace("Mrs Lee", `"Mrs Lee`).replace("Dr Shah", `"Shah, Dr"`)
+  expect told(open(rows, "11:26", 80)) == [
+    "Overrun 6 min Room 1 Ben Ms Varga",
+    "File problem: line 2: a quote isn't closed",
+    "Arrived Carla 11:00 Room 3 Mr Diaz",
+    "Late Ana 11:10 Room 2 Shah, Dr",
+  ]
+}
+
+test "a stray quote in a name, or a comma lost before a quoted one, doesn't erase its mark" {
+  var desk = open(piled_up_day.replace("Ms Varga", `"Varga, Ms"`), "11:26", 80)
+  desk.keys("d")
+  desk.save(piled_up_day.replace("Ben,Ms Varga", each(`Ben,Ms Varga"`, `Ben"Varga, Ms"`)))
+  expect told(desk)[0].starts_with("File problem: line 3: ")
+  expect desk.keys("Bjk") == "Check file. Ben 10:30 Room 1 Varga, Ms done"
+}
+
 // A file as the desk might lay it out. Its first row is the header.
 type Sheet { rows: List<Text>, separator: Text }
 
