@@ -132,6 +132,32 @@ test "wherever two quotes are added, no row goes without a problem being reporte
   expect parse(good.map(cells => cells.join(separator)).join("\n")).problem is none
 }
 
+table Piece | text: Str {
+  word      | "Bo"
+  space     | " "
+  comma     | ","
+  semicolon | ";"
+  quote     | "\""
+  line_feed | "\n"
+  cr        | "\r"
+}
+
+test "whatever a spreadsheet quotes is read back" (client: List<Piece>, notes: List<Piece>) {
+  separator: csv.Separator = each(',', ';')
+  name: Text = "Lee{client.map(piece => piece.text).join("")}"
+  note = notes.map(piece => piece.text).join("")
+  var writer = csv.Writer.for_programs(separator, each(:crlf, :lf))
+  writer.write_row(["notes", "id", "start", "minutes", "room", "therapist", "status", "client"])
+  for id in 1..=2 {
+    writer.write_row([note, "{id}", "10:00", "60", "2", "Ana", "", name])
+  }
+
+  reading = parse(writer.take_text())
+  expect reading.problem is none
+  expect reading.appointments.map(found => copy found.booking.client)
+    == List.filled(2, plain.tidy(name))
+}
+
 test "a name that isn't UTF-8 doesn't lose its row" {
   reading = parse(concat([header, "1,10:00,60,2,Ana,Zo", [0xeb], ",done"]))
   expect reading.problem is none and reading.appointments[0].booking.client == "Zo\u{fffd}"

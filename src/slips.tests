@@ -80,23 +80,31 @@ test "a stray quote in a name, or a comma lost before a quoted one, doesn't eras
 }
 
 // A file as the desk might lay it out. Its first row is the header.
-type Sheet { rows: List<Text>, separator: Text }
+type Sheet { rows: List<Text>, separator: Text, line_ending: Text }
 
-fn Sheet.text(self) -> Text { @rows.join("\n") }
+fn Sheet.text(self) -> Text { @rows.join(@line_ending) }
+
+// The numbers of the lines that a row takes.
+fn Sheet.lines_of(self, place: Size) -> List<Int> {
+  first = 1 + @rows[..place].sum(row => 1 + row.count("\n"))
+  List.filled_by(1 + @rows[place].count("\n"), line => first + line)
+}
 
 // Returns a day of four rows, with the columns in any order, and the same day when some of its rows
 // have moved on. The row at `steady` hasn't.
 fn draw_sheets(edit rng: random.Rng, steady: Size) -> (Sheet, Sheet) {
   separator = [",", ";", "\t", "|"][rng.below(4)]
+  line_ending = ["\n", "\r\n", "\r"][rng.below(3)]
   names: List<Text> = ["id", "start", "minutes", "room", "therapist", "client", "status", "notes"]
   var order = List.filled_by(7 + rng.below(2), column => column)
   rng.shuffle(edit order)
 
   statuses = ["", "arrived", "started 10:35", "done"]
-  var before = Sheet { rows: [row_of(names, order, separator)], separator }, after = before
+  var before = Sheet { rows: [row_of(names, order, separator)], separator, line_ending }
+  var after = before
   for id in 1..=4 {
-    client = ["Lee", "Ms Varga"][rng.below(2)]
-    notes = ["", "oil"][rng.below(2)]
+    client = ["Lee", "Ms Varga", `Cy "Doc" Ode`, " \"Ode{separator} Bo\""][rng.below(4)]
+    notes = ["", "oil", `"6"" roll"`, "\"oil{separator}\nneck\""][rng.below(4)]
     progress = rng.below(3)
     var cells: List<Text> = [
       "{id}",
@@ -136,7 +144,7 @@ fn by_id(desk: Newsroom) -> List<Appointment> {
   desk.appointments.sorted_by(current => copy current.booking.id)
 }
 
-// Draws a day, and saves it with each slip that `slips_of` makes of one row. That row's line has to
+// Draws a day, and saves it with each slip that `slips_of` makes of one row. That row alone has to
 // be reported, and all else has to be as it would without the slip, both then and once it's mended.
 fn expect_slips_cost_nothing(seed: u64, slips_of: fn(Str, Str) -> List<Text>) {
   var rng = random.new(seed)
@@ -151,7 +159,8 @@ fn expect_slips_cost_nothing(seed: u64, slips_of: fn(Str, Str) -> List<Text>) {
     slipped.rows[place] = slip
     desk.follow(day_file.parse(slipped.text()), at("11:30"))
     problem = desk.problem else "none in {slipped.text()}"
-    expect problem.starts_with("line {place + 1}: ") and problem.count("line ") == 1
+    reported = slipped.lines_of(place).count(line => problem.contains("line {line}: "))
+    expect reported > 0 and reported == problem.count("line ")
     expect by_id(desk) == by_id(right)
     desk.follow(day_file.parse(after.text()), at("11:30"))
     expect by_id(desk) == by_id(right) and desk.marks == right.marks
@@ -163,10 +172,10 @@ fn places_of(character: Str, row: Str) -> List<Int> {
 }
 
 test "whichever separator a row loses, that's reported and costs nothing" (seed: u64) {
-  expect_slips_cost_nothing(
-    seed,
-    (row, separator) => places_of(separator, row).map(at => "{row[..at]}{row[at + 1..]}"),
-  )
+  expect_slips_cost_nothing(seed, (row, separator) => {
+    between_cells = places_of(separator, row).filter(at => row[..at].count("\"") % 2 == 0)
+    between_cells.map(at => "{row[..at]}{row[at + 1..]}")
+  })
 }
 
 test "and so wherever it's cut short before its last cell" (seed: u64) {
@@ -175,5 +184,12 @@ test "and so wherever it's cut short before its last cell" (seed: u64) {
 
     // Separators alone make a blank row.
     cuts.filter(cut => not cut.replace(separator, "").is_empty())
+  })
+}
+
+test "and wherever it gains or loses a quote" (seed: u64) {
+  expect_slips_cost_nothing(seed, (row, _) => {
+    gained = List.filled_by(row.size + 1, at => "{row[..at]}\"{row[at..]}")
+    gained + places_of("\"", row).map(at => "{row[..at]}{row[at + 1..]}")
   })
 }
