@@ -1,6 +1,8 @@
 # Notes
 
 ## Open questions
+- Which quotes inside an unquoted cell are "misplaced"? I take a lone one to be, in any column, as in `Mrs Lee"` or `6" roll`, since it could otherwise pass for a change of client and erase a mark. A pair that doesn't begin the cell, as in `Cy "Doc" Ode`, is still only text.
+- Should a good row count if the line below it has a lone quote? It does, since a bad quote mustn't cost another row. But the two lines could be one row whose note has a line break and has lost its opening quote. If that note comes before the status, and its first line ends in a comma, the row reads as booked, and its timer stops until the reported line is mended.
 - Should `c` clear an overrun that hasn't been read? The ticket has it clear the unread notices, but rule 2 and SPEC.md say that an unread overrun is never dropped. So for now `c` leaves every "Overrun" and "Overran", except the one on the line where `r` would mark it read.
 - Should `c` also leave a "Missed" or a "File problem" that has never been on the line? For now it clears them. I take rules 7 and 9 to ask that the notice is made, and the ticket says that a cleared notice counts as read.
 
@@ -11,7 +13,7 @@
 4. I'm not left with old news: an outdated notice is replaced by its successor.
 5. When the board chooses what to show, it chooses the most urgent unread notice.
 6. Everything is plain text on one line. Nothing depends on color.
-7. A mistake in the appointment file is reported, and doesn't stop a running timer. A lost comma in one row costs no mark and no other row either.
+7. A mistake in the appointment file is reported, and doesn't stop a running timer. A lost comma or a misplaced quote in one row costs no mark and no other row either.
 8. Correcting a session that's still overrunning leaves me one up-to-date notice of that overrun.
 9. A missed booking that's in the file never goes untold.
 10. A key marks only the appointment that I've been reading, as I read it. On a notice, it marks only where I've reached the notice's end.
@@ -40,8 +42,9 @@
 - A disk that hasn't answered for about 6 seconds is a problem with the file. The timers and keys go on meanwhile.
 - One notice lists all the file's mistakes, and is unread again whenever that list changes.
 - While the file has a problem, reports begin with "Check file.", and appointments that can't be read keep their last good state. Of two rows with one id, the first counts. But a running session, even one started by a mark, keeps its timer, unless that row has its exact booking and says started, done or cancelled.
-- A row that has lost a comma is taken to have the id that's now in its id column, since it may be a running session's own row. If that's another row's id, they share it until the slip is mended.
+- A row with a lost comma or a bad quote is taken to have the id that its separators put in the id column, since it may be a running session's own row. If that's another row's id, they share it until the slip is mended.
 - A quoted cell may have line breaks. If two of its row's lines each have a good start and length, or one of the header's does, it's taken for a stray quote, which is a problem.
+- After a bad quote, the next line is read as a row, so the rest of a cell with line breaks can be listed as a mistake too. A bad quote in the header leaves every row unread.
 - The header decides whether commas, semicolons, tabs or bars separate the cells.
 - The board won't start if it can't open the appointment file, or if the abbreviations have a mistake.
 - Abbreviations are always used, even where the long form would fit, so that a word always feels the same.

@@ -1,8 +1,8 @@
 // Reads the day's appointment file. The desk edits it while the board runs, so a mistake in one row
 // mustn't cost the others.
-import csv
 import ./appointment { Appointment, Booking, Length, Status, parse_time }
 import ./plain
+import ./records { BadQuote }
 
 // The rows that could be read, and what was wrong with each one that couldn't.
 pub type Reading {
@@ -35,37 +35,23 @@ pub fn Reading.unreadable(problem: Text) -> Reading { Reading { problem } }
 
 type Column = id | start | minutes | room | therapist | client | status
 
-const required_cells = 6  // all but the status
+const filled_cells = 6  // all but the status, which may be empty
 
 type Mistake { message: Text }
 
-const separators: [csv.Separator; 4] = [',', ';', '\t', '|']
+const separators: [Ascii; 4] = [',', ';', '\t', '|']
 const line_breaks = ascii_set("\r\n")
-const leniency = csv.Leniency { quotes: :allow_bare, trim_around_quotes: true, allow_lone_cr: true }
 
 pub fn parse(contents: [u8]) -> Reading {
-  // A name in another encoding loses its accents, but its timer still runs.
-  written = contents.utf8_lossy()
-  separator = separators.first_where(candidate => finds_id_column(written, candidate)) else ','
-  text = csv.repair(written, separator, leniency)
-
-  var reading = Reading {}, reader = csv.reader(text, separator)
-  reading.read_rows(edit reader, separator) catch e {
-    match e {
-      Mistake(mistake) => reading.note(mistake.message)
-      csv.ParseError(error) => reading.note("line {error.line}: {error.kind.message()}")
-    }
-  }
-
+  var reading = Reading {}
+  reading.read_rows(records.lines_of(contents)) catch mistake { reading.note(mistake.message) }
   reading
 }
 
 // The header alone decides the separator, so that nothing in the rows can change how it's read.
-fn finds_id_column(written: Str, separator: csv.Separator) -> Bool {
-  text = csv.repair(written, separator, leniency)
-  var reader = csv.reader(text, separator)
-  has_header = reader.next() catch _ { false }
-  has_header and reader.row.any(name => column_name(name) == Column.id.name)
+fn finds_id_column(lines: [Text], separator: Ascii) -> Bool {
+  names = records.first(lines, separator) catch _ { return false }
+  names.cells.any(name => column_name(name) == Column.id.name)
 }
 
 fn column_name(heading: Str) -> Text { plain.tidy(heading).lower_ascii() }
@@ -118,64 +104,89 @@ fn Reading.note(edit self, problem: Str) {
   if edit @problem is some(earlier) { earlier.add(", {problem}") } else { @problem = problem }
 }
 
-fn Reading.read_rows(edit self, edit reader: csv.Reader, separator: csv.Separator) {
+fn Reading.read_rows(edit self, lines: [Text]) {
   proved require @appointments.is_empty()
 
-  if not reader.next() { fail Mistake { message: "it's empty" } }
-  header = reader.row.map(name => column_name(name))
-  for column in Column.all {
-    if header.count(name => name == column.name) != 1 {
-      fail Mistake { message: "needs one {column.name} column" }
-    }
+  top = lines.find_where(line => not line.is_empty()) else fail Mistake { message: "it's empty" }
+  separator = separators.first_where(candidate => finds_id_column(lines[top..], candidate)) else ','
+  (header, header_lines) = read_header(lines[top..], separator) catch BadQuote(quote) {
+    fail Mistake { message: "line {top + 1}: {quote.message}" }
   }
 
-  if count_rows_in_lines(reader.row, header, separator) > 0 {
-    fail Mistake { message: "line {reader.line}: a quote isn't closed" }
-  }
-
-  var ids = Set<Text>(), written_ids = Set<Text>()
-  while reader.next() {
+  var ids = Set<Text>(), written_ids = Set<Text>(), next = top + header_lines
+  while next < lines.size {
     invariant every known in @appointments { ids.has(known.booking.id) }
 
-    row = Row { header, cells: reader.row.map(cell => plain.tidy(cell)) }
-    if row.cells.all(cell => cell.is_empty()) { continue }
+    number = next + 1
+    (row, line_count) = read_row(lines[next..], header, separator)
+    next += line_count
+    if row.is_blank() { continue }
     if not written_ids.add(row.cell(:id)) { @repeated_ids.add(row.cell(:id)) }
-    if count_rows_in_lines(reader.row, header, separator) > 1 {
-      @note("line {reader.line}: a quote isn't closed")
-      continue
-    }
 
     found = row.to_appointment() catch mistake {
-      @note("line {reader.line}: {mistake.message}")
+      @note("line {number}: {mistake.message}")
       continue
     }
 
     if ids.add(found.booking.id) {
       @appointments.push(found)
     } else {
-      @note("line {reader.line}: id used twice")
+      @note("line {number}: id used twice")
     }
+  }
+}
+
+// Returns the columns' names, and how many lines they take.
+fn read_header(lines: [Text], separator: Ascii) -> (List<Text>, Size) {
+  record = records.first(lines, separator)
+  header = record.cells.map(name => column_name(name))
+  for column in Column.all {
+    if header.count(name => name == column.name) != 1 {
+      fail Mistake { message: "needs one {column.name} column" }
+    }
+  }
+
+  if count_rows_in_lines(record.cells, header, separator) > 0 { fail BadQuote.unclosed }
+  (header, record.line_count)
+}
+
+// Returns the row that the lines begin with, and how many it takes. One with a bad quote takes just
+// its first, so that it hides no other row. It still has cells, since it may share its id.
+fn read_row(lines: [Text], header: [Text], separator: Ascii) -> (Row, Size) {
+  {
+    record = records.first(lines, separator)
+    if count_rows_in_lines(record.cells, header, separator) > 1 { fail BadQuote.unclosed }
+    (Row { header, cells: record.cells.map(cell => plain.tidy(cell)) }, record.line_count)
+  } catch bad_quote {
+    (Row { header, cells: split_cells(lines[0].replace("\"", ""), separator), bad_quote }, 1)
   }
 }
 
 // Two stray quotes make one cell of all the rows between them, which is still valid CSV. So if the
 // cells take several lines, this counts the lines that could each be a row.
-fn count_rows_in_lines(cells: [Text], header: [Text], separator: csv.Separator) -> Size {
+fn count_rows_in_lines(cells: [Text], header: [Text], separator: Ascii) -> Size {
   if cells.all(cell => cell.find_in(line_breaks) is none) { return 0 }
 
   between = "{Char(separator)}"
   quoted_separators = cells.sum(cell => cell.count(between))
   cells.join(between).split_in(line_breaks).list().count(line => {
-    row = Row { header, cells: line.split(separator).map(cell => plain.tidy(cell)) }
+    row = Row { header, cells: split_cells(line, separator) }
 
     // A cell such as "Ode, Bo" is now two, which shifts the columns after it.
-    shift = (row.cells.size - required_cells).clamp(0, quoted_separators)
+    shift = (row.cells.size - filled_cells).clamp(0, quoted_separators)
     row.cells_from(:start, shift + 1).any(cell => parse_time(cell) is not none)
       and row.cells_from(:minutes, shift + 1).any(cell => parse_length(cell) is not none)
   })
 }
 
-type Row { header: [Text], cells: List<Text> }
+// Divides a line at every separator, whatever its quotes.
+fn split_cells(line: Str, separator: Ascii) -> List<Text> {
+  line.split(separator).map(cell => plain.tidy(cell))
+}
+
+type Row { header: [Text], cells: List<Text>, bad_quote: BadQuote? = none }
+
+fn Row.is_blank(self) -> Bool { @bad_quote is none and @cells.all(cell => cell.is_empty()) }
 
 // A row with a mistake may not reach that far.
 fn Row.cells_from(self, column: Column, count: Size) -> [Text] {
@@ -191,6 +202,8 @@ fn Row.required(self, column: Column) -> Text {
 }
 
 fn Row.to_appointment(self) -> Appointment {
+  if @bad_quote is some(quote) { fail Mistake { message: quote.message } }
+
   // Even an empty status can't be left off, since a row that has lost a comma would look the same.
   if @cells.size < @header.size { fail Mistake { message: "too few cells" } }
   if @cells.size > @header.size { fail Mistake { message: "too many cells" } }

@@ -1,3 +1,4 @@
+import csv
 import random
 import ./samples { at, header, lee }
 
@@ -47,10 +48,22 @@ test "a bad row is reported, and the rows around it are kept" {
     ("2,11:00,60,2,Ana,Bo,here", "bad status"),
     ("2,11:00,60,2,Ana,Bo,started soon", "bad status"),
     ("2,11:00,60,2,Ana,Bo, Jr,done", "too many cells"),
+    (`2,11:00,60,2,Ana,"Bo,`, "a quote isn't closed"),
+    (`2,11:00,60,2,Ana,Bo",`, "a quote isn't closed"),
+    (`"`, "a quote isn't closed"),
+    (`2,11:00,60,2,Ana,"Bo" Ode,`, "misplaced quote"),
+    (`2,11:00,60,2,Ana,"Bo "B" Ode",`, "misplaced quote"),
+    (`2,11:00,60,2,Ana"Ode, Bo",`, "misplaced quote"),
   )
   reading = parse("{header}1,10:00,60,2,Ana,Mrs Lee,\n{row}\n3,12:00,30,1,Ben,Cy \"Doc\" Ode,\n")
   expect reading.problem == "line 3: {problem}"
   expect reading.appointments.map(found => copy found.booking.client) == ["Mrs Lee", `Cy "Doc" Ode`]
+}
+
+test "a lone carriage return ends a line only if it ends the header" {
+  row = "1,10:00,60,2,Ana,Mrs Lee,"
+  expect parse("{header.trim()},\"more\nnotes\"\r{row},\r") == only(:booked)
+  expect parse("\n{header}{row.replace(" ", "\r")}\r\r\n") == only(:booked)
 }
 
 test "a blank row is ignored, however few cells it has" {
@@ -64,6 +77,8 @@ test "a file that can't be followed to its end says why" {
     == Reading { ..only(:booked), problem: "line 3: a quote isn't closed" }
 }
 
+const both_unclosed = "line 2: a quote isn't closed, line 3: a quote isn't closed"
+
 test "a cell with another row in it is a stray quote, even in a column that's ignored" {
   lee_row = "1,10:00,60,2,Ana,Mrs Lee,done"
   for text in [
@@ -71,19 +86,29 @@ test "a cell with another row in it is a stray quote, even in a column that's ig
     "notes,{header}\",{lee_row}\r\n\",2,11:00,30,1,Ben,Bo,\r\n",
     "{header}1,10:00,60,2,Ana,\"Mrs Lee\n,0:00,6\",\n",
   ] {
-    expect parse(text) == Reading { problem: "line 2: a quote isn't closed" }
+    expect parse(text) == Reading { problem: both_unclosed }
   }
 }
 
-test "so is one that's only closed by the end of a quoted cell" {
+test "a good row counts, even if the bad quote below it could have been part of it" {
+  names = "id,start,minutes,room,therapist,client,notes,status\n"
+  expect parse("{names}1,10:00,60,2,Ana,Mrs Lee,\"oil\",\nneck\",started")
+    == Reading { ..only(:booked), problem: "line 3: a quote isn't closed" }
+}
+
+test "a whole row between two stray quotes counts" {
+  reading = parse("{header}2,11:00,30,1,Ben,\"Bo,\n1,10:00,60,2,Ana,Mrs Lee,\n\",")
+  expect reading.appointments == only(:booked).appointments
+}
+
+test "a quote is stray too if it's only closed by the end of a quoted cell" {
   names = "start,therapist,client,room,status,id,notes,minutes\n"
   expect parse("{names}9:00,Ben,Bo,1,,2,\",30\n10:00,Ana,Lee,2,started,1,\"\"oil, warm\",60\n")
-    == Reading { problem: "line 2: a quote isn't closed" }
+    == Reading { problem: both_unclosed }
 }
 
 test "a later line that could be a row with a quoted comma is refused, even if it's only a cell" {
-  expect parse("{header}1,10:00,60,\"2\n\",\"x,0:00,6,,,\",Bo,").problem
-    == "line 2: a quote isn't closed"
+  expect parse("{header}1,10:00,60,\"2\n\",\"x,0:00,6,,,\",Bo,").problem == both_unclosed
 }
 
 test "a note of several lines isn't taken for a row because of the columns after it" {
@@ -95,7 +120,7 @@ test "a note of several lines isn't taken for a row because of the columns after
 test "two ditto marks after a name with a comma are stray quotes, and so is one in the header" {
   by_client = "id,client,start,minutes,room,therapist,status\n"
   expect parse("{by_client}2,\"Ode, Bo\",12:00,30,1,\",\n1,Lee,10:00,60,2,\",started\n")
-    == Reading { problem: "line 2: a quote isn't closed" }
+    == Reading { problem: both_unclosed }
   expect parse("{header.trim()},\"notes\n1,10:00,60,2,Ana,Mrs Lee,started,\"\n")
     == Reading { problem: "line 1: a quote isn't closed" }
 }
@@ -177,12 +202,13 @@ test "no cell can bring a control character onto the line" (cell: Text) {
   quoted = "\"\x1b{cell.replace("\"", "\"\"")}\""
   reading = parse("{header}1,10:00,60,{quoted},{quoted},{quoted},")
 
-  // The cells may only be refused if a later line of them could be a row.
+  // The cells may only be refused if a later line of them could be a row. It's then read as one.
   cells = cell.repeat(3)
   later_lines = cells.split_in(ascii_set("\r\n")).list()[1..]
-  is_refused = reading.problem == "line 2: a quote isn't closed"
+  is_refused = (reading.problem else "").starts_with("line 2: a quote isn't closed")
     and later_lines.any(line => line.has(',') and line.has(':'))
-  expect reading.appointments.size == if is_refused { 0 } else { 1 }
+  own = reading.appointments.count(found => found.booking.client == plain.tidy("\x1b{cell}"))
+  expect if is_refused { own == 0 } else { own == 1 and reading.appointments.size == 1 }
   for found in reading.appointments {
     text = found.booking.room + found.booking.therapist + found.booking.client
     expect text.chars.all(char => not char.is_unsafe_to_print())

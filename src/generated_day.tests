@@ -57,7 +57,7 @@ type Visit {
 }
 
 // `id_taken` puts another row above, with the same id.
-type Typo = bad_start | bad_status | cut_short | id_taken(Visit)
+type Typo = bad_start | bad_status | cut_short | lost_comma | stray_quote | id_taken(Visit)
 type Mishap = missing | emptied | bad_header | stray_quotes
 type Detail = start | length | room | therapist | client | real_start
 
@@ -410,6 +410,8 @@ fn Day.file(self) -> Look {
       some(:bad_start) => visit.row(id).replace(":", ".")
       some(:bad_status) => visit.row(id).replace("\n", "?\n")
       some(:cut_short) => "{id},{visit.start.text}\n"
+      some(:lost_comma) => visit.row(id).replace("{visit.client.text},", visit.client.text)
+      some(:stray_quote) => visit.row(id).replace(visit.client.text, "\"{visit.client.text}")
       some(:id_taken(other)) => other.row(id) + visit.row(id)
     })
     .join("")
@@ -427,12 +429,14 @@ fn Day.file(self) -> Look {
 
 fn Day.has_problem(self) -> Bool { @mishap is not none or not @typos.is_empty() }
 
+fn Day.can_read_rows(self) -> Bool { @mishap is none | some(:stray_quotes) }
+
 // Rule 7: good rows count, and the rest stay as they were.
 fn Day.take_in_rows(edit self) {
   if @last_save == @file() { return }
   @last_save = @file()
   if not @has_problem() { @filed.clear() }
-  if @mishap is not none { return }
+  if not @can_read_rows() { return }
   for id, visit in copy @rows {
     match (@typos.get(id), @known.get(id)) {
       (none, _) => {
@@ -453,12 +457,17 @@ fn Day.take_in_rows(edit self) {
 // Rule 7: each mistake is unread from when it appears until someone reads it, and goes once it's
 // mended.
 fn Day.expect_problem_told(edit self) {
-  mistakes = if @mishap is none { @typos.size } else { 1 }
+  mistakes = match @mishap {
+    none => @typos.size
+    some(:stray_quotes) => @typos.size + 2
+    else => 1
+  }
+
   @is_problem_owed = mistakes > 0 and (@is_problem_owed or mistakes > @mistakes)
   @mistakes = mistakes
   told = unread(@desk).map(news => words_of(news)).filter(text => text.starts_with("File problem:"))
   expect if told.is_empty() { not @is_problem_owed } else { @has_problem() }
-  if @mishap is none { expect told.all(text => text.count(" line ") == mistakes) }
+  if @can_read_rows() { expect told.all(text => text.count(" line ") == mistakes) }
 }
 
 // Lets the board look at the file and the clock.
@@ -609,7 +618,17 @@ fn random_step(edit rng: random.Rng) -> Step {
     0..=2 => :write(id, visit)
     3..=5 => :mark(id, visit.entry)
     6 => :delete(id)
-    7 => :mistype(id, [Typo.bad_start, :bad_status, :cut_short, :id_taken(visit)][rng.below(4)])
+    7 => :mistype(
+      id,
+      [
+        Typo.bad_start,
+        :bad_status,
+        :cut_short,
+        :lost_comma,
+        :stray_quote,
+        :id_taken(visit),
+      ][rng.below(6)],
+    )
     8 => :spoil(Mishap.all[rng.below(4)])
     9..=10 => :mend
     11..=14 => :wait([1, 6, 20, 200][rng.below(4)])

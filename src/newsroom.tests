@@ -277,8 +277,10 @@ test "two stray quotes don't swallow the running session between them" {
   var desk = opened("2,12:00,30,1,Ben,Bo,\n{lee},started\n3,13:00,30,1,Ben,Cy,", "10:30")
   desk.save("2,12:00,30,1,Ben,\"Bo,\n{lee},started\n3,13:00,30,1,Ben,Cy\",")
   desk.wait_until("11:01")
-  expect desk.told()
-    == ["Overrun 1 min Room 2 Ana Mrs Lee", "File problem: line 2: a quote isn't closed"]
+  expect desk.told() == [
+    "Overrun 1 min Room 2 Ana Mrs Lee",
+    "File problem: line 2: a quote isn't closed, line 4: a quote isn't closed",
+  ]
 }
 
 test "midnight doesn't announce yesterday's bookings again" {

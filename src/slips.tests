@@ -104,7 +104,8 @@ fn draw_sheets(edit rng: random.Rng, steady: Size) -> (Sheet, Sheet) {
   var after = before
   for id in 1..=4 {
     client = ["Lee", "Ms Varga", `Cy "Doc" Ode`, " \"Ode{separator} Bo\""][rng.below(4)]
-    notes = ["", "oil", `"6"" roll"`, "\"oil{separator}\nneck\""][rng.below(4)]
+    long_note = "\"oil{separator}{["\n", " warm\nback\n"][rng.below(2)]}neck\""
+    notes = ["", "oil", `"6"" roll"`, long_note][rng.below(4)]
     progress = rng.below(3)
     var cells: List<Text> = [
       "{id}",
@@ -144,6 +145,16 @@ fn by_id(desk: Newsroom) -> List<Appointment> {
   desk.appointments.sorted_by(current => copy current.booking.id)
 }
 
+// A slip in a cell with a line break can leave a first line that's a good row, but not the same
+// one. That's just what an edited row with a broken one below it looks like, so it has to count.
+fn begins_with_other_row(slip: Str, row: Str, names: Str) -> Bool {
+  (first_line, some(_)) = slip.cut('\n') else return false
+  reading = day_file.parse("{names}\n{first_line}")
+  reading.problem is none
+    and not reading.appointments.is_empty()
+    and reading != day_file.parse("{names}\n{row}")
+}
+
 // Draws a day, and saves it with each slip that `slips_of` makes of one row. That row alone has to
 // be reported, and all else has to be as it would without the slip, both then and once it's mended.
 fn expect_slips_cost_nothing(seed: u64, slips_of: fn(Str, Str) -> List<Text>) {
@@ -158,9 +169,11 @@ fn expect_slips_cost_nothing(seed: u64, slips_of: fn(Str, Str) -> List<Text>) {
     var desk = copy start, slipped = copy after
     slipped.rows[place] = slip
     desk.follow(day_file.parse(slipped.text()), at("11:30"))
-    problem = desk.problem else "none in {slipped.text()}"
+    problem = desk.problem else panic("nothing is reported for '{slip}'")
     reported = slipped.lines_of(place).count(line => problem.contains("line {line}: "))
     expect reported > 0 and reported == problem.count("line ")
+    if begins_with_other_row(slip, after.rows[place], after.rows[0]) { continue }
+
     expect by_id(desk) == by_id(right)
     desk.follow(day_file.parse(after.text()), at("11:30"))
     expect by_id(desk) == by_id(right) and desk.marks == right.marks
@@ -171,19 +184,23 @@ fn places_of(character: Str, row: Str) -> List<Int> {
   List.filled_by(row.size, at => at).filter(at => row[at..].starts_with(character))
 }
 
+fn between_cells(separator: Str, row: Str) -> List<Int> {
+  places_of(separator, row).filter(at => row[..at].count("\"") % 2 == 0)
+}
+
 test "whichever separator a row loses, that's reported and costs nothing" (seed: u64) {
-  expect_slips_cost_nothing(seed, (row, separator) => {
-    between_cells = places_of(separator, row).filter(at => row[..at].count("\"") % 2 == 0)
-    between_cells.map(at => "{row[..at]}{row[at + 1..]}")
-  })
+  expect_slips_cost_nothing(
+    seed,
+    (row, separator) => between_cells(separator, row).map(at => "{row[..at]}{row[at + 1..]}"),
+  )
 }
 
 test "and so wherever it's cut short before its last cell" (seed: u64) {
   expect_slips_cost_nothing(seed, (row, separator) => {
-    cuts = List.filled_by(places_of(separator, row).max() else 0, at => "{row[..at + 1]}")
+    cuts = List.filled_by(between_cells(separator, row).max() else 0, at => "{row[..at + 1]}")
 
-    // Separators alone make a blank row.
-    cuts.filter(cut => not cut.replace(separator, "").is_empty())
+    // Separators and spaces alone make a blank row.
+    cuts.filter(cut => not cut.replace(separator, "").is_blank())
   })
 }
 
