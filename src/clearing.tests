@@ -107,6 +107,41 @@ test "warnings and missed bookings are cleared as if they'd been read" {
     == ["File problem: line 4: bad start", "Marks not saved", "Arrived Ben 9:00 Room 1 Bo"]
 }
 
+test "c leaves a file problem and a missed booking until each is on the line" {
+  var desk = piled_up()
+  desk.keys("ct")
+  added = "6,2:00,60,1,Ben,Mr Ito,\n7,oops,60,1,Ben,Mr Oz,"
+  desk.save("{piled_up_day.replace("Shah,", "Shah,arrived")}\n{added}")
+  (problem, missed) = ("File problem: line 8: bad start", "Missed Ben 2:00 Room 1 Mr Ito")
+  expect desk.keys("c") == problem and told(desk) == [problem, missed]
+  expect desk.keys("tc") == "bell" and told(desk) == [problem, missed]
+  expect desk.keys("\rc") == missed
+  expect desk.keys("c") == "Check file. {timers}" and told(desk).is_empty()
+}
+
+test "and a failure to save" {
+  var desk = piled_up()
+  expect desk.keys("ns") == "Carla 11:00 Room 3 Mr Diaz ends 11:46"
+  desk.board.follow_saving(true)
+  expect desk.keys("c") == "Marks not saved" and told(desk) == [desk.text()]
+}
+
+test "and one that has replaced the notice on the line" {
+  (row, changed, latest) = each(
+    ("1,9:50,11,1,Ben,Bo,", "1,9:50,10,1,Ben,Bo,", "Missed"),
+    ("1,9:00,30,1,Ben,Bo,", "1,9:00,30,2,Ben,Bo,", "Missed"),
+    ("1,oops,30,1,Ben,Bo,", "1,9:00,oops,1,Ben,Bo,", "File problem"),
+  )
+  var desk = open(row, "10:00", 80)
+  desk.save(changed)
+  expect desk.keys("c") == "bell" and told(desk)[0].starts_with(latest)
+}
+
+test "like r, it takes a file problem or a missed booking from any of its pages" {
+  var desk = open(each("1,oops,30,1,Ben,Bo,", "1,9:00,30,1,Ben,Bo,"), "10:00", 12)
+  expect desk.keys(each("c", ".c")) != "bell" and told(desk).is_empty()
+}
+
 test "the help has c after r" {
   var desk = piled_up(300)
   expect desk.keys("?").contains(" r: mark read, c: clear, ")
