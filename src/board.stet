@@ -158,14 +158,15 @@ spec fn Board.spares_unread_overruns(self, before: Board, action: Action) -> Boo
   }
 }
 
-// A notice can be cleared unless it's an overrun. That has to be on the line, at its last page, in
-// words that still say all that it does.
+// Most notices can be cleared unseen. An overrun, a file problem, a failure to save or a missed
+// booking has to be on the line, in words that still say all that it does, and an overrun has to be
+// at its last page.
 spec fn Board.can_clear(self, news: Notice) -> Bool {
-  not news.is_overrun()
+  (news is :update(told) and told.stage is not :overrun(_) | :overran(_) | :missed)
     or (@shown is :notice(seen)
       and seen.topic() == news.topic()
       and has_only_ticked(seen, news)
-      and @line.page + 1 == @line.pages.size)
+      and (not news.is_overrun() or @line.page + 1 == @line.pages.size))
 }
 
 // Just the notices that could be cleared have gone, and the rest are as they were.

@@ -262,19 +262,26 @@ fn Day.press(edit self, command: Command) {
   after = unread(@desk)
   gone = before.filter(news => not after.has(news))
   expect gone.size <= if command is :mark_read { 1 } else { 0 }
-  for news in gone {
-    expect without_minutes(words_of(news)) == without_minutes(line)
-    expect not (has_more and line.starts_with("Over"))
-    if news is :trouble(_) { @is_problem_owed = false }
-    @owed.retain(((id, visit)) => not is_overrun_of(news, id, visit))
-    if line.starts_with("Missed") { @owed_missed.retain(id => not is_about(news, id)) }
-  }
+  for news in gone { @expect_read(news, line, has_more) }
 
   if is_obeyed and not @is_held and command is :mark_read | :release { @expect_most_urgent() }
   if command is :hold | :release { @is_held = command is :hold }
 }
 
-// Rule 2: c takes every notice but the overruns, and one of those only from the end of its words.
+// The notice has gone, so its words must have been on the line, and it's no longer owed.
+fn Day.expect_read(edit self, news: Notice, line: Str, has_more: Bool) {
+  expect without_minutes(words_of(news)) == without_minutes(line)
+  expect not (has_more and line.starts_with("Over"))
+  if news is :trouble(_) { @is_problem_owed = false }
+  @owed.retain(((id, visit)) => not is_overrun_of(news, id, visit))
+  if line.starts_with("Missed") { @owed_missed.retain(id => not is_about(news, id)) }
+}
+
+fn must_be_seen(news: Notice) -> Bool {
+  words_of(news).cut(' ').0 is "Overrun" | "Overran" | "File" | "Missed"
+}
+
+// Rules 2 and 16: c takes every other notice, but one of those only if its words are on the line.
 // The look that follows checks rules 14 and 15, since the model's rows and marks stay as they were.
 fn Day.press_clear(edit self) {
   before = unread(@desk)
@@ -287,16 +294,10 @@ fn Day.press_clear(edit self) {
   }
 
   expect not @is_held and after.size < before.size
-  expect after.all(news => before.has(news) and words_of(news).starts_with("Over"))
-  gone = before.filter(news => words_of(news).starts_with("Over") and not after.has(news))
+  expect after.all(news => before.has(news) and must_be_seen(news))
+  gone = before.filter(news => must_be_seen(news) and not after.has(news))
   expect gone.size <= 1
-  for news in gone {
-    expect without_minutes(words_of(news)) == without_minutes(line) and not page.ends_with(" >")
-    @owed.retain(((id, visit)) => not is_overrun_of(news, id, visit))
-  }
-
-  @is_problem_owed = false
-  @owed_missed.clear()
+  for news in gone { @expect_read(news, line, has_more: page.ends_with(" >")) }
   @expect_most_urgent()
 }
 
