@@ -3,8 +3,6 @@
 ## Open questions
 - Which quotes inside an unquoted cell are "misplaced"? I take a lone one to be, in any column, as in `Mrs Lee"` or `6" roll`, since it could otherwise pass for a change of client and erase a mark. A pair that doesn't begin the cell, as in `Cy "Doc" Ode`, is still only text.
 - Should a good row count if the line below it has a lone quote? It does, since a bad quote mustn't cost another row. But the two lines could be one row whose note has a line break and has lost its opening quote. If that note comes before the status, and its first line ends in a comma, the row reads as booked, and its timer stops until the reported line is mended.
-- Should `c` clear an overrun that hasn't been read? The ticket has it clear the unread notices, but rule 2 and SPEC.md say that an unread overrun is never dropped. So for now `c` leaves every "Overrun" and "Overran", except the one on the line where `r` would mark it read.
-- Should `c` also leave a "Missed" or a "File problem" that has never been on the line? For now it clears them. I take rules 7 and 9 to ask that the notice is made, and the ticket says that a cleared notice counts as read.
 
 ## Rules that must always hold
 1. While I hold the line, it doesn't change.
@@ -22,14 +20,15 @@
 13. The board never writes the appointment file.
 14. Clearing changes no appointment, no timer and no mark.
 15. News that comes after I've cleared is told as usual.
+16. Clearing never takes a file problem, a missed booking or a failure to save that hasn't been on the line.
 
 ## Other rules
 - The line stays still for 5 seconds after it changes by itself, 15 after a key asks for something, and 3 after a hold. Even an overrun waits. A report isn't updated during its pause, and then gives way to the news.
 - `r` is refused until the notice has been on the line for a second, and a refusal starts that second again. So a key that's held down, or was meant for the notice before, dismisses nothing.
 - `r` doesn't mark a successor that arrived after the notice on the line, unless only a timer's minutes differ and an overrun hasn't reached its next fifth minute.
 - `r` on an overrun's old wording leaves its correction unread, unless further corrections have brought back that very notice.
-- `c` shares the second that guards `r`, and a refusal starts it again, even for having nothing to clear. Overruns that it has to leave count as nothing to clear.
-- Unlike `r`, `c` also clears a successor that arrived after the notice on the line, unless that's an overrun.
+- `c` shares the second that guards `r`, and a refusal starts it again, even for having nothing to clear. Notices that it has to leave count as nothing to clear.
+- Unlike `r`, `c` also clears a successor that arrived after the notice on the line, unless that's an overrun, a "File problem" or a "Missed".
 - An overrun that was read comes back at each fifth minute until the session is done.
 - An overrun that's corrected to exactly the booking and real start of an unread "Overran" replaces that too, and keeps its "was".
 - A refused key rings the bell. So does a hold, every 30 seconds, while it keeps an unread overrun off the line.

@@ -339,9 +339,7 @@ fn Board.mark_read(edit self, now: Duration) -> Bool {
   proved require not @line.is_held
 
   :notice(seen) = @shown else return false
-
-  // An overrun's first page may not even say which room it's in.
-  if now < @can_mark_from or (seen.is_overrun() and @line.has_more()) {
+  if now < @can_mark_from or @notice_to_mark_read() is none {
     @can_mark_from = now + shortest_reading
     return false
   }
@@ -351,7 +349,7 @@ fn Board.mark_read(edit self, now: Duration) -> Bool {
   true
 }
 
-// Of the overruns, it takes only the one that r would, since an unread overrun is never dropped.
+// Of the notices that must be seen, it takes only the one that r would.
 fn Board.clear(edit self, now: Duration) -> Bool {
   proved require not @line.is_held
 
@@ -360,21 +358,23 @@ fn Board.clear(edit self, now: Duration) -> Bool {
     return false
   }
 
-  if @overrun_at_last_page() is some(seen) { @newsroom.mark_read(seen) }
-  @newsroom.clear_all_but_overruns()
+  if @notice_to_mark_read() is some(seen) { @newsroom.mark_read(seen) }
+  @newsroom.clear()
   @show_news(now)
   true
 }
 
 fn Board.has_notices_to_clear(self) -> Bool {
-  seen = @overrun_at_last_page()
+  on_line = @notice_to_mark_read()
   @newsroom.inbox.unread.any(
-    (_, news) => not news.is_overrun() or (seen is some(overrun) and overrun.covers(news))
+    (_, news) => not news.must_be_seen() or (on_line is some(seen) and seen.covers(news))
   )
 }
 
-fn Board.overrun_at_last_page(self) -> Notice? {
-  if @shown is :notice(seen) and seen.is_overrun() and not @line.has_more() { seen } else { none }
+// An overrun's first page may not even say which room it's in.
+fn Board.notice_to_mark_read(self) -> Notice? {
+  :notice(seen) = @shown else return none
+  if seen.is_overrun() and @line.has_more() { none } else { seen }
 }
 
 fn Board.mark(edit self, action: Action, now: Duration) -> Bool {
@@ -392,7 +392,10 @@ fn Board.mark(edit self, action: Action, now: Duration) -> Bool {
   row = @target?.row else return false
   if not @newsroom.marks.allows(action, row) { return false }
 
-  if action is :finish and @overrun_at_last_page() is some(seen) { @newsroom.mark_read(seen) }
+  if action is :finish and @shown is :notice(seen) and seen.is_overrun() {
+    @newsroom.mark_read(seen)
+  }
+
   @newsroom.mark(action, row)
   @target = none
   @show(:entry(@newsroom.marks.applied_to(row), @shown.therapist()), now, key_pause)

@@ -97,7 +97,7 @@ test "c that's held down doesn't clear the news that comes meanwhile" {
 test "warnings and missed bookings are cleared as if they'd been read" {
   var desk = open("1,9:00,30,1,Ben,Bo,\n2,oops,,,,,", "10:00")
   desk.board.follow_saving(true)
-  expect told(desk).size == 3 and desk.keys("c") == "Check file. No sessions running"
+  expect told(desk).size == 3 and desk.keys("ccc") == "Check file. No sessions running"
   desk.board.follow_saving(true)
   desk.wait(1m)
   expect told(desk).is_empty()

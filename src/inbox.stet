@@ -25,9 +25,12 @@ pub spec fn keeps_overruns(before: Inbox, after: Inbox) -> Bool {
   every topic, news in before.unread { keeps_overrun(topic, news, after) }
 }
 
-pub spec fn has_just_the_overruns(before: Inbox, after: Inbox) -> Bool {
+pub spec fn has_just_what_must_be_seen(before: Inbox, after: Inbox) -> Bool {
   every topic: Topic {
-    after.unread.get(topic) == if topic is :overrun(_, _) { before.unread.get(topic) } else { none }
+    after.unread.get(topic) == match before.unread.get(topic) {
+      some(news) if not news.must_be_seen() => none
+      untouched => untouched
+    }
   }
 }
 
@@ -119,12 +122,12 @@ pub fn Inbox.mark_read(edit self, seen: Notice) {
   if @unread.get(seen.topic()) is some(latest) and seen.covers(latest) { @remove(seen.topic()) }
 }
 
-// An overrun can only be marked read by itself.
-pub fn Inbox.clear_all_but_overruns(edit self) {
-  claim has_just_the_overruns(old self, self)
+// A notice that must be seen can only be marked read by itself.
+pub fn Inbox.clear(edit self) {
+  claim has_just_what_must_be_seen(old self, self)
 
-  @unread.retain((topic, _) => topic is :overrun(_, _))
-  @places.retain((topic, _) => topic is :overrun(_, _))
+  @unread.retain((_, news) => news.must_be_seen())
+  @places.retain((topic, _) => @unread.has(topic))
 }
 
 fn Inbox.remove(edit self, topic: Topic) {

@@ -3,7 +3,7 @@ part newsroom_terms
 
 import ./appointment { Appointment, Booking, Minute }
 import ./day_file { Reading, has_distinct_ids }
-import ./inbox { Inbox, changes_only, has_just_the_overruns, keeps_overrun, keeps_overruns }
+import ./inbox { Inbox, changes_only, has_just_what_must_be_seen, keeps_overrun, keeps_overruns }
 import ./marks { Action, Marks }
 import ./notice { Notice, Topic, Update, stage_of }
 
@@ -235,10 +235,10 @@ pub fn Newsroom.mark_read(edit self, seen: Notice) {
   @inbox.mark_read(seen)
 }
 
-pub fn Newsroom.clear_all_but_overruns(edit self) {
-  claim has_just_the_overruns(old @inbox, @inbox)
+pub fn Newsroom.clear(edit self) {
+  claim has_just_what_must_be_seen(old @inbox, @inbox)
 
-  @inbox.clear_all_but_overruns()
+  @inbox.clear()
 }
 
 // Makes the notices that the same change in the file would.

@@ -80,6 +80,12 @@ pub fn Notice.is_overrun(self) -> Bool {
   @topic() is :overrun(_, _)
 }
 
+// Whether it has to have been on the line before it can be cleared.
+pub fn Notice.must_be_seen(self) -> Bool {
+  :update(update) = self else return true
+  update.stage is :overrun(_) | :overran(_) | :missed
+}
+
 // The lowest rank is the most urgent.
 pub fn Notice.rank(self) -> Int {
   :update(update) = self else return 2
