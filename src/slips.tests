@@ -5,7 +5,7 @@ import ./day_file
 import ./front_desk { open, told }
 import ./marks { Action }
 import ./newsroom { Newsroom }
-import ./samples { at, piled_up_day }
+import ./samples { at, header, piled_up_day }
 
 const varga = "2,10:30,45,1,Ben,Ms Varga,started 10:35"
 
@@ -77,6 +77,18 @@ test "a stray quote in a name, or a comma lost before a quoted one, doesn't eras
   desk.save(piled_up_day.replace("Ben,Ms Varga", each(`Ben,Ms Varga"`, `Ben"Varga, Ms"`)))
   expect told(desk)[0].starts_with("File problem: line 3: ")
   expect desk.keys("Bjk") == "Check file. Ben 10:30 Room 1 Varga, Ms done"
+}
+
+test "saving the same rows as Windows-1252 erases no mark, and hides no therapist" {
+  rows = piled_up_day.replace("Ms Varga", "Frau Müller").replace("Carla", "Émile")
+  var desk = open(rows, "11:26", 80)
+  desk.keys("dc")
+  in_utf8 = concat([header, rows])
+  for contents in [in_utf8.replace("ü", [0xfc]).replace("É", [0xc9]), in_utf8] {
+    desk.board.follow(day_file.parse(contents), desk.time_of_day(), desk.now)
+    expect told(desk).is_empty() and desk.keys("t") == "No sessions running"
+    expect desk.keys("E") == "Émile: 11:00 Room 3 Mr Diaz here"
+  }
 }
 
 // A file as the desk might lay it out. Its first row is the header.
