@@ -183,9 +183,40 @@ test "whatever a spreadsheet quotes is read back" (client: List<Piece>, notes: L
     == List.filled(2, plain.tidy(name))
 }
 
-test "a name that isn't UTF-8 doesn't lose its row" {
-  reading = parse(concat([header, "1,10:00,60,2,Ana,Zo", [0xeb], ",done"]))
-  expect reading.problem is none and reading.appointments[0].booking.client == "Zo\u{fffd}"
+table Name | text: Str | in_1252: List<u8> {
+  ascii    | "Bo"      | ['B', 'o']
+  last     | "Zoë"     | ['Z', 'o', 0xeb]
+  first    | "Éva"     | [0xc9, 'v', 'a']
+  caron    | "Aleš"    | ['A', 'l', 'e', 0x9a]
+  curly    | "D’Or"    | ['D', 0x92, 'O', 'r']
+  euro     | "€Ÿ"      | [0x80, 0x9f]
+}
+
+type Encoding = utf8 | windows_1252
+
+test "each line is read in its own encoding" (rows: List<(Name, Name, Encoding)>) {
+  line_ending = each("\n", "\r\n", "\r")
+  var contents = concat([each("", "\u{feff}"), "id,start,minutes,room,status,therapist,client"])
+  for id, (therapist, client, encoding) in rows {
+    contents.extend("{line_ending}{id},10:00,60,2,,")
+    match encoding {
+      :utf8 => contents.extend("{therapist.text},{client.text}")
+      :windows_1252 => contents.extend(concat([therapist.in_1252, ",", client.in_1252]))
+    }
+  }
+
+  expect parse(contents).appointments.map(row => "{row.booking.therapist} {row.booking.client}")
+    == rows.map(((therapist, client, _)) => "{therapist.text} {client.text}")
+}
+
+test "a save that stalls inside a letter of a note doesn't change the names before it" {
+  whole = "{header.trim()},notes\n1,10:00,60,2,Émile,Zoë,,Öl für 5 €"
+  expect parse(whole.bytes[..whole.size - each(0..14)]) == parse(whole)
+}
+
+test "a byte-order mark isn't taken for Windows-1252" {
+  contents = concat(["\u{feff}{header.trim()},", [0xd6], "l\n1,10:00,60,2,Ana,Mrs Lee,,"])
+  expect parse(contents) == only(:booked)
 }
 
 test "an appointment is only taken away by a file with no problems" {
