@@ -44,6 +44,7 @@
 - A row with a lost comma or a bad quote is taken to have the id that its separators put in the id column, since it may be a running session's own row. If that's another row's id, they share it until the slip is mended.
 - A quoted cell may have line breaks. If two of its row's lines each have a good start and length, or one of the header's does, it's taken for a stray quote, which is a problem.
 - After a bad quote, the next line is read as a row, so the rest of a cell with line breaks can be listed as a mistake too. A bad quote in the header leaves every row unread.
+- A last line that has accents in UTF-8, and stops in the middle of a letter, is still read as UTF-8. Otherwise a save that stalled there could change a name, and erase a mark.
 - The header decides whether commas, semicolons, tabs or bars separate the cells.
 - The board won't start if it can't open the appointment file, or if the abbreviations have a mistake.
 - Abbreviations are always used, even where the long form would fit, so that a word always feels the same.

@@ -1,6 +1,7 @@
 // Divides a CSV file into lines, and lines into cells. The csv library's readers won't do: the
 // lenient ones can't go on after a quote that isn't closed, and take a lone quote for part of a
 // name.
+import charset
 
 // One row's cells, which take several lines if a quoted one has line breaks.
 pub data Record { cells: List<Text>, line_count: Size }
@@ -11,10 +12,20 @@ pub table BadQuote | message: Str {
 }
 
 pub fn lines_of(contents: [u8]) -> List<Text> {
-  // A name in another encoding loses its accents, but its timer still runs.
-  var text = contents.utf8_lossy().replace("\r\n", "\n")
+  written = (contents.strip_prefix("\u{feff}") else contents).split_inclusive('\n')
+  decoded = written.flat_map(part => part.split_inclusive('\r').map(line => decode(line)))
+  var text = decoded.join("").replace("\r\n", "\n")
   if ends_lines_with_cr(text) { text = text.replace("\r", "\n") }
   text.lines().map(line => "{line}")
+}
+
+fn decode(line: [u8]) -> Text {
+  if line.utf8() is some(text) { return text }
+
+  // A save may have stalled inside a letter, which mustn't change the accents before it.
+  whole = line.trim_partial_char()
+  if not whole.is_ascii() and whole.utf8() is not none { return line.utf8_lossy() }
+  charset.table_for(:windows_1252).decode_lossy(line)
 }
 
 // A lone carriage return only ends lines if the header ends with one, as on old Macs.
