@@ -1,5 +1,5 @@
 import ./front_desk { open }
-import ./samples { example_day }
+import ./samples { example_day, piled_up_day }
 
 const lee = "1,10:00,60,2,Ana,Mrs Lee"
 
@@ -269,4 +269,16 @@ fn words_written(short_forms: Str) -> Set<Text> {
 
 test "every word that the board writes can be abbreviated" {
   for word in words_written("") { expect not words_written("{word} = #").has(word) }
+}
+
+fn help_pages(width: Width, short_forms: Str) -> List<Text> {
+  var desk = open(piled_up_day, "11:16", width, short_forms)
+  desk.press(:show_help)
+  desk.read_pages()
+}
+
+test "abbreviations don't rename the keys in the help" {
+  short_forms = "left = l\nr = x"
+  expect open(piled_up_day, "11:16", 80, short_forms).text() == "4 min l Room 1 Ben Ms Varga +2"
+  expect help_pages(80, short_forms) == help_pages(80, "")
 }
