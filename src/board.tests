@@ -250,10 +250,10 @@ test "an entry warns of a problem, stays for its pause and gives way, like any r
   expect desk.text() == "Arrived Ana 10:00 Room 2 Mrs Lee"
 }
 
-// The words of the notices, reports and help on a busy day with a bad row, without punctuation.
+// The words of the notices and reports on a busy day with a bad row, without punctuation.
 fn words_written(short_forms: Str) -> Set<Text> {
   var desk = open("{busy}\n4,oops,,,,,", "11:02", 200, short_forms), words = Set<Text>()
-  commands = [Command.show_timers, :show_help]
+  commands = [Command.show_timers]
     + List.filled(4, Command.step(:forward))
     + List.filled(3, Command.browse(:forward))
     + List.filled(3, Command.show_next_hour(none))
@@ -267,7 +267,7 @@ fn words_written(short_forms: Str) -> Set<Text> {
   words
 }
 
-test "every word that the board writes can be abbreviated" {
+test "every word of a notice or a report can be abbreviated" {
   for word in words_written("") { expect not words_written("{word} = #").has(word) }
 }
 
@@ -281,4 +281,12 @@ test "abbreviations don't rename the keys in the help" {
   short_forms = "left = l\nr = x"
   expect open(piled_up_day, "11:16", 80, short_forms).text() == "4 min l Room 1 Ben Ms Varga +2"
   expect help_pages(80, short_forms) == help_pages(80, "")
+}
+
+type Cells = Size where 12 <= it <= 80
+
+test "the help reads the same, even if all its words have abbreviations" (width: Cells) {
+  words = help_pages(1000, "")[0].split_in(ascii_set(" :,")).filter(word => not word.is_empty())
+  short_forms = Set.of(words.map(word => "{word.lower_ascii()} = #")).keys().join("\n")
+  expect help_pages(width, short_forms) == help_pages(width, "")
 }
