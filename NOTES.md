@@ -47,7 +47,7 @@
 - A last line that has accents in UTF-8, and stops in the middle of a letter, is still read as UTF-8. Otherwise a save that stalled there could change a name, and erase a mark.
 - The header decides whether commas, semicolons, tabs or bars separate the cells.
 - The board won't start if it can't open the appointment file, or if the abbreviations have a mistake.
-- Abbreviations are always used, even where the long form would fit, so that a word always feels the same.
+- Outside the help, abbreviations are always used, even where the long form would fit, so that a word always feels the same.
 - The count of other notices is left out if the last page has no room for it.
 - A word that's too long for a page is hyphenated. A room number or a word with a digit, of any script, never is, and gets a page of its own even if that's wider than the display. The word "Room", or its abbreviation, stays with its number unless the two are too wide for a page.
 - In a terminal that's narrower than `--width`, pages fit the terminal, down to 12 columns. Text that's still too wide, as when a held line's terminal shrinks, continues on the next row. It breaks at a space, even one in a room number, unless a single word is wider than the terminal.

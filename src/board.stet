@@ -463,7 +463,8 @@ fn Board.show(edit self, subject: Subject, now: Duration, pause: Duration) {
 fn Board.pages_for(self, subject: Subject) -> List<Text> {
   message = match subject {
     :notice(news) => return notice_pages(news, @newsroom.inbox.unread.size, @abbreviations, @width)
-    :help => key_help.map(text => phrase(text))
+    // An abbreviation would rename a key.
+    :help => return layout.lay_out(key_help.map(text => phrase(text)), @width)
     :no_notices => [phrase("No unread notices")]
     :timers =>
       with_warning(@newsroom.problem, reports.timers(@newsroom.appointments, @newsroom.now))
