@@ -58,6 +58,24 @@ test "the end of a short display doesn't turn Suite 101 into Suite 1" {
   expect desk.read_pages() == ["Room >", "Suite 101: >", "40 min"]
 }
 
+test "a room with no digit stays whole if it fits on a page" {
+  var desk = open("1,11:00,60,Suite B,Ana,Bo,arrived", "11:16", 12)
+  expect desk.read_pages() == ["Arrived >", "Ana 11:00 >", "Room >", "Suite B Bo"]
+}
+
+test "at the end of a notice, it needs no cells for the mark" {
+  room = each("Lotus Garden", "Rosengarten")
+  var desk = open("1,12:00,60,{room},Ana,Bo,", "11:16", 12)
+  desk.save("1,12:00,60,2,Ana,Bo,")
+  desk.press(:release)
+  expect desk.read_pages().last_items(2) == ["was Room >", room]
+}
+
+test "one that's too wide is divided between its words" {
+  var desk = open("1,11:00,60,Lavender Garden Suite,Ana,Bo,arrived", "11:16", 12)
+  expect desk.read_pages()[2..] == ["Room >", "Lavender >", "Garden >", "Suite Bo"]
+}
+
 test "a timer's minutes aren't parted from their unit" {
   var desk = open("{lee},started\n2,11:00,30,1,Ben,Bo,started", "11:12", 12)
   expect desk.read_pages()[..2] == ["Overrun >", "12 min >"]
