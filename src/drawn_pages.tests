@@ -14,6 +14,11 @@ table Room  | text: Str {
   too_wide  | "Annex-2/1204-C"
   wide_font | "１２０４５"
   arabic    | "الطابق ١٢٠٤"
+  named     | "Suite B"
+  snug      | "Lotus Hall"
+  one_word  | "Rosengarten"
+  shortened | "East Wing C"
+  long_name | "Lavender Garden Suite"
 }
 
 table Person | text: Str {
@@ -97,6 +102,15 @@ fn durations_in(text: Str) -> List<Text> {
   durations
 }
 
+// A room's name needs two more cells for the mark, unless it ends the message.
+fn expect_whole_if_it_fits(name: Str, contents: [Text], message: Str, width: Cells) {
+  if tui.display_width("{name} >") <= width {
+    expect contents.sum(page => " {page} ".count(" {name} ")) == " {message} ".count(" {name} ")
+  } else if tui.display_width(name) <= width and message.ends_with(name) {
+    expect contents[contents.size - 1].ends_with(name)
+  }
+}
+
 // `whole` is the message as one unshortened line.
 fn expect_nothing_split(pages: [Text], whole: Str, shorthands: [Shorthand], width: Cells) {
   expected = without_count(shortened(whole, shorthands))
@@ -105,12 +119,17 @@ fn expect_nothing_split(pages: [Text], whole: Str, shorthands: [Shorthand], widt
   expect numbers_in(contents.join(" ")) == numbers_in(expected)
   expect contents.flat_map(page => durations_in(page)) == durations_in(expected)
 
-  // A room number has the word before it, wherever the two fit with the punctuation and the mark.
+  // A room has the word before it, wherever the two fit with the punctuation and the mark.
   rooms = Room.all.map(room => shortened(room.text, shorthands))
   for room in rooms {
     titled = shortened("Room {room}", shorthands)
-    kept = if tui.display_width("{titled}: >") <= width { titled } else { room }
-    expect contents.sum(page => count_room(kept, page)) == count_room(kept, expected)
+    if tui.display_width("{titled}: >") <= width {
+      expect contents.sum(page => count_room(titled, page)) == count_room(titled, expected)
+    } else if not numbers_in(room).is_empty() {
+      expect contents.sum(page => count_room(room, page)) == count_room(room, expected)
+    } else {
+      for name in [room, "{room}:"] { expect_whole_if_it_fits(name, contents, expected, width) }
+    }
   }
 
   for number, page in pages {
@@ -119,12 +138,12 @@ fn expect_nothing_split(pages: [Text], whole: Str, shorthands: [Shorthand], widt
     // Only a number that's too wide by itself may run past the display.
     if tui.display_width(page) > width {
       alone = page.trim_suffix(" >").trim_chars(ascii_set(":,"))
-      expect rooms.has(alone) or numbers_in(alone) == [alone]
+      expect (rooms.has(alone) and not numbers_in(alone).is_empty()) or numbers_in(alone) == [alone]
     }
   }
 }
 
-test "no notice or report loses a letter, or splits a time or a room number" (
+test "no notice or report loses a letter, or splits a time, a room number or a room that fits" (
   before: Visits,
   after: Visits,
   now: Minute,
