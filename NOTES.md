@@ -50,6 +50,7 @@
 - Outside the help, abbreviations are always used, even where the long form would fit, so that a word always feels the same.
 - The count of other notices is left out if the last page has no room for it.
 - A word that's too long for a page is hyphenated. A room number or a word with a digit, of any script, never is, and gets a page of its own even if that's wider than the display. The word "Room", or its abbreviation, stays with its number unless the two are too wide for a page.
+- A room with no digit stays whole if it fits on a page with any `>`, and with the colon that follows it in a timer. A wider one is divided like any other words.
 - In a terminal that's narrower than `--width`, pages fit the terminal, down to 12 columns. Text that's still too wide, as when a held line's terminal shrinks, continues on the next row. It breaks at a space, even one in a room number, unless a single word is wider than the terminal.
 - A next hour has the therapist's running sessions, late clients, and appointments that start within 60 minutes.
 - Times are today's, by the wall clock. A running session whose start is more than 12 hours ahead is taken to have begun yesterday. At midnight, a morning session's unread overrun stays as "Overran".

@@ -44,7 +44,7 @@ fn Abbreviations.add(edit self, line: Str) {
 // Replaces whole words, whatever their case. Where several abbreviations start at one word, the one
 // that covers the most words wins.
 pub fn Abbreviations.shorten(self, original: Phrase) -> Phrase {
-  claim result.is_whole == original.is_whole
+  claim result.kind == original.kind
 
   words = original.text.words().list()
   var shortened = List<Text>(), from = 0

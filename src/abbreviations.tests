@@ -22,8 +22,8 @@ test "comments, blank lines and a byte-order mark are skipped" {
 }
 
 test "a room number stays whole after it's shortened" {
-  expect parse("Room = R").shorten(Phrase { text: "Room 12", is_whole: true })
-    == Phrase { text: "R 12", is_whole: true }
+  expect parse("Room = R").shorten(Phrase { text: "Room 12", kind: :room_number })
+    == Phrase { text: "R 12", kind: :room_number }
 }
 
 test "a mistake is refused with its line number" {

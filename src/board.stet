@@ -507,7 +507,7 @@ fn entry_pages(
 
 fn fit(message: [Phrase], abbreviations: Abbreviations, width: Width) -> List<Text> {
   claim every part in message {
-    if part.is_whole { layout.is_kept_whole(abbreviations.shorten(part), result) }
+    if part.kind is :room_number { layout.is_kept_whole(abbreviations.shorten(part), result) }
   }
 
   layout.lay_out(message.map(part => abbreviations.shorten(part)), width)

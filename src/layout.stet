@@ -9,9 +9,11 @@ pub const min_width = 12
 pub type Width = Int where it >= min_width
 
 // Words that belong together, such as a name or "5 min left". They share a page if they fit on one.
-// A phrase that `is_whole` is a title and a number, such as "Room Suite 101". The number's words
-// share a page even if they don't fit.
-pub data Phrase { text: Text, is_whole: Bool = false }
+pub data Phrase { text: Text, kind: Kind = :words }
+
+// A room's phrase begins with a title, as in "Room Suite B", which may go on the page before. The
+// words of a room number, which has a digit, share a page even if they don't fit.
+pub type Kind = words | room_name | room_number
 
 pub fn phrase(text: Str) -> Phrase { Phrase { text } }
 
@@ -50,12 +52,12 @@ proof fn join_has_each(pieces: [Text]) {
 // Returns the text of each page. All but the last end in a mark that says there's more.
 pub fn lay_out(message: [Phrase], width: Width) -> List<Text> {
   claim every part in message {
-    if part.is_whole { is_kept_whole(part, result) }
+    if part.kind is :room_number { is_kept_whole(part, result) }
   }
 
   claim every part in message {
     every word in part.text.word_list() {
-      if is_number(word) and not part.is_whole {
+      if is_number(word) and part.kind is not :room_number {
         is_on_one_line(word, result) or is_on_one_line(part.text, result)
       }
     }
@@ -88,14 +90,14 @@ pub fn add_if_room(edit pages: List<Text>, word: Str, width: Width) {
 
 fn paginate(message: [Phrase], width: Width) -> List<Page> {
   claim every part in message {
-    if part.is_whole {
+    if part.kind is :room_number {
       any page in result { page.has(part.text) or page.has(part.without_title()) }
     }
   }
 
   claim every part in message {
     every word in part.text.word_list() {
-      if is_number(word) and not part.is_whole {
+      if is_number(word) and part.kind is not :room_number {
         any page in result {
           any piece in page { piece.contains(word) or piece == part.text }
         }
@@ -107,24 +109,35 @@ fn paginate(message: [Phrase], width: Width) -> List<Page> {
 
   texts = message.map(part => copy part.text)
   if cells(texts) <= width { return [texts] }
-  pack(message.flat_map(part => split_phrase(part, width - more_mark.size)), width)
+
+  // Nothing follows the last phrase, so a room's name there needs no cells for the mark.
+  room = width - more_mark.size
+  last = message.size - 1
+  pieces = message[..last].flat_map(part => split_phrase(part, room, longest_name: room))
+  pack(pieces + split_phrase(message[last], room, longest_name: width), width)
 }
 
 // How many cells the pieces take, with a space between each two.
 fn cells(pieces: [Text]) -> Size { tui.display_width(pieces.join(" ")) }
 
-fn split_phrase(part: Phrase, room: Size) -> List<Text> {
-  claim if part.is_whole { result.has(part.text) or result.has(part.without_title()) }
+fn split_phrase(part: Phrase, room: Size, longest_name: Int) -> List<Text> {
+  claim if part.kind is :room_number { result.has(part.text) or result.has(part.without_title()) }
   claim every word in part.text.word_list() {
-    if is_number(word) and not part.is_whole {
+    if is_number(word) and part.kind is not :room_number {
       any piece in result { piece.contains(word) or piece == part.text }
     }
   }
 
   if tui.display_width(part.text) <= room { return [part.text] }
-  if part.is_whole {
+  if part.kind is :room_number {
     (title, some(number)) = part.text.cut(' ') else return [part.text]
     return split_word(title, room) + [number]
+  }
+
+  if part.kind is :room_name
+      and part.text.cut(' ') is (title, some(name))
+      and tui.display_width(name) <= longest_name {
+    return split_word(title, room) + [name]
   }
 
   join_units(part.text.words().list().flat_map(word => split_word(word, room)), room)

@@ -1,4 +1,4 @@
-fn whole(text: Str) -> Phrase { Phrase { text, is_whole: true } }
+fn whole(text: Str) -> Phrase { Phrase { text, kind: :room_number } }
 
 fn arrival() -> List<Phrase> {
   [phrase("Arrived"), phrase("Mrs Lee"), phrase("10:30"), whole("Room 12")]

@@ -16,7 +16,10 @@ pub fn describe(news: Notice) -> List<Phrase> {
 }
 
 pub fn room(booking: Booking) -> Phrase {
-  Phrase { text: "Room {booking.room}", is_whole: layout.has_digit(booking.room) }
+  Phrase {
+    text: "Room {booking.room}",
+    kind: if layout.has_digit(booking.room) { :room_number } else { :room_name },
+  }
 }
 
 pub fn ends(at: Minute) -> Phrase { phrase("ends {time_text(at)}") }

@@ -30,11 +30,11 @@ test "a change gives the old value of just what changed" {
     == "Changed Ana 10:00 Room 2 Mrs Lee 60 min was 30 min"
 }
 
-test "a room number of several words stays on one page, but a room's name may be divided" {
+test "a room number of several words stays on one page, but a name that's too wide is divided" {
   expect layout.lay_out([room(Booking { ..lee(), room: "East 12 B" })], 12)
     == ["Room >", "East 12 B"]
   expect layout.lay_out([room(Booking { ..lee(), room: "１２０４５" })], 12)
     == ["Room >", "１２０４５"]
-  expect layout.lay_out([room(Booking { ..lee(), room: "Lotus Garden" })], 12)
-    == ["Room Lotus >", "Garden"]
+  expect layout.lay_out([room(Booking { ..lee(), room: "Lotus Gardens" })], 12)
+    == ["Room Lotus >", "Gardens"]
 }
