@@ -135,8 +135,25 @@ fn clear_every_arrival() {
   })
 }
 
+// Every row but the last has a quote that isn't closed, and all are in Windows-1252.
+fn read_past_every_quote() {
+  var contents = concat([header])
+  for id in 1..appointment_count {
+    contents.extend(concat(["\n{id},11:15,60,{id},Ana,\"Zo", [0xeb], ","]))
+  }
+
+  io.save("day.csv", concat([contents, "\n0,10:00,60,2,Ana,Zo", [0xeb], ",started"]))
+  with_marks("UTC0", (terminal, edit screen) => {
+    wait_for(terminal, edit screen, "Overrun 2 min Room 2 Ana Zoë +1")
+    _ = tasks.sleep(1100ms)
+    terminal.add("c".bytes)
+    wait_for(terminal, edit screen, "File problem: line 2: ")
+  })
+}
+
 fn main() {
   follow_the_desk()
   mark_while_the_folder_is_away()
   clear_every_arrival()
+  read_past_every_quote()
 }
