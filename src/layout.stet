@@ -109,24 +109,43 @@ fn paginate(message: [Phrase], width: Width) -> List<Page> {
 
   texts = message.map(part => copy part.text)
   if cells(texts) <= width { return [texts] }
+  pack(split_message(message, width), width)
+}
 
-  // Nothing follows the last phrase, so a room's name there needs no cells for the mark.
+// The phrase's room number, or each of its words that has a digit, is within one piece.
+spec fn has_numbers_whole(pieces: [Text], part: Phrase) -> Bool {
+  if part.kind is :room_number {
+    return pieces.has(part.text) or pieces.has(part.without_title())
+  }
+
+  every word in part.text.word_list() {
+    if is_number(word) {
+      any piece in pieces { piece.contains(word) or piece == part.text }
+    }
+  }
+}
+
+fn split_message(message: [Phrase], width: Width) -> List<Text> {
+  claim every part in message { has_numbers_whole(result, part) }
+
   room = width - more_mark.size
-  last = message.size - 1
-  pieces = message[..last].flat_map(part => split_phrase(part, room, longest_name: room))
-  pack(pieces + split_phrase(message[last], room, longest_name: width), width)
+  var pieces = List<Text>()
+  for index, part in message {
+    invariant every earlier in message[..index] { has_numbers_whole(pieces, earlier) }
+
+    // Nothing follows the last phrase, so a room's name there needs no cells for the mark.
+    longest_name = if index + 1 == message.size { width } else { room }
+    pieces.append(split_phrase(part, room, longest_name))
+  }
+
+  pieces
 }
 
 // How many cells the pieces take, with a space between each two.
 fn cells(pieces: [Text]) -> Size { tui.display_width(pieces.join(" ")) }
 
 fn split_phrase(part: Phrase, room: Size, longest_name: Int) -> List<Text> {
-  claim if part.kind is :room_number { result.has(part.text) or result.has(part.without_title()) }
-  claim every word in part.text.word_list() {
-    if is_number(word) and part.kind is not :room_number {
-      any piece in result { piece.contains(word) or piece == part.text }
-    }
-  }
+  claim has_numbers_whole(result, part)
 
   if tui.display_width(part.text) <= room { return [part.text] }
   if part.kind is :room_number {
