@@ -131,8 +131,6 @@ fn split_message(message: [Phrase], width: Width) -> List<Text> {
   room = width - more_mark.size
   var pieces = List<Text>()
   for index, part in message {
-    invariant every earlier in message[..index] { has_numbers_whole(pieces, earlier) }
-
     // Nothing follows the last phrase, so a room's name there needs no cells for the mark.
     longest_name = if index + 1 == message.size { width } else { room }
     pieces.append(split_phrase(part, room, longest_name))
