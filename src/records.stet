@@ -1,7 +1,9 @@
 // Divides a CSV file into lines, and lines into cells. The csv library's readers won't do: the
 // lenient ones can't go on after a quote that isn't closed, and take a lone quote for part of a
 // name.
-import charset
+
+// The bytes 0x80 to 0x9f in Windows-1252, five of which mean nothing. The rest are as in Unicode.
+const windows_extras: List<Char> = "€?‚ƒ„…†‡ˆ‰Š‹Œ?Ž??‘’“”•–—˜™š›œ?žŸ".char_list()
 
 // One row's cells, which take several lines if a quoted one has line breaks.
 pub data Record { cells: List<Text>, line_count: Size }
@@ -20,12 +22,18 @@ pub fn lines_of(contents: [u8]) -> List<Text> {
 }
 
 fn decode(line: [u8]) -> Text {
-  if line.utf8() is some(text) { return text }
+  if line.utf8() is some(valid) { return valid }
 
   // A save may have stalled inside a letter, which mustn't change the accents before it.
   whole = line.trim_partial_char()
   if not whole.is_ascii() and whole.utf8() is not none { return line.utf8_lossy() }
-  charset.table_for(:windows_1252).decode_lossy(line)
+
+  var text = ""
+  for byte in line {
+    text.push_char(if 0x80 <= byte <= 0x9f { windows_extras[byte - 0x80] } else { Char(byte) })
+  }
+
+  text
 }
 
 // A lone carriage return only ends lines if the header ends with one, as on old Macs.
