@@ -1,9 +1,5 @@
 # Notes
 
-## Open questions
-- Which quotes inside an unquoted cell are "misplaced"? I take a lone one to be, in any column, as in `Mrs Lee"` or `6" roll`, since it could otherwise pass for a change of client and erase a mark. A pair that doesn't begin the cell, as in `Cy "Doc" Ode`, is still only text.
-- Should a good row count if the line below it has a lone quote? It does, since a bad quote mustn't cost another row. But the two lines could be one row whose note has a line break and has lost its opening quote. If that note comes before the status, and its first line ends in a comma, the row reads as booked, and its timer stops until the reported line is mended.
-
 ## Rules that must always hold
 1. While I hold the line, it doesn't change.
 2. An overrun stays among the unread notices until someone has had all of it on the line and marked it read, or an unread overrun of the same session takes its place.
@@ -42,6 +38,8 @@
 - One notice lists all the file's mistakes, and is unread again whenever that list changes.
 - While the file has a problem, reports begin with "Check file.", and appointments that can't be read keep their last good state. Of two rows with one id, the first counts. But a running session, even one started by a mark, keeps its timer, unless that row has its exact booking and says started, done or cancelled.
 - A row with a lost comma or a bad quote is taken to have the id that its separators put in the id column, since it may be a running session's own row. If that's another row's id, they share it until the slip is mended.
+- A lone quote inside an unquoted cell is a mistake in any column, as in `Mrs Lee"` or `6" roll`. A pair that doesn't begin the cell, as in `Cy "Doc" Ode`, is only text.
+- A good row counts even if the line below it has a bad quote.
 - A quoted cell may have line breaks. If two of its row's lines each have a good start and length, or one of the header's does, it's taken for a stray quote, which is a problem.
 - After a bad quote, the next line is read as a row, so the rest of a cell with line breaks can be listed as a mistake too. A bad quote in the header leaves every row unread.
 - A last line that has accents in UTF-8, and stops in the middle of a letter, is still read as UTF-8. Otherwise a save that stalled there could change a name, and erase a mark.
