@@ -1,4 +1,4 @@
-import ./front_desk { open }
+import ./front_desk { open, told }
 import ./samples { example_day, piled_up_day }
 
 const lee = "1,10:00,60,2,Ana,Mrs Lee"
@@ -198,6 +198,15 @@ test "the timers can be asked for, and warn of a problem with the file" {
   expect desk.text() == "Check file. Room 2: 40 min"
 }
 
+test "at midnight, a late session's timer runs on, and a morning one's starts again" {
+  var desk = open("{lee},started\n2,23:30,60,1,Ben,Bo,started", "23:59", 80)
+  expect desk.keys("t") == "Room 2: 779 min over, Room 1: 31 min"
+  desk.wait(1m)
+  expect told(desk)
+    == ["Overran 779 min Room 2 Ana Mrs Lee", "Started Room 2 Ana Mrs Lee ends 11:00"]
+  expect desk.keys("t") == "Room 1: 30 min, Room 2: 660 min"
+}
+
 test "asking again goes round the therapists who share an initial" {
   var desk = open("{lee},arrived\n2,12:00,30,1,Ben,Bo,\n3,9:00,30,3,Amir,Cy,done", "9:55")
   for text in [
@@ -256,6 +265,23 @@ test "j begins afresh if the entry's row has gone, and is refused if they all ha
   expect desk.keys("j") == "Ana 10:00 Room 2 Mrs Lee ends 11:02"
   desk.save("")
   expect desk.keys("j") == "bell"
+}
+
+test "j begins afresh if the entry's row has left the therapist that it keeps to" {
+  var desk = open(piled_up_day, "11:16", 80)
+  expect desk.keys("Bjj") == "Ben 13:00 Room 1 Mrs Novak booked"
+  desk.save(piled_up_day.replace("Ben,Mrs Novak", "Ana,Mrs Novak"))
+  for _ in 0..2 {
+    expect desk.keys("j") == "Ben 10:30 Room 1 Ms Varga ends 11:20"
+  }
+}
+
+test "among equal starts, a row that can't be read comes last" {
+  rows = "1,12:00,60,2,Ana,Al,\n2,12:00,60,1,Ben,Bo,"
+  var desk = open(rows, "11:16", 80)
+  desk.save(rows.replace("Al,", "Al,oops"))
+  expect desk.keys("j") == "Check file. Ben 12:00 Room 1 Bo booked"
+  expect desk.keys("j") == "Check file. Ana 12:00 Room 2 Al booked"
 }
 
 test "an entry warns of a problem, stays for its pause and gives way, like any report" {

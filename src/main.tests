@@ -5,6 +5,8 @@ import server/scenarios { move_clock, read_file, set_disk_fault, start_command, 
 import ./samples { example_day, header, piled_up_day }
 
 const lee = "1,10:00,60,2,Ana,Mrs Lee"
+const example_file: [u8] = embed "../example/day.csv"
+const example_abbreviations: [u8] = embed "../example/abbreviations.txt"
 
 fn save(rows: Str) { write_file("day.csv", "{header}{rows}") }
 
@@ -179,6 +181,7 @@ test "it says why it can't start" with scenarios {
     write_file("short.txt", "Room = R\n10:30 = half")
     for (arguments, code, message) in [
       ("other.csv", 1, "can't read the appointments"),
+      ("day.csv -a missing.txt", 1, "can't use the abbreviations"),
       ("day.csv -a short.txt", 1, "line 2: times and numbers can't be abbreviated"),
       ("day.csv --width 11", 2, "--width"),
       ("day.csv --clock 24:00", 2, "such as 9:30"),
@@ -407,6 +410,52 @@ test "without a marks file, j and k work, and the marking keys only ring the bel
     expect keys(app, "jd") == "Ana 10:00 Room 2 Mrs Lee 2 min over"
     expect keys(app, "kkasu") == "Ben 13:00 Room 1 Mrs Novak booked"
     expect app.terminal_output().count("\x07") == 4
+    quit(app)
+  })
+}
+
+test "a letter of a script with no capitals is an initial, and a small one isn't" with scenarios {
+  scenarios.run(main, autostart: false, () => {
+    save(piled_up_day.replace("Carla", "山田"))
+    app = start_marking("11:16")
+    expect keys(app, "山") == "山田: 11:00 Room 3 Mr Diaz here"
+    before = app.terminal_output()
+    for key in ["田", "x"] {
+      keys(app, key)
+      expect app.terminal_output() == "{before}\x07"
+    }
+
+    quit(app)
+  })
+}
+
+test "the example day reads as README.md shows, in full and abbreviated" with scenarios {
+  scenarios.run(main, autostart: false, () => {
+    write_file("day.csv", example_file)
+    write_file("short.txt", example_abbreviations)
+    var app = start("--clock 11:02")
+    expect_line(app, "{overrun} +1")
+    quit(app)
+    app = start("--clock 11:02 --width 20 --abbreviations short.txt")
+    expect_line(app, "ovr 2 m r 2 Ana Lee")
+    expect keys(app, "n") == "arr Ca 11:00 r 3 >"
+    quit(app)
+  })
+}
+
+test "a marks file in the saved format is read, and its marks can be taken back" with scenarios {
+  scenarios.run(main, autostart: false, settings: ["TZ=UTC0"], () => {
+    save(piled_up_day)
+    shah = `{"made":["arrived",{"started":672}],"client":"Dr Shah","start":670,"is_row_done":false}`
+    today = time.date(Clock.now())
+    write_file("own/marks.json", "\{\"date\":\"{today}\",\"marks\":\{\"by_id\":\{\"4\":{shah}}}}")
+    app = start_marking("11:16")
+    expect keys(app, "Aj") == "Ana 11:10 Room 2 Dr Shah ends 12:12"
+    expect keys(app, "u") == "Ana 11:10 Room 2 Dr Shah here"
+    expect keys(app, "u") == "Ana 11:10 Room 2 Dr Shah late"
+    before = app.terminal_output()
+    keys(app, "u")
+    expect app.terminal_output() == "{before}\x07"
     quit(app)
   })
 }

@@ -1,7 +1,7 @@
 // The marking keys, on the example day.
 import ./front_desk { Desk, open, told }
 import ./layout { Width }
-import ./samples { example_day }
+import ./samples { example_day, piled_up_day }
 
 const overrun = "Overrun 2 min Room 2 Ana Mrs Lee"
 const overran = "Overran 2 min Room 2 Ana Mrs Lee"
@@ -72,6 +72,19 @@ test "a marked start lasts through corrections, until the desk gives a real one"
     desk.save(example_day.replace(diaz, row))
     expect desk.keys("Cj") == entry
   }
+}
+
+test "u takes back a mark that a cancellation outranks" {
+  var desk = open(piled_up_day, "11:16", 80)
+  desk.keys("ns")
+  desk.save(piled_up_day.replace("Diaz,arrived", "Diaz,cancelled"))
+  for keys in ["Cj", "u"] {
+    expect desk.keys(keys) == "Carla 11:00 Room 3 Mr Diaz cancelled"
+  }
+
+  expect desk.keys("u") == "bell"
+  desk.save(piled_up_day)
+  expect desk.keys("Cj") == "Carla 11:00 Room 3 Mr Diaz here"
 }
 
 test "rows that are used again lose their marks" {

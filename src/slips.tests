@@ -43,6 +43,28 @@ test "a row needs all its cells, even an empty status" {
   expect told(desk) == ["Booked Ben 14:00 Room 1 Mr Ito"]
 }
 
+test "one notice names each row's missing cell" {
+  var desk = open(piled_up_day, "11:16", 80)
+  desk.keys("c")
+  desk.save("{piled_up_day}\n6,,60,1,Ben,Bo,\n7,15:00,,1,Ben,Bo,\n8,16:00,60,1,Ben,,")
+  expect told(desk) == ["File problem: line 7: no start, line 8: no minutes, line 9: no client"]
+}
+
+test "a second room column, or a save as UTF-16, is reported and stops no timer" {
+  var desk = open(piled_up_day, "11:16", 80)
+  desk.keys("c")
+  two_rooms = concat(["{header.trim()},Room\n{piled_up_day.replace("\n", ",9\n")},9"])
+  in_utf16 = concat([[0xff, 0xfe], concat([header, piled_up_day]).flat_map(byte => [byte, 0])])
+  for (contents, column) in [(two_rooms, "room"), (in_utf16, "id")] {
+    desk.board.follow(day_file.parse(contents), desk.time_of_day(), desk.now)
+    expect told(desk) == ["File problem: needs one {column} column"]
+    expect desk.keys("t") == "Check file. Room 1: 4 min"
+  }
+
+  desk.save(piled_up_day)
+  expect told(desk).is_empty() and desk.keys("t") == "Room 1: 4 min"
+}
+
 test "a misplaced quote doesn't hide the rows below it" {
   var desk = open(piled_up_day, "11:16", 80)
   desk.keys("c")
