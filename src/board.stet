@@ -1,39 +1,19 @@
-// Chooses what's on the line, as news comes in and keys are pressed.
+// Changes the line as news comes in and keys are pressed.
 import ./abbreviations { Abbreviations }
 import ./appointment { Appointment, Minute }
 import ./day_file { Reading }
 import ./inbox { changes_only, has_only_ticked, keeps_overrun, keeps_overruns }
-import ./layout { Phrase, Width, phrase }
+import ./layout { Width }
 import ./line { Direction, Line, key_pause, news_pause }
 import ./marks { Action, Mark }
 import ./newsroom { Newsroom }
-import ./notice { Notice, Topic, stage_of }
-import ./reports
-import ./wording
+import ./notice { Notice, Topic }
+import ./pages
+import ./subject { Subject }
 
 // Nobody can have read a notice that has been on the line for less than this. A key that comes
 // sooner was meant for the one before, or is repeating because it's held down.
 const shortest_reading = 1s
-
-const key_help: List<Text> = [
-  "Right: more,",
-  "Left: back,",
-  "Space: hold,",
-  "Enter: let go,",
-  "n: next,",
-  "p: previous,",
-  "r: mark read,",
-  "c: clear,",
-  "t: timers,",
-  "Tab or capital initial: next hour,",
-  "j: next appointment,",
-  "k: previous appointment,",
-  "a: arrived,",
-  "s: start,",
-  "d: done,",
-  "u: undo,",
-  "q: quit",
-]
 
 pub type Board {
   pub readonly newsroom: Newsroom,
@@ -52,13 +32,13 @@ pub type Board {
 }
   // The notice that's recorded as shown is the one whose words are on the line.
   claim if @shown is :notice(seen) {
-    @line.pages == notice_pages(seen, @shown_with.0, @abbreviations, @shown_with.1)
+    @line.pages == pages.of_notice(seen, @shown_with.0, @abbreviations, @shown_with.1)
   }
   claim if @shown is :entry(seen, _) {
-    @line.pages == entry_pages(seen, @shown_at.0, @shown_at.1, @abbreviations, @shown_with.1)
+    @line.pages == pages.of_entry(seen, @shown_at.0, @shown_at.1, @abbreviations, @shown_with.1)
   }
   claim if @target is some(target) {
-    @newsroom.rows.value.has(target.row) and @shown.is_about(target.row)
+    @newsroom.rows.value.has(target.row) and is_about(@shown, target.row)
   }
   // These also cover any method that's added later.
   claim every method {
@@ -81,34 +61,17 @@ pub type Command =
   | show_next_hour(initial: Char?)
   | show_help
 
-// What a line can be about. An entry has the therapist that browsing keeps to, if there is one.
-type Subject =
-  | notice(Notice)
-  | no_notices
-  | timers
-  | next_hour(therapist: Text)
-  | entry(Appointment, therapist: Text?)
-  | help
-
-fn Subject.therapist(self) -> Text? {
-  match self {
-    :next_hour(name) => name
-    :entry(_, name) => name
-    else => none
-  }
-}
-
 type Target { row: Appointment, marks: List<Mark> }
 
-spec fn Subject.is_about(self, row: Appointment) -> Bool {
-  (self is :entry(seen, _) and seen.booking == row.booking)
-    or (self is :notice(:update(told))
+spec fn is_about(shown: Subject, row: Appointment) -> Bool {
+  (shown is :entry(seen, _) and seen.booking == row.booking)
+    or (shown is :notice(:update(told))
       and told.booking == row.booking
       and told.stage is not :overran(_))
 }
 
-fn Subject.target_in(self, newsroom: Newsroom) -> Target? {
-  booking = match self {
+fn Target.of(shown: Subject, newsroom: Newsroom) -> Target? {
+  booking = match shown {
     :entry(seen, _) => seen.booking
     :notice(:update(told)) if told.stage is not :overran(_) => told.booking
     else => return none
@@ -141,7 +104,7 @@ spec fn Board.has_marked_what_was_read(self, before: Board, action: Action, now:
     and now >= before.can_mark_from
     and (before.shown is :entry(_, _) or before.line.page + 1 == before.line.pages.size)
     and before.target is some(target)
-    and before.shown.is_about(target.row)
+    and is_about(before.shown, target.row)
     and before.newsroom.rows.value.has(target.row)
     and @newsroom.marks.has_recorded(before.newsroom.marks, action, target.row, before.newsroom.now)
 }
@@ -209,16 +172,16 @@ pub fn Board.follow(edit self, reading: Reading?, time_of_day: Minute, now: Dura
   }
 
   @newsroom.follow(reading, time_of_day)
-  if @target != @shown.target_in(@newsroom) { @target = none }
+  if @target != Target.of(@shown, @newsroom) { @target = none }
   if not @line.is_free(now) { return }
 
   // Two notices can read the same, so the subject counts as well as the text.
-  top = @top_subject()
-  if @shown != top or not @line.is_at_start_of(@pages_for(top)) { return @show_news(now) }
+  top = subject.most_urgent(@newsroom)
+  if @shown != top or not @line.is_at_start_of(@pages_of(top)) { return @show_news(now) }
 
   // A change that left the notice as it was mustn't stop the marking keys for as long as it's
   // shown.
-  @target = top.target_in(@newsroom)
+  @target = Target.of(top, @newsroom)
 }
 
 pub fn Board.follow_saving(edit self, is_stuck: Bool) { @newsroom.follow_saving(is_stuck) }
@@ -306,9 +269,9 @@ pub fn Board.obey(edit self, command: Command, now: Duration) -> Bool {
     _ if @line.is_held => return false
     :release => @show_news(now)
     :turn_page(direction) => return @line.turn_page(direction, now)
-    :step(direction) => @show(@neighbor(direction), now, key_pause)
+    :step(direction) => @show(@shown.next_notice(direction, @newsroom), now, key_pause)
     :browse(direction) => {
-      next = @next_entry(direction) else return false
+      next = @shown.next_appointment(direction, @newsroom) else return false
       @show(:entry(next, @shown.therapist()), now, key_pause)
     }
     :mark_read => return @mark_read(now)
@@ -317,7 +280,7 @@ pub fn Board.obey(edit self, command: Command, now: Duration) -> Bool {
     :show_timers => @show(:timers, now, key_pause)
     :show_help => @show(:help, now, key_pause)
     :show_next_hour(initial) => {
-      therapist = @next_therapist(initial) else return false
+      therapist = @shown.next_therapist(initial, @newsroom) else return false
       @show(:next_hour(therapist), now, key_pause)
     }
   }
@@ -328,11 +291,7 @@ pub fn Board.obey(edit self, command: Command, now: Duration) -> Bool {
 // Whether a hold, which someone may have walked away from, is keeping an overrun off the line.
 pub fn Board.is_hiding_overrun(self) -> Bool {
   @line.is_held
-    and @newsroom.inbox.unread.any((_, news) => news.is_overrun() and not @is_showing(news))
-}
-
-fn Board.is_showing(self, news: Notice) -> Bool {
-  @shown is :notice(seen) and seen.is_same_news(news)
+    and @newsroom.inbox.unread.any((_, news) => news.is_overrun() and not @shown.tells(news))
 }
 
 fn Board.mark_read(edit self, now: Duration) -> Bool {
@@ -402,118 +361,23 @@ fn Board.mark(edit self, action: Action, now: Duration) -> Bool {
   true
 }
 
-// The unread notice after or before the one that's shown, going round at the ends. From anything
-// else, it's the most urgent.
-fn Board.neighbor(self, direction: Direction) -> Subject {
-  ranked = @newsroom.inbox.ranked()
-  if ranked.is_empty() { return :no_notices }
-  position = ranked.find_where(news => @is_showing(news)) else return :notice(ranked[0])
-  :notice(ranked[step_round(position, direction, ranked.size)])
-}
-
-// The appointment after or before the one whose entry is shown. From anything else, it's the first
-// that isn't over.
-fn Board.next_entry(self, direction: Direction) -> Appointment? {
-  day = reports.in_order(@newsroom.appointments, @shown.therapist())
-  if @shown is :entry(seen, _)
-      and day.find_where(current => current.booking.id == seen.booking.id) is some(position) {
-    return day[step_round(position, direction, day.size)]
-  }
-
-  day.first_where(current => stage_of(current, @newsroom.now) is not :done | :cancelled | :missed)
-    else day.first()
-}
-
-fn step_round(position: Size, direction: Direction, count: Size) -> Size {
-  require position < count
-
-  (position + if direction is :forward { 1 } else { -1 }).floor_mod(count)
-}
-
-// Asking again moves on to the next therapist who has that initial.
-fn Board.next_therapist(self, initial: Char?) -> Text? {
-  names = reports.therapists(@newsroom.appointments, initial)
-  position = names.find_where(
-    name => @shown is :next_hour(last) and reports.is_same_name(name, last)
-  ) else return names.first()
-  names[(position + 1) % names.size]
-}
-
-fn Board.top_subject(self) -> Subject {
-  if @newsroom.inbox.most_urgent() is some(news) { :notice(news) } else { :timers }
-}
-
 fn Board.show_news(edit self, now: Duration) {
   proved require not @line.is_held
 
-  @show(@top_subject(), now, news_pause)
+  @show(subject.most_urgent(@newsroom), now, news_pause)
 }
 
-fn Board.show(edit self, subject: Subject, now: Duration, pause: Duration) {
+fn Board.show(edit self, next: Subject, now: Duration, pause: Duration) {
   proved require not @line.is_held
 
-  @line.show(@pages_for(subject), now + pause)
-  @shown = subject
-  @target = subject.target_in(@newsroom)
+  @line.show(@pages_of(next), now + pause)
+  @shown = next
+  @target = Target.of(next, @newsroom)
   @shown_with = proof_only((@newsroom.inbox.unread.size, @width))
   @shown_at = proof_only((@newsroom.now, @newsroom.problem))
   @can_mark_from = now + shortest_reading
 }
 
-fn Board.pages_for(self, subject: Subject) -> List<Text> {
-  message = match subject {
-    :notice(news) => return notice_pages(news, @newsroom.inbox.unread.size, @abbreviations, @width)
-    // An abbreviation would rename a key.
-    :help => return layout.lay_out(key_help.map(text => phrase(text)), @width)
-    :no_notices => [phrase("No unread notices")]
-    :timers =>
-      with_warning(@newsroom.problem, reports.timers(@newsroom.appointments, @newsroom.now))
-    :next_hour(name) => with_warning(
-      @newsroom.problem,
-      reports.next_hour(@newsroom.appointments, name, @newsroom.now),
-    )
-    :entry(current, _) =>
-      return entry_pages(current, @newsroom.now, @newsroom.problem, @abbreviations, @width)
-  }
-
-  fit(message, @abbreviations, @width)
-}
-
-fn notice_pages(
-  news: Notice,
-  unread: Size,
-  abbreviations: Abbreviations,
-  width: Width,
-) -> List<Text> {
-  // The room number, as the abbreviations leave it, is on one page.
-  claim if news is :update(update) and layout.is_number(update.booking.room) {
-    layout.is_kept_whole(abbreviations.shorten(wording.room(update.booking)), result)
-  }
-
-  var pages = fit(wording.describe(news), abbreviations, width)
-  if unread > 1 { layout.add_if_room(edit pages, "+{unread - 1}", width) }
-  pages
-}
-
-fn entry_pages(
-  current: Appointment,
-  now: Minute,
-  problem: Text?,
-  abbreviations: Abbreviations,
-  width: Width,
-) -> List<Text> {
-  fit(with_warning(problem, reports.entry(current, now)), abbreviations, width)
-}
-
-fn fit(message: [Phrase], abbreviations: Abbreviations, width: Width) -> List<Text> {
-  claim every part in message {
-    if part.kind is :room_number { layout.is_kept_whole(abbreviations.shorten(part), result) }
-  }
-
-  layout.lay_out(message.map(part => abbreviations.shorten(part)), width)
-}
-
-// A report may be out of date for as long as the file has a problem, even if its notice was read.
-fn with_warning(problem: Text?, report: [Phrase]) -> List<Phrase> {
-  if problem is none { report } else { [phrase("Check file.")] + report }
+fn Board.pages_of(self, next: Subject) -> List<Text> {
+  pages.of(next, @newsroom, @abbreviations, @width)
 }
