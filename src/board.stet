@@ -24,7 +24,7 @@ pub type Board {
   shown: Subject = :timers,
   // What a marking key would act on. It's none once that has changed, even if it changes back.
   target: Target? = none,
-  can_mark_from: Duration = 0s,
+  guarded_until: Duration = 0s,
   // The number of unread notices, and the width, when the line was last written.
   shown_with: ProofOnly<(Size, Width)> = proof_only((0, layout.min_width)),
   // The time of day, and the file's problem, at that moment.
@@ -44,7 +44,7 @@ pub type Board {
   claim every method {
     if (old self).line.is_held { @line.text() == (old self).line.text() }
   }
-  claim every method except [follow, obey, mark_read, clear, mark, forget_marks] {
+  claim every method except [follow, obey, dismiss, clear, mark, forget_marks] {
     keeps_overruns((old self).newsroom.inbox, @newsroom.inbox)
   }
 
@@ -54,7 +54,7 @@ pub type Command =
   | turn_page(Direction)
   | step(Direction)
   | browse(Direction)
-  | mark_read
+  | dismiss
   | clear
   | mark(Action)
   | show_timers
@@ -91,9 +91,9 @@ spec fn Board.shows_most_urgent(self) -> Bool {
   }
 }
 
-// What has just come onto the line can't be marked read for a second.
+// What has just come onto the line can't be dismissed for a second.
 spec fn Board.gives_time_to_read(self, before: Board, now: Duration) -> Bool {
-  @can_mark_from == now + 1s or (@shown == before.shown and @can_mark_from == before.can_mark_from)
+  @guarded_until == now + 1s or (@shown == before.shown and @guarded_until == before.guarded_until)
 }
 
 // One mark or undo has been recorded, for a row whose whole booking is that of the entry or notice
@@ -101,7 +101,7 @@ spec fn Board.gives_time_to_read(self, before: Board, now: Duration) -> Bool {
 spec fn Board.has_marked_what_was_read(self, before: Board, action: Action, now: Duration) -> Bool {
   before.takes_marks
     and not before.line.is_held
-    and now >= before.can_mark_from
+    and now >= before.guarded_until
     and (before.shown is :entry(_, _) or before.line.page + 1 == before.line.pages.size)
     and before.target is some(target)
     and is_about(before.shown, target.row)
@@ -109,7 +109,7 @@ spec fn Board.has_marked_what_was_read(self, before: Board, action: Action, now:
     and @newsroom.marks.has_recorded(before.newsroom.marks, action, target.row, before.newsroom.now)
 }
 
-// Each unread overrun still is, unless d was pressed where r would have marked it read.
+// Each unread overrun still is, unless d was pressed where r would have dismissed it.
 spec fn Board.spares_unread_overruns(self, before: Board, action: Action) -> Bool {
   every topic, news in before.newsroom.inbox.unread {
     @newsroom.still_tells(topic, news)
@@ -209,7 +209,7 @@ pub fn Board.obey(edit self, command: Command, now: Duration) -> Bool {
 
   // Apart from marking and clearing, the only notice that a key takes away is the one that's on the
   // line.
-  claim if command is :mark_read and old @shown is :notice(seen) {
+  claim if command is :dismiss and old @shown is :notice(seen) {
     changes_only(seen.topic(), old @newsroom.inbox, @newsroom.inbox)
   } else {
     (command is :mark(_) | :clear and result) or identical(@newsroom.inbox, old @newsroom.inbox)
@@ -223,7 +223,7 @@ pub fn Board.obey(edit self, command: Command, now: Duration) -> Bool {
   }
 
   // It goes exactly if the key is in time, and the line still says all that the notice does.
-  claim if command is :mark_read and old @shown is :notice(seen) {
+  claim if command is :dismiss and old @shown is :notice(seen) {
     @newsroom.inbox.unread.get(seen.topic())
       == match (old @newsroom.inbox.unread).get(seen.topic()) {
         some(latest) if result and has_only_ticked(seen, latest) => none
@@ -231,10 +231,10 @@ pub fn Board.obey(edit self, command: Command, now: Duration) -> Bool {
       }
   }
 
-  claim if command is :mark_read {
+  claim if command is :dismiss {
     result
       == (not old @line.is_held
-        and now >= old @can_mark_from
+        and now >= old @guarded_until
         and old @shown is :notice(seen)
         and not (seen.is_overrun() and (old @line).has_more()))
   }
@@ -242,7 +242,7 @@ pub fn Board.obey(edit self, command: Command, now: Duration) -> Bool {
   claim if command is :clear {
     result
       == (not old @line.is_held
-        and now >= old @can_mark_from
+        and now >= old @guarded_until
         and any _, news in old @newsroom.inbox.unread { (old self).can_clear(news) })
   }
 
@@ -255,11 +255,11 @@ pub fn Board.obey(edit self, command: Command, now: Duration) -> Bool {
   claim every topic, news in old @newsroom.inbox.unread {
     command is :mark(_)
       or keeps_overrun(topic, news, @newsroom.inbox)
-      or (now >= old @can_mark_from and old @shown is :notice(seen) and seen.topic() == topic)
+      or (now >= old @guarded_until and old @shown is :notice(seen) and seen.topic() == topic)
   }
 
   claim @gives_time_to_read(old self, now)
-  claim if result and not old @line.is_held and command is :release | :mark_read | :clear {
+  claim if result and not old @line.is_held and command is :release | :dismiss | :clear {
     @shows_most_urgent()
   }
 
@@ -274,7 +274,7 @@ pub fn Board.obey(edit self, command: Command, now: Duration) -> Bool {
       next = @shown.next_appointment(direction, @newsroom) else return false
       @show(:entry(next, @shown.therapist()), now, key_pause)
     }
-    :mark_read => return @mark_read(now)
+    :dismiss => return @dismiss(now)
     :clear => return @clear(now)
     :mark(action) => return @mark(action, now)
     :show_timers => @show(:timers, now, key_pause)
@@ -294,16 +294,16 @@ pub fn Board.is_hiding_overrun(self) -> Bool {
     and @newsroom.inbox.unread.any((_, news) => news.is_overrun() and not @shown.tells(news))
 }
 
-fn Board.mark_read(edit self, now: Duration) -> Bool {
+fn Board.dismiss(edit self, now: Duration) -> Bool {
   proved require not @line.is_held
 
   :notice(seen) = @shown else return false
-  if now < @can_mark_from or @notice_to_mark_read() is none {
-    @can_mark_from = now + shortest_reading
+  if now < @guarded_until or @notice_to_dismiss() is none {
+    @guarded_until = now + shortest_reading
     return false
   }
 
-  @newsroom.mark_read(seen)
+  @newsroom.dismiss(seen)
   @show_news(now)
   true
 }
@@ -312,26 +312,26 @@ fn Board.mark_read(edit self, now: Duration) -> Bool {
 fn Board.clear(edit self, now: Duration) -> Bool {
   proved require not @line.is_held
 
-  if now < @can_mark_from or not @has_notices_to_clear() {
-    @can_mark_from = now + shortest_reading
+  if now < @guarded_until or not @has_notices_to_clear() {
+    @guarded_until = now + shortest_reading
     return false
   }
 
-  if @notice_to_mark_read() is some(seen) { @newsroom.mark_read(seen) }
+  if @notice_to_dismiss() is some(seen) { @newsroom.dismiss(seen) }
   @newsroom.clear()
   @show_news(now)
   true
 }
 
 fn Board.has_notices_to_clear(self) -> Bool {
-  on_line = @notice_to_mark_read()
+  on_line = @notice_to_dismiss()
   @newsroom.inbox.unread.any(
     (_, news) => not news.must_be_seen() or (on_line is some(seen) and seen.covers(news))
   )
 }
 
 // An overrun's first page may not even say which room it's in.
-fn Board.notice_to_mark_read(self) -> Notice? {
+fn Board.notice_to_dismiss(self) -> Notice? {
   :notice(seen) = @shown else return none
   if seen.is_overrun() and @line.has_more() { none } else { seen }
 }
@@ -340,8 +340,8 @@ fn Board.mark(edit self, action: Action, now: Duration) -> Bool {
   proved require not @line.is_held
 
   if not @takes_marks { return false }
-  if now < @can_mark_from {
-    @can_mark_from = now + shortest_reading
+  if now < @guarded_until {
+    @guarded_until = now + shortest_reading
     return false
   }
 
@@ -351,9 +351,7 @@ fn Board.mark(edit self, action: Action, now: Duration) -> Bool {
   row = @target?.row else return false
   if not @newsroom.marks.allows(action, row) { return false }
 
-  if action is :finish and @shown is :notice(seen) and seen.is_overrun() {
-    @newsroom.mark_read(seen)
-  }
+  if action is :finish and @shown is :notice(seen) and seen.is_overrun() { @newsroom.dismiss(seen) }
 
   @newsroom.mark(action, row)
   @target = none
@@ -375,7 +373,7 @@ fn Board.show(edit self, next: Subject, now: Duration, pause: Duration) {
   @target = Target.of(next, @newsroom)
   @shown_with = proof_only((@newsroom.inbox.unread.size, @width))
   @shown_at = proof_only((@newsroom.now, @newsroom.problem))
-  @can_mark_from = now + shortest_reading
+  @guarded_until = now + shortest_reading
 }
 
 fn Board.pages_of(self, next: Subject) -> List<Text> {

@@ -63,7 +63,7 @@ test "a room with no digit stays whole if it fits on a page" {
   expect desk.read_pages() == ["Arrived >", "Ana 11:00 >", "Room >", "Suite B Bo"]
 }
 
-test "at the end of a notice, it needs no cells for the mark" {
+test "a room's name that ends a notice needs no cells for the >" {
   room = each("Lotus Garden", "Rosengarten")
   var desk = open("1,12:00,60,{room},Ana,Bo,", "11:16", 12)
   desk.save("1,12:00,60,2,Ana,Bo,")
@@ -106,15 +106,15 @@ test "the count of other notices never takes a page of its own" {
   expect open(busy, "11:02", 34).text() == "Overrun 2 min Room 2 Ana Mrs Lee"
 }
 
-test "marking a notice read brings up the next, and in the end the timers" {
+test "dismissing a notice brings up the next, and in the end the timers" {
   var desk = open(busy, "11:02")
   for text in ["Arrived Ben 11:00 Room 1 Bo +1", "Late Cat 10:50 Room 3 Cy", "Room 2: 2 min over"] {
     desk.wait(1s)
-    expect desk.press(:mark_read) and desk.text() == text
+    expect desk.press(:dismiss) and desk.text() == text
   }
 
   desk.wait(1s)
-  expect not desk.press(:mark_read)
+  expect not desk.press(:dismiss)
   expect desk.press(:step(:forward)) and desk.text() == "No unread notices"
 }
 
@@ -125,7 +125,7 @@ test "a key that was meant for the last notice doesn't dismiss an overrun" {
 
   // Nor does the key's repeating, however long it's held down.
   for _ in 0..100 {
-    expect not desk.press(:mark_read)
+    expect not desk.press(:dismiss)
     desk.now += 100ms
   }
 
@@ -139,36 +139,36 @@ test "r doesn't dismiss an overrun whose room has never been on the line" {
   for _ in 0..2 {
     desk.wait(1s)
     expect desk.text() == "Overrun 2 min >"
-    desk.press(:mark_read)
+    desk.press(:dismiss)
   }
 
   expect desk.board.newsroom.inbox.unread.size == 2
   desk.wait(1s)
   expect desk.read_pages() == ["Overrun 2 min >", "Room 2 Ana Mrs Lee"]
-  expect desk.press(:mark_read) and desk.read_pages() == ["Overrun 2 min >", "Room 3 Ben Bo"]
+  expect desk.press(:dismiss) and desk.read_pages() == ["Overrun 2 min >", "Room 3 Ben Bo"]
 }
 
-test "marking what was held doesn't dismiss the overrun that came meanwhile" {
+test "r on what was held doesn't dismiss the overrun that came meanwhile" {
   var desk = open("{lee},started", "10:58")
   desk.press(:hold)
   desk.wait(4m)
-  expect not desk.press(:mark_read)
+  expect not desk.press(:dismiss)
   desk.press(:release)
   expect desk.text() == "2 min left Room 2 Ana Mrs Lee"
-  expect desk.press(:mark_read) and desk.text() == "Overrun 2 min Room 2 Ana Mrs Lee"
+  expect desk.press(:dismiss) and desk.text() == "Overrun 2 min Room 2 Ana Mrs Lee"
 }
 
-test "marking what was held doesn't dismiss a change that was made and undone meanwhile" {
+test "r on what was held doesn't dismiss a change that was made and undone meanwhile" {
   var desk = open("{lee},arrived", "10:00", 80)
   desk.press(:hold)
   desk.save("1,10:00,60,3,Ana,Mrs Lee,arrived")
   desk.save("{lee},arrived")
   desk.wait(1s)
   desk.press(:release)
-  expect desk.press(:mark_read) and desk.text() == "Arrived Ana 10:00 Room 2 Mrs Lee was Room 3"
+  expect desk.press(:dismiss) and desk.text() == "Arrived Ana 10:00 Room 2 Mrs Lee was Room 3"
 }
 
-test "marking an overrun's old wording leaves its correction unread" {
+test "r on an overrun's old wording leaves its correction unread" {
   var desk = open("{lee},started", "11:07", 80)
   (row, corrected) = each(
     ("1,10:00,60,3,Ana,Mrs Lee,started", "Overrun 7 min Room 3 Ana Mrs Lee was Room 2"),
@@ -179,16 +179,16 @@ test "marking an overrun's old wording leaves its correction unread" {
   desk.wait(10s)
   desk.press(:release)
   expect desk.text() == "Overrun 7 min Room 2 Ana Mrs Lee"
-  expect desk.press(:mark_read) and desk.text() == corrected
+  expect desk.press(:dismiss) and desk.text() == corrected
   expect desk.board.newsroom.inbox.unread.size == 1
 }
 
-test "the notice that's marked is the one on the line, even if the last one read the same" {
+test "the notice that's dismissed is the one on the line, even if the last one read the same" {
   var desk = open("{lee},arrived", "10:00", 32)
   desk.save("2,10:00,60,2,Ana,Mrs Lee,arrived")
   desk.wait(10s)
   expect desk.text() == "Arrived Ana 10:00 Room 2 Mrs Lee"
-  expect desk.press(:mark_read) and desk.text() == "Removed Ana 10:00 Room 2 Mrs Lee"
+  expect desk.press(:dismiss) and desk.text() == "Removed Ana 10:00 Room 2 Mrs Lee"
 }
 
 test "the timers can be asked for, and warn of a problem with the file" {

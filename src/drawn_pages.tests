@@ -102,7 +102,7 @@ fn durations_in(text: Str) -> List<Text> {
   durations
 }
 
-// A room's name needs two more cells for the mark, unless it ends the message.
+// A room's name needs two more cells for the >, unless it ends the message.
 fn expect_whole_if_it_fits(name: Str, contents: [Text], message: Str, width: Cells) {
   if tui.display_width("{name} >") <= width {
     expect contents.sum(page => " {page} ".count(" {name} ")) == " {message} ".count(" {name} ")
@@ -119,7 +119,7 @@ fn expect_nothing_split(pages: [Text], whole: Str, shorthands: [Shorthand], widt
   expect numbers_in(contents.join(" ")) == numbers_in(expected)
   expect contents.flat_map(page => durations_in(page)) == durations_in(expected)
 
-  // A room has the word before it, wherever the two fit with the punctuation and the mark.
+  // A room has the word before it, wherever the two fit with the punctuation and the >.
   rooms = Room.all.map(room => shortened(room.text, shorthands))
   for room in rooms {
     titled = shortened("Room {room}", shorthands)

@@ -61,12 +61,12 @@ type Typo = bad_start | bad_status | cut_short | lost_comma | stray_quote | id_t
 type Mishap = missing | emptied | bad_header | stray_quotes
 type Detail = start | length | room | therapist | client | real_start
 
-// `correct` copies one detail from the visit into the row. `mark` is the desk's
-// typing a status, and `find_and_press` is a therapist's marking.
+// `correct` copies one detail from the visit into the row. `type_status` is the desk's doing,
+// and `find_and_press` is a therapist's marking.
 type Step =
   | write(Id, Visit)
   | correct(Id, Detail, Visit)
-  | mark(Id, Entry)
+  | type_status(Id, Entry)
   | delete(Id)
   | mistype(Id, Typo)
   | spoil(Mishap)
@@ -229,7 +229,7 @@ fn Day.act(edit self, step: Step) {
   match step {
     :write(id, visit) => @rows[id] = visit
     :correct(id, detail, right) => if @rows.has(id) { @rows[id].correct(detail, right) }
-    :mark(id, entry) => if edit @rows.get(id) is some(visit) { visit.entry = entry }
+    :type_status(id, entry) => if edit @rows.get(id) is some(visit) { visit.entry = entry }
     :delete(id) => {
       @rows.swap_remove(id)
       @typos.swap_remove(id)
@@ -240,7 +240,7 @@ fn Day.act(edit self, step: Step) {
     :wait(seconds) => @desk.now += Duration.from_seconds(seconds)
     :press(command) => @press(command)
     :find_and_press(id, action) => @find_and_press(id, action)
-    :read_it => @press(:mark_read)
+    :read_it => @press(:dismiss)
     :resize(width) => @desk.board.set_width(width)
   }
 }
@@ -261,10 +261,10 @@ fn Day.press(edit self, command: Command) {
   is_obeyed = @desk.press(command)
   after = unread(@desk)
   gone = before.filter(news => not after.has(news))
-  expect gone.size <= if command is :mark_read { 1 } else { 0 }
+  expect gone.size <= if command is :dismiss { 1 } else { 0 }
   for news in gone { @expect_read(news, line, has_more) }
 
-  if is_obeyed and not @is_held and command is :mark_read | :release { @expect_most_urgent() }
+  if is_obeyed and not @is_held and command is :dismiss | :release { @expect_most_urgent() }
   if command is :hold | :release { @is_held = command is :hold }
 }
 
@@ -617,7 +617,7 @@ fn random_step(edit rng: random.Rng) -> Step {
   visit = random_visit(edit rng)
   match rng.below(20) {
     0..=2 => :write(id, visit)
-    3..=5 => :mark(id, visit.entry)
+    3..=5 => :type_status(id, visit.entry)
     6 => :delete(id)
     7 => :mistype(
       id,

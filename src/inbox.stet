@@ -112,7 +112,7 @@ pub fn Inbox.close(edit self, topic: Topic) {
 }
 
 // A successor that has arrived since the reader got `seen` stays unread.
-pub fn Inbox.mark_read(edit self, seen: Notice) {
+pub fn Inbox.dismiss(edit self, seen: Notice) {
   claim changes_only(seen.topic(), old self, self)
   claim @unread.get(seen.topic()) == match (old @unread).get(seen.topic()) {
     some(latest) if not has_only_ticked(seen, latest) => some(latest)
@@ -122,7 +122,7 @@ pub fn Inbox.mark_read(edit self, seen: Notice) {
   if @unread.get(seen.topic()) is some(latest) and seen.covers(latest) { @remove(seen.topic()) }
 }
 
-// A notice that must be seen can only be marked read by itself.
+// A notice that must be seen can only be dismissed by itself.
 pub fn Inbox.clear(edit self) {
   claim has_just_what_must_be_seen(old self, self)
 

@@ -27,7 +27,7 @@ test "a successor replaces its own topic's notice, and no other" {
 
 test "notices of one rank keep their order" {
   var inbox = inbox_of(["3", "1", "2"].map(id => about(id, :arrived)))
-  inbox.mark_read(about("3", :arrived))
+  inbox.dismiss(about("3", :arrived))
   expect inbox.ranked() == [about("1", :arrived), about("2", :arrived)]
   expect inbox.most_urgent() == about("1", :arrived)
 }
@@ -51,8 +51,8 @@ test "closing a topic drops any notice but an overrun" {
 
 test "reading a notice doesn't count as reading its successor" {
   var inbox = inbox_of([about("1", :overrun(1)), about("1", :overrun(6))])
-  inbox.mark_read(about("1", :overrun(1)))
+  inbox.dismiss(about("1", :overrun(1)))
   expect inbox.ranked() == [about("1", :overrun(6))]
-  inbox.mark_read(about("1", :overrun(5)))
+  inbox.dismiss(about("1", :overrun(5)))
   expect inbox.most_urgent() is none
 }

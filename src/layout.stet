@@ -24,7 +24,7 @@ pub fn joined(message: [Phrase]) -> Text { message.map(part => copy part.text).j
 // The pieces of text on one page. A piece is never divided.
 type Page = List<Text>
 
-const more_mark = " >"
+const more_sign = " >"
 
 // A digit of any script counts. The first test is the common case, and the one that claims rely on.
 pub fn has_digit(text: Str) -> Bool {
@@ -49,7 +49,7 @@ proof fn join_has_each(pieces: [Text]) {
   claim every piece in pieces { pieces.join(" ").contains(piece) }
 }
 
-// Returns the text of each page. All but the last end in a mark that says there's more.
+// Returns the text of each page. All but the last end in a sign that says there's more.
 pub fn lay_out(message: [Phrase], width: Width) -> List<Text> {
   claim every part in message {
     if part.kind is :room_number { is_kept_whole(part, result) }
@@ -72,7 +72,7 @@ pub fn lay_out(message: [Phrase], width: Width) -> List<Text> {
     }
 
     proof join_has_each(page)
-    lines.push(page.join(" ") + if number + 1 < pages.size { more_mark } else { "" })
+    lines.push(page.join(" ") + if number + 1 < pages.size { more_sign } else { "" })
   }
 
   lines
@@ -128,10 +128,10 @@ spec fn has_numbers_whole(pieces: [Text], part: Phrase) -> Bool {
 fn split_message(message: [Phrase], width: Width) -> List<Text> {
   claim every part in message { has_numbers_whole(result, part) }
 
-  room = width - more_mark.size
+  room = width - more_sign.size
   var pieces = List<Text>()
   for index, part in message {
-    // Nothing follows the last phrase, so a room's name there needs no cells for the mark.
+    // Nothing follows the last phrase, so a room's name there needs no cells for the sign.
     longest_name = if index + 1 == message.size { width } else { room }
     pieces.append(split_phrase(part, room, longest_name))
   }
@@ -200,7 +200,7 @@ fn split_word(word: Str, room: Size) -> List<Text> {
 
 // Only a piece that's alone on its page may reach past the display's last cell.
 spec fn fits(page: [Text], is_last: Bool, width: Width) -> Bool {
-  page.size == 1 or cells(page) + (if is_last { 0 } else { more_mark.size }) <= width
+  page.size == 1 or cells(page) + (if is_last { 0 } else { more_sign.size }) <= width
 }
 
 fn pack(pieces: [Text], width: Width) -> List<Page> {
@@ -231,7 +231,7 @@ fn first_page_size(pieces: [Text], width: Width) -> Size {
   for count in 2..=pieces.size {
     used = cells(pieces[..count])
     if used > width { break }
-    if count == pieces.size or used + more_mark.size <= width { fitting = count }
+    if count == pieces.size or used + more_sign.size <= width { fitting = count }
   }
 
   fitting

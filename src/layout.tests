@@ -13,7 +13,7 @@ test "pages end between phrases" {
   expect lay_out(arrival(), 12) == ["Arrived >", "Mrs Lee >", "10:30 >", "Room 12"]
 }
 
-test "the last page needs no room for a mark" {
+test "the last page needs no cells for the >" {
   expect lay_out([phrase("Cancelled"), phrase("9:30"), whole("Room 12")], 12)
     == ["Cancelled >", "9:30 Room 12"]
 }

@@ -2,7 +2,7 @@
 // setting the computer's clock doesn't affect them.
 
 // How long the line stays still after it changes by itself, after a key has changed it, and after
-// a hold. The last leaves time to turn the page, or to mark what was held as read.
+// a hold. The last leaves time to turn the page, or to dismiss what was held.
 pub const news_pause = 5s
 pub const key_pause = 15s
 pub const release_pause = 3s

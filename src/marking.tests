@@ -36,7 +36,7 @@ test "a client who's late or has missed it can still arrive, and gets the full l
   expect desk.keys(each("s", "as")) == "Ana 10:00 Room 2 Mrs Lee ends {end}"
 }
 
-test "d on an overrun's last page marks it read" {
+test "d on an overrun's last page dismisses it" {
   var desk = example()
   expect desk.keys("d") == "Ana 10:00 Room 2 Mrs Lee done" and told(desk) == [arrival]
   desk.keys("u")

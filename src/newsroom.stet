@@ -229,10 +229,10 @@ pub fn Newsroom.follow(edit self, reading: Reading?, now: Minute) {
   prove follows_overruns(@standing, old @inbox, @inbox)
 }
 
-pub fn Newsroom.mark_read(edit self, seen: Notice) {
+pub fn Newsroom.dismiss(edit self, seen: Notice) {
   claim changes_only(seen.topic(), old @inbox, @inbox)
 
-  @inbox.mark_read(seen)
+  @inbox.dismiss(seen)
 }
 
 pub fn Newsroom.clear(edit self) {

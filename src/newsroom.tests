@@ -15,7 +15,7 @@ fn Newsroom.save(edit self, rows: Str) { @follow(file_of(rows), @now) }
 fn Newsroom.wait_until(edit self, now: Str) { @follow(none, at(now)) }
 
 fn Newsroom.read_all(edit self) {
-  for news in @inbox.ranked() { @mark_read(news) }
+  for news in @inbox.ranked() { @dismiss(news) }
 }
 
 test "at the start, only what needs someone is news" {

@@ -47,7 +47,7 @@ pub fn Update.origin(self) -> Booking {
 }
 
 // The reader has missed the earlier update, so this one tells of both changes. If they undo each
-// other, it tells of the last, since someone may have read the first without marking it.
+// other, it tells of the last, since someone may have read the first without dismissing it.
 pub fn Update.merged_with(self, earlier: Update) -> Update {
   claim result == Update { ..self, was: result.was, is_undone: result.is_undone }
   claim earlier.stage is :done or result.origin() == earlier.origin()

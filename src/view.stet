@@ -26,7 +26,7 @@ table fixed_command(key: tui.Key) -> Command? {
   :up or :char('p')    => :step(:back)
   :char('j')           => :browse(:forward)
   :char('k')           => :browse(:back)
-  :char('r')           => :mark_read
+  :char('r')           => :dismiss
   :char('c')           => :clear
   :char('a')           => :mark(:arrive)
   :char('s')           => :mark(:start)
