@@ -24,6 +24,7 @@ pub type Board {
   shown: Subject = :timers,
   // What a marking key would act on. It's none once that has changed, even if it changes back.
   target: Target? = none,
+  // The end of the guarding second, before which no key dismisses, clears or marks.
   guarded_until: Duration = 0s,
   // The number of unread notices, and the width, when the line was last written.
   shown_with: ProofOnly<(Size, Width)> = proof_only((0, layout.min_width)),
@@ -61,6 +62,7 @@ pub type Command =
   | show_next_hour(initial: Char?)
   | show_help
 
+// The marks are here so that a change to them makes it another target.
 type Target { row: Appointment, marks: List<Mark> }
 
 spec fn is_about(shown: Subject, row: Appointment) -> Bool {
@@ -267,6 +269,10 @@ pub fn Board.obey(edit self, command: Command, now: Duration) -> Bool {
     :hold => @line.hold()
     :release if @line.is_held => @line.release(now)
     _ if @line.is_held => return false
+    _ if @trips_guard(command, now) => {
+      @start_guard(now)
+      return false
+    }
     :release => @show_news(now)
     :turn_page(direction) => return @line.turn_page(direction, now)
     :step(direction) => @show(@shown.next_notice(direction, @newsroom), now, key_pause)
@@ -275,7 +281,7 @@ pub fn Board.obey(edit self, command: Command, now: Duration) -> Bool {
       @show(:entry(next, @shown.therapist()), now, key_pause)
     }
     :dismiss => return @dismiss(now)
-    :clear => return @clear(now)
+    :clear => @clear(now)
     :mark(action) => return @mark(action, now)
     :show_timers => @show(:timers, now, key_pause)
     :show_help => @show(:help, now, key_pause)
@@ -294,33 +300,36 @@ pub fn Board.is_hiding_overrun(self) -> Bool {
     and @newsroom.inbox.unread.any((_, news) => news.is_overrun() and not @shown.tells(news))
 }
 
+// Whether the key is refused in a way that starts the guarding second again, so that holding it
+// down never gets it through.
+fn Board.trips_guard(self, command: Command, now: Duration) -> Bool {
+  is_too_soon = now < @guarded_until
+  match command {
+    :dismiss => @shown is :notice(_) and (is_too_soon or @notice_to_dismiss() is none)
+    :clear => is_too_soon or not @has_notices_to_clear()
+    :mark(_) => @takes_marks and is_too_soon
+    else => false
+  }
+}
+
+fn Board.start_guard(edit self, now: Duration) { @guarded_until = now + shortest_reading }
+
 fn Board.dismiss(edit self, now: Duration) -> Bool {
   proved require not @line.is_held
 
-  :notice(seen) = @shown else return false
-  if now < @guarded_until or @notice_to_dismiss() is none {
-    @guarded_until = now + shortest_reading
-    return false
-  }
-
+  seen = @notice_to_dismiss() else return false
   @newsroom.dismiss(seen)
   @show_news(now)
   true
 }
 
 // Of the notices that must be seen, it takes only the one that r would.
-fn Board.clear(edit self, now: Duration) -> Bool {
+fn Board.clear(edit self, now: Duration) {
   proved require not @line.is_held
-
-  if now < @guarded_until or not @has_notices_to_clear() {
-    @guarded_until = now + shortest_reading
-    return false
-  }
 
   if @notice_to_dismiss() is some(seen) { @newsroom.dismiss(seen) }
   @newsroom.clear()
   @show_news(now)
-  true
 }
 
 fn Board.has_notices_to_clear(self) -> Bool {
@@ -340,10 +349,6 @@ fn Board.mark(edit self, action: Action, now: Duration) -> Bool {
   proved require not @line.is_held
 
   if not @takes_marks { return false }
-  if now < @guarded_until {
-    @guarded_until = now + shortest_reading
-    return false
-  }
 
   // Two notices can have the same first page, so that nobody can tell when the board switches.
   if @shown is :notice(_) and @line.has_more() { return false }
@@ -373,7 +378,7 @@ fn Board.show(edit self, next: Subject, now: Duration, pause: Duration) {
   @target = Target.of(next, @newsroom)
   @shown_with = proof_only((@newsroom.inbox.unread.size, @width))
   @shown_at = proof_only((@newsroom.now, @newsroom.problem))
-  @guarded_until = now + shortest_reading
+  @start_guard(now)
 }
 
 fn Board.pages_of(self, next: Subject) -> List<Text> {
