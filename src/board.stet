@@ -1,8 +1,10 @@
 // Changes the line as news comes in and keys are pressed.
+part board_terms
+
 import ./abbreviations { Abbreviations }
 import ./appointment { Appointment, Minute }
 import ./day_file { Reading }
-import ./inbox { changes_only, has_only_ticked, keeps_overrun, keeps_overruns }
+import ./inbox { has_only_ticked, keeps_overrun, keeps_overruns }
 import ./layout { Width }
 import ./line { Direction, Line, key_pause, news_pause }
 import ./marks { Action, Mark }
@@ -65,13 +67,6 @@ pub type Command =
 // The marks are here so that a change to them makes it another target.
 type Target { row: Appointment, marks: List<Mark> }
 
-spec fn is_about(shown: Subject, row: Appointment) -> Bool {
-  (shown is :entry(seen, _) and seen.booking == row.booking)
-    or (shown is :notice(:update(told))
-      and told.booking == row.booking
-      and told.stage is not :overran(_))
-}
-
 fn Target.of(shown: Subject, newsroom: Newsroom) -> Target? {
   booking = match shown {
     :entry(seen, _) => seen.booking
@@ -81,67 +76,6 @@ fn Target.of(shown: Subject, newsroom: Newsroom) -> Target? {
 
   row = try newsroom.rows.value.first_where(known => known.booking == booking)
   Target { row, marks: newsroom.marks.on(row) }
-}
-
-// The line is at the first page of an unread notice that no other outranks, which is an overrun if
-// there is one. With nothing unread, it has the timers.
-spec fn Board.shows_most_urgent(self) -> Bool {
-  unread = @newsroom.inbox.unread
-  :notice(top) = @shown else return @shown is :timers and unread.is_empty()
-  @line.page == 0 and unread.get(top.topic()) == top and every _, news in unread {
-    top.rank() <= news.rank() and (top.is_overrun() or not news.is_overrun())
-  }
-}
-
-// What has just come onto the line can't be dismissed for a second.
-spec fn Board.gives_time_to_read(self, before: Board, now: Duration) -> Bool {
-  @guarded_until == now + 1s or (@shown == before.shown and @guarded_until == before.guarded_until)
-}
-
-// One mark or undo has been recorded, for a row whose whole booking is that of the entry or notice
-// that had been on the line for a second. A notice was at its last page.
-spec fn Board.has_marked_what_was_read(self, before: Board, action: Action, now: Duration) -> Bool {
-  before.takes_marks
-    and not before.line.is_held
-    and now >= before.guarded_until
-    and (before.shown is :entry(_, _) or before.line.page + 1 == before.line.pages.size)
-    and before.target is some(target)
-    and is_about(before.shown, target.row)
-    and before.newsroom.rows.value.has(target.row)
-    and @newsroom.marks.has_recorded(before.newsroom.marks, action, target.row, before.newsroom.now)
-}
-
-// Each unread overrun still is, unless d was pressed where r would have dismissed it.
-spec fn Board.spares_unread_overruns(self, before: Board, action: Action) -> Bool {
-  every topic, news in before.newsroom.inbox.unread {
-    @newsroom.still_tells(topic, news)
-      or (action is :finish
-        and before.shown is :notice(seen)
-        and seen.topic() == topic
-        and has_only_ticked(seen, news)
-        and before.line.page + 1 == before.line.pages.size)
-  }
-}
-
-// Most notices can be cleared unseen. An overrun, a file problem, a failure to save or a missed
-// booking has to be on the line, in words that still say all that it does, and an overrun has to be
-// at its last page.
-spec fn Board.can_clear(self, news: Notice) -> Bool {
-  (news is :update(told) and told.stage is not :overrun(_) | :overran(_) | :missed)
-    or (@shown is :notice(seen)
-      and seen.topic() == news.topic()
-      and has_only_ticked(seen, news)
-      and (not news.is_overrun() or @line.page + 1 == @line.pages.size))
-}
-
-// Just the notices that could be cleared have gone, and the rest are as they were.
-spec fn Board.has_cleared(self, before: Board) -> Bool {
-  every topic: Topic {
-    @newsroom.inbox.unread.get(topic) == match before.newsroom.inbox.unread.get(topic) {
-      some(news) if before.can_clear(news) => none
-      untouched => untouched
-    }
-  }
 }
 
 pub fn Board.new(
@@ -200,69 +134,19 @@ pub fn Board.set_width(edit self, width: Width) { @width = width }
 
 // Returns false if the command was refused.
 pub fn Board.obey(edit self, command: Command, now: Duration) -> Bool {
+  // These hold whatever the key.
   claim if old @line.is_held { @line.text() == (old @line).text() }
   claim @line.is_held == (command is :hold or (old @line.is_held and command is not :release))
-
-  claim if command is :mark(action) and result {
-    @has_marked_what_was_read(old self, action, now) and @spares_unread_overruns(old self, action)
-  } else {
-    identical(@newsroom.marks, old @newsroom.marks)
-  }
-
-  // Apart from marking and clearing, the only notice that a key takes away is the one that's on the
-  // line.
-  claim if command is :dismiss and old @shown is :notice(seen) {
-    changes_only(seen.topic(), old @newsroom.inbox, @newsroom.inbox)
-  } else {
-    (command is :mark(_) | :clear and result) or identical(@newsroom.inbox, old @newsroom.inbox)
-  }
-
-  // No overrun goes while some of it is still to come.
-  claim every topic, news in old @newsroom.inbox.unread {
-    if command is not :mark(_) and news.is_overrun() and not @newsroom.inbox.unread.has(topic) {
-      old @line.page + 1 == old @line.pages.size
-    }
-  }
-
-  // It goes exactly if the key is in time, and the line still says all that the notice does.
-  claim if command is :dismiss and old @shown is :notice(seen) {
-    @newsroom.inbox.unread.get(seen.topic())
-      == match (old @newsroom.inbox.unread).get(seen.topic()) {
-        some(latest) if result and has_only_ticked(seen, latest) => none
-        untouched => untouched
-      }
-  }
-
-  claim if command is :dismiss {
-    result
-      == (not old @line.is_held
-        and now >= old @guarded_until
-        and old @shown is :notice(seen)
-        and not (seen.is_overrun() and (old @line).has_more()))
-  }
-
-  claim if command is :clear {
-    result
-      == (not old @line.is_held
-        and now >= old @guarded_until
-        and any _, news in old @newsroom.inbox.unread { (old self).can_clear(news) })
-  }
-
-  claim if command is :clear {
-    @newsroom.differs_only_in_inbox(old @newsroom)
-      and if result { @has_cleared(old self) } else { identical(@line, old @line) }
-  }
-
-  // The only overrun that any key but a mark can take away is the one that's on the line.
-  claim every topic, news in old @newsroom.inbox.unread {
-    command is :mark(_)
-      or keeps_overrun(topic, news, @newsroom.inbox)
-      or (now >= old @guarded_until and old @shown is :notice(seen) and seen.topic() == topic)
-  }
-
   claim @gives_time_to_read(old self, now)
-  claim if result and not old @line.is_held and command is :release | :dismiss | :clear {
-    @shows_most_urgent()
+  claim @spares_unread_overruns(old self, command, now)
+
+  // What each key promises is written out in board_terms.
+  claim match command {
+    :release => @answers_release(old self)
+    :dismiss => @answers_dismiss(old self, now, is_accepted: result)
+    :clear => @answers_clear(old self, now, is_accepted: result)
+    :mark(action) => @answers_mark(old self, action, now, is_accepted: result)
+    else => @keeps_notices_and_marks(old self)
   }
 
   match command {
