@@ -1,9 +1,7 @@
 // Divides a CSV file into lines, and lines into cells. The csv library's readers won't do: the
 // lenient ones can't go on after a quote that isn't closed, and take a lone quote for part of a
 // name.
-
-// The bytes 0x80 to 0x9f in Windows-1252, five of which mean nothing. The rest are as in Unicode.
-const windows_extras: List<Char> = "€?‚ƒ„…†‡ˆ‰Š‹Œ?Ž??‘’“”•–—˜™š›œ?žŸ".char_list()
+import ./encoding
 
 // One row's cells, which take several lines if a quoted one has line breaks.
 pub data Record { cells: List<Text>, line_count: Size }
@@ -14,26 +12,9 @@ pub table BadQuote | message: Str {
 }
 
 pub fn lines_of(contents: [u8]) -> List<Text> {
-  written = (contents.strip_prefix("\u{feff}") else contents).split_inclusive('\n')
-  decoded = written.flat_map(part => part.split_inclusive('\r').map(line => decode(line)))
-  var text = decoded.join("").replace("\r\n", "\n")
+  var text = encoding.decode(contents).replace("\r\n", "\n")
   if ends_lines_with_cr(text) { text = text.replace("\r", "\n") }
   text.lines().map(line => "{line}")
-}
-
-fn decode(line: [u8]) -> Text {
-  if line.utf8() is some(valid) { return valid }
-
-  // A save may have stalled inside a letter, which mustn't change the accents before it.
-  whole = line.trim_partial_char()
-  if not whole.is_ascii() and whole.utf8() is not none { return line.utf8_lossy() }
-
-  var text = ""
-  for byte in line {
-    text.push_char(if 0x80 <= byte <= 0x9f { windows_extras[byte - 0x80] } else { Char(byte) })
-  }
-
-  text
 }
 
 // A lone carriage return only ends lines if the header ends with one, as on old Macs.
