@@ -2,7 +2,7 @@
 // mustn't cost the others.
 import ./appointment { Appointment, Booking, Length, Status, parse_time }
 import ./plain
-import ./records { BadQuote }
+import ./records { BadQuote, Landmark, Row, RowShape }
 
 // The rows that could be read, and what was wrong with each one that couldn't.
 pub type Reading {
@@ -35,12 +35,9 @@ pub fn Reading.unreadable(problem: Text) -> Reading { Reading { problem } }
 
 type Column = id | start | minutes | room | therapist | client | status
 
-const filled_cells = 6  // all but the status, which may be empty
-
 type Mistake { message: Text }
 
 const separators: [Ascii; 4] = [',', ';', '\t', '|']
-const line_breaks = ascii_set("\r\n")
 
 pub fn parse(contents: [u8]) -> Reading {
   var reading = Reading {}
@@ -109,21 +106,23 @@ fn Reading.read_rows(edit self, lines: [Text]) {
 
   top = lines.find_where(line => not line.is_empty()) else fail Mistake { message: "it's empty" }
   separator = separators.first_where(candidate => finds_id_column(lines[top..], candidate)) else ','
-  (header, header_lines) = read_header(lines[top..], separator) catch BadQuote(quote) {
+  header = Header.read(lines[top..], separator) catch BadQuote(quote) {
     fail Mistake { message: "line {top + 1}: {quote.message}" }
   }
 
-  var ids = Set<Text>(), written_ids = Set<Text>(), next = top + header_lines
+  shape = header.row_shape()
+  var ids = Set<Text>(), written_ids = Set<Text>(), next = top + header.line_count
   while next < lines.size {
     invariant every known in @appointments { ids.has(known.booking.id) }
 
     number = next + 1
-    (row, line_count) = read_row(lines[next..], header, separator)
+    (row, line_count) = records.first_row(lines[next..], separator, shape)
     next += line_count
-    if row.is_blank() { continue }
-    if not written_ids.add(row.cell(:id)) { @repeated_ids.add(row.cell(:id)) }
+    if row is :whole(cells) and cells.all(cell => cell.is_empty()) { continue }
+    id = header.id_of(row)
+    if not written_ids.add(id) { @repeated_ids.add(id) }
 
-    found = row.to_appointment() catch mistake {
+    found = header.appointment_in(row) catch mistake {
       @note("line {number}: {mistake.message}")
       continue
     }
@@ -136,89 +135,77 @@ fn Reading.read_rows(edit self, lines: [Text]) {
   }
 }
 
-// Returns the columns' names, and how many lines they take.
-fn read_header(lines: [Text], separator: Ascii) -> (List<Text>, Size) {
+type Header { names: List<Text>, line_count: Size }
+
+fn Header.read(lines: [Text], separator: Ascii) -> Header {
   record = records.first(lines, separator)
-  header = record.cells.map(name => column_name(name))
+  names = record.cells.map(name => column_name(name))
   for column in Column.all {
-    if header.count(name => name == column.name) != 1 {
+    if names.count(name => name == column.name) != 1 {
       fail Mistake { message: "needs one {column.name} column" }
     }
   }
 
-  if count_rows_in_lines(record.cells, header, separator) > 0 { fail BadQuote.unclosed }
-  (header, record.line_count)
+  header = Header { names, line_count: record.line_count }
+  records.check_header(record, separator, header.row_shape())
+  header
 }
 
-// Returns the row that the lines begin with, and how many it takes. One with a bad quote takes just
-// its first, so that it hides no other row. It still has cells, since it may share its id.
-fn read_row(lines: [Text], header: [Text], separator: Ascii) -> (Row, Size) {
-  {
-    record = records.first(lines, separator)
-    if count_rows_in_lines(record.cells, header, separator) > 1 { fail BadQuote.unclosed }
-    (Row { header, cells: record.cells.map(cell => plain.tidy(cell)) }, record.line_count)
-  } catch bad_quote {
-    (Row { header, cells: split_cells(lines[0].replace("\"", ""), separator), bad_quote }, 1)
+fn Header.position(self, column: Column) -> Size {
+  @names.find_where(name => name == column.name) else panic("the header was checked")
+}
+
+// A row fills every column but the status, and is known by its good start and length.
+fn Header.row_shape(self) -> RowShape {
+  RowShape {
+    filled_cells: Column.all.size - 1,
+    landmarks: [
+      Landmark { position: @position(:start), is_in: is_time },
+      Landmark { position: @position(:minutes), is_in: is_length },
+    ],
   }
 }
 
-// Two stray quotes make one cell of all the rows between them, which is still valid CSV. So if the
-// cells take several lines, this counts the lines that could each be a row.
-fn count_rows_in_lines(cells: [Text], header: [Text], separator: Ascii) -> Size {
-  if cells.all(cell => cell.find_in(line_breaks) is none) { return 0 }
-
-  between = "{Char(separator)}"
-  quoted_separators = cells.sum(cell => cell.count(between))
-  cells.join(between).split_in(line_breaks).list().count(line => {
-    row = Row { header, cells: split_cells(line, separator) }
-
-    // A cell such as "Ode, Bo" is now two, which shifts the columns after it.
-    shift = (row.cells.size - filled_cells).clamp(0, quoted_separators)
-    row.cells_from(:start, shift + 1).any(cell => parse_time(cell) is not none)
-      and row.cells_from(:minutes, shift + 1).any(cell => parse_length(cell) is not none)
-  })
+// Even a row with a mistake has an id, since it may be a running session's own. It's empty if the
+// row doesn't reach that far.
+fn Header.id_of(self, row: Row) -> Text {
+  match row {
+    :whole(cells) | :broken(_, cells) => cells.get(@position(:id)) else ""
+  }
 }
 
-// Divides a line at every separator, whatever its quotes.
-fn split_cells(line: Str, separator: Ascii) -> List<Text> {
-  line.split(separator).map(cell => plain.tidy(cell))
-}
-
-type Row { header: [Text], cells: List<Text>, bad_quote: BadQuote? = none }
-
-fn Row.is_blank(self) -> Bool { @bad_quote is none and @cells.all(cell => cell.is_empty()) }
-
-// A row with a mistake may not reach that far.
-fn Row.cells_from(self, column: Column, count: Size) -> [Text] {
-  position = @header.find_where(name => name == column.name) else panic("the header was checked")
-  @cells[min(position, @cells.size)..].first_items(count)
-}
-
-fn Row.cell(self, column: Column) -> Str { @cells_from(column, 1).first() else "" }
-
-fn Row.required(self, column: Column) -> Text {
-  if @cell(column).is_empty() { fail Mistake { message: "no {column.name}" } }
-  @cell(column)
-}
-
-fn Row.to_appointment(self) -> Appointment {
-  if @bad_quote is some(quote) { fail Mistake { message: quote.message } }
+fn Header.appointment_in(self, row: Row) -> Appointment {
+  cells = match row {
+    :whole(found) => found
+    :broken(quote, _) => fail Mistake { message: quote.message }
+  }
 
   // Even an empty status can't be left off, since a row that has lost a comma would look the same.
-  if @cells.size < @header.size { fail Mistake { message: "too few cells" } }
-  if @cells.size > @header.size { fail Mistake { message: "too many cells" } }
+  if cells.size < @names.size { fail Mistake { message: "too few cells" } }
+  if cells.size > @names.size { fail Mistake { message: "too many cells" } }
   booking = Booking {
-    id: @required(:id),
-    start: parse_time(@required(:start)) else fail Mistake { message: "bad start" },
-    length: parse_length(@required(:minutes)) else fail Mistake { message: "bad minutes" },
-    room: without_room_word(@required(:room)),
-    therapist: @required(:therapist),
-    client: @required(:client),
+    id: @required(cells, :id),
+    start: parse_time(@required(cells, :start)) else fail Mistake { message: "bad start" },
+    length: parse_length(@required(cells, :minutes)) else fail Mistake { message: "bad minutes" },
+    room: without_room_word(@required(cells, :room)),
+    therapist: @required(cells, :therapist),
+    client: @required(cells, :client),
   }
 
-  status = parse_status(@cell(:status), booking) else fail Mistake { message: "bad status" }
-  Appointment { booking, status, has_real_start: @cell(:status).words().count() == 2 }
+  typed = cells[@position(:status)]
+  status = parse_status(typed, booking) else fail Mistake { message: "bad status" }
+  Appointment { booking, status, has_real_start: typed.words().count() == 2 }
 }
+
+fn Header.required(self, cells: [Text], column: Column) -> Text {
+  cell = cells[@position(column)]
+  if cell.is_empty() { fail Mistake { message: "no {column.name}" } }
+  cell
+}
+
+fn is_time(text: Str) -> Bool { parse_time(text) is not none }
+
+fn is_length(text: Str) -> Bool { parse_length(text) is not none }
 
 fn parse_length(text: Str) -> Length? { Length.of(try text.to_int()) }
 
