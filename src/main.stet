@@ -8,16 +8,16 @@ import screen_io { ScreenIo }
 import system
 import tasks
 import terminal
-import time { Date }
 import zone { Zone }
 import extra/term_ui as ui
 import ./abbreviations { Abbreviations }
 import ./appointment { Minute, minutes_per_day }
 import ./board { Board }
 import ./day_file
+import ./keeper { Keeper }
 import ./layout { Width }
 import ./marks { Marks }
-import ./marks_file { MarksFile }
+import ./marks_file
 import ./newsroom { Newsroom }
 import ./saver { Outbox, Saving }
 import ./view
@@ -59,30 +59,17 @@ const tick_interval = 250ms
 // How long the program has to finish after a signal such as SIGTERM.
 const time_to_stop = 5s
 
-// How long quitting waits for the disk.
-const time_to_save = 3s
-
 type Failure { message: LogLine }
 
-// `date` is the one that the marks belong to, or none if there's no file for them.
-type State { board: Board, started: MonotonicTime, date: Date? }
+type State { board: Board, started: MonotonicTime, keeper: Keeper? }
 
 // `ui.elapsed` won't do, since it stands still while the view is busy. A notice would then seem to
 // have been on the line all that while, and a key typed meanwhile could dismiss it.
 fn State.elapsed(self) -> Duration { Clock.monotonic() - @started }
 
-fn State.offer_marks(self) {
-  if @date is some(date) {
-    Saving.offer(MarksFile { date, marks: @board.newsroom.marks })
-  }
-}
-
 fn local_zone() -> Zone {
   zone.local(system.time_zone()) catch e { fail Failure { message: "{e}" } }
 }
-
-// Marks go by the computer's calendar even in practice. Without them, there's no need for one.
-fn today(calendar: Zone?) -> Date? { calendar.map(here => here.to_local(Clock.now()).date) }
 
 type BoardClock = local(Zone) | practice(from: Minute, since: MonotonicTime)
 
@@ -110,15 +97,9 @@ fn load_abbreviations(file: cli.File?) -> Abbreviations {
   }
 }
 
-fn load_marks(file: cli.File?, appointments: Path, calendar: Zone?) -> MarksFile? {
-  named = file else return none
-  path = named.path()
-  date = try today(calendar)
-  {
-    // An appointment file that's empty would pass for a new marks file.
-    if io.is_same_file(path, appointments) { fail marks_file.NotMarks {} }
-    marks_file.open(path, date)
-  } catch e {
+fn open_keeper(path: Path, appointments: Path) -> Keeper {
+  calendar = local_zone()
+  keeper.open(path, appointments, calendar) catch e {
     reason: LogLine = match e {
       io.Error(error) => "{error}"
       marks_file.NotMarks(_) => "that isn't a marks file"
@@ -134,45 +115,40 @@ fn line_width(cells: Width) -> Width {
   columns.clamp(layout.min_width, cells)
 }
 
-fn load(contents: [u8], saved: MarksFile?, options: Options, clock: BoardClock) -> State {
-  newsroom =
-    Newsroom.new(day_file.parse(contents), clock.time_of_day(), saved?.marks else Marks.new())
+fn load(contents: [u8], options: Options, clock: BoardClock) -> State {
+  keeper = options.marks.map(file => open_keeper(file.path(), options.file.path()))
+  saved = keeper?.found.value.marks else Marks.new()
   State {
     board: Board.new(
-      newsroom,
+      Newsroom.new(day_file.parse(contents), clock.time_of_day(), saved),
       load_abbreviations(options.abbreviations),
       line_width(options.width),
-      takes_marks: saved is not none,
+      takes_marks: keeper is not none,
     ),
     started: Clock.monotonic(),
-    date: saved?.date,
+    keeper,
   }
 }
 
-fn follow(edit state: State, cells: Width, clock: BoardClock, calendar: Zone?) {
+fn follow(edit state: State, cells: Width, clock: BoardClock) {
   if ui.every("tick", tick_interval) {
     state.board.set_width(line_width(cells))
     state.board.follow_saving(Saving.is_stuck())
     state.board.follow(Changes.collect(), clock.time_of_day(), state.elapsed())
-
-    date = today(calendar)
-    if date != state.date {
-      state.board.forget_marks()
-      state.date = date
-    }
+    state.keeper?.follow_date(edit state.board)
   }
 }
 
-fn show_board(edit state: State, cells: Width, clock: BoardClock, calendar: Zone?) -> ui.Ending {
+fn show_board(edit state: State, cells: Width, clock: BoardClock) -> ui.Ending {
   // No key or timer is handled while the view waits, and a disk may never answer.
   claim never uses files
 
   // Without `uses_alt`, Alt and a letter would arrive as Escape, which lets go of a hold.
   settings = ui.Options { uses_mouse: false, uses_alt: true }
   ui.run(edit state, settings, (edit draft, edit provider) => with ui.View = edit provider {
-    follow(edit draft, cells, clock, calendar)
+    follow(edit draft, cells, clock)
     view.show(edit draft.board, draft.elapsed())
-    draft.offer_marks()
+    draft.keeper?.offer(draft.board)
   })
 }
 
@@ -184,38 +160,27 @@ fn print_unread_overruns(desk: Board) {
   }
 }
 
-fn keep_saving(file: cli.File?) {
-  if file is some(named) { saver.keep_saving(named.path()) }
-}
-
-fn save_last_marks(state: State, file: cli.File?) {
-  named = file else return
-  state.offer_marks()
-  if not saver.save_waiting(named.path(), time_to_save) { Console.print(wording.not_saved) }
-}
-
 fn run(options: Options) -> ui.Ending {
   clock = BoardClock.new(options.clock)
   path = options.file.path()
   contents = io.read(path) catch e { fail Failure { message: "can't read the appointments: {e}" } }
-  calendar = if options.marks is none { none } else { local_zone() }
-  saved = load_marks(options.marks, path, calendar)
-  var state = load(contents, saved, options, clock)
+  var state = load(contents, options, clock)
 
-  (ending, received) = with Saving = Outbox { latest: saved } {
+  // The saving task needs a copy, since the view is editing the state.
+  keeper = state.keeper
+  (ending, received) = with Saving = Outbox { latest: keeper?.found.value } {
     outcome = terminal.full_screen(time_to_stop, screen => {
       with ScreenIo = screen.io(), Changes = Tray {} {
         tasks.cancel_when(
-          () => show_board(edit state, options.width, clock, calendar),
-          () => _ =
-            tasks.all(() => watcher.watch(path, contents), () => keep_saving(options.marks)),
+          () => show_board(edit state, options.width, clock),
+          () => _ = tasks.all(() => watcher.watch(path, contents), () => keeper?.keep_saving()),
         )
       }
     }) catch e {
       fail Failure { message: "can't use the terminal: {e}" }
     }
 
-    save_last_marks(state, options.marks)
+    state.keeper?.save_last(state.board)
     outcome
   }
 

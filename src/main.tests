@@ -1,4 +1,5 @@
 // These tests run the real main on a simulated machine, where waiting takes no time.
+import time
 import extra/tui
 import server/scenarios { HostProcess, becomes_true, consistently, remove_file, run_command }
 import server/scenarios { move_clock, read_file, set_disk_fault, start_command, wait, write_file }
