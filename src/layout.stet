@@ -79,7 +79,7 @@ pub fn lay_out(message: [Phrase], width: Width) -> List<Text> {
 }
 
 // Adds a word that isn't worth a page of its own to the last one.
-pub fn add_if_room(edit pages: List<Text>, word: Str, width: Width) {
+pub fn add_if_it_fits(edit pages: List<Text>, word: Str, width: Width) {
   claim pages.size == old pages.size
   claim every number, page in old pages { pages[number].starts_with(page) }
 
@@ -108,7 +108,7 @@ fn paginate(message: [Phrase], width: Width) -> List<Page> {
   claim every number, page in result { fits(page, number + 1 == result.size, width) }
 
   texts = message.map(part => copy part.text)
-  if cells(texts) <= width { return [texts] }
+  if width_of(texts) <= width { return [texts] }
   pack(split_message(message, width), width)
 }
 
@@ -128,40 +128,47 @@ spec fn has_numbers_whole(pieces: [Text], part: Phrase) -> Bool {
 fn split_message(message: [Phrase], width: Width) -> List<Text> {
   claim every part in message { has_numbers_whole(result, part) }
 
-  room = width - more_sign.size
   var pieces = List<Text>()
   for index, part in message {
-    // Nothing follows the last phrase, so a room's name there needs no cells for the sign.
-    longest_name = if index + 1 == message.size { width } else { room }
-    pieces.append(split_phrase(part, room, longest_name))
+    pieces.append(split_phrase(part, width, is_last: index + 1 == message.size))
   }
 
   pieces
 }
 
 // How many cells the pieces take, with a space between each two.
-fn cells(pieces: [Text]) -> Size { tui.display_width(pieces.join(" ")) }
+fn width_of(pieces: [Text]) -> Size { tui.display_width(pieces.join(" ")) }
 
-fn split_phrase(part: Phrase, room: Size, longest_name: Int) -> List<Text> {
+// How many cells a page has for its pieces. The last needs none for the sign.
+fn capacity(width: Width, is_last: Bool) -> Int {
+  if is_last { width } else { width - more_sign.size }
+}
+
+fn split_phrase(part: Phrase, width: Width, is_last: Bool) -> List<Text> {
   claim has_numbers_whole(result, part)
 
-  if tui.display_width(part.text) <= room { return [part.text] }
-  if part.kind is :room_number {
-    (title, some(number)) = part.text.cut(' ') else return [part.text]
-    return split_word(title, room) + [number]
-  }
+  cells = capacity(width, is_last: false)
+  if tui.display_width(part.text) <= cells { return [part.text] }
+  if part.keeps_room_whole(capacity(width, is_last)) { return split_off_title(part, cells) }
+  join_units(part.text.words().list().flat_map(word => split_word(word, cells)), cells)
+}
 
-  if part.kind is :room_name
-      and part.text.cut(' ') is (title, some(name))
-      and tui.display_width(name) <= longest_name {
-    return split_word(title, room) + [name]
+// A room's number always stays whole, and its name does if it fits in these cells.
+fn Phrase.keeps_room_whole(self, cells: Int) -> Bool {
+  match @kind {
+    :words => false
+    :room_name => @text.cut(' ').1 is some(name) and tui.display_width(name) <= cells
+    :room_number => true
   }
+}
 
-  join_units(part.text.words().list().flat_map(word => split_word(word, room)), room)
+fn split_off_title(part: Phrase, cells: Int) -> List<Text> {
+  (title, some(room)) = part.text.cut(' ') else return [part.text]
+  split_word(title, cells) + [room]
 }
 
 // Makes one piece of a count and the word after it, such as "12 min", if they fit on a page.
-fn join_units(words: [Text], room: Size) -> List<Text> {
+fn join_units(words: [Text], cells: Int) -> List<Text> {
   claim every word in words {
     any piece in result { piece.contains(word) }
   }
@@ -170,7 +177,7 @@ fn join_units(words: [Text], room: Size) -> List<Text> {
   for word in words {
     if edit pieces.last() is some(last)
         and last.to_int() is not none
-        and tui.display_width("{last} {word}") <= room {
+        and tui.display_width("{last} {word}") <= cells {
       last.add(" {word}")
     } else {
       pieces.push(word)
@@ -180,14 +187,14 @@ fn join_units(words: [Text], room: Size) -> List<Text> {
   pieces
 }
 
-fn split_word(word: Str, room: Size) -> List<Text> {
+fn split_word(word: Str, cells: Int) -> List<Text> {
   claim if is_number(word) { result == [word] }
 
-  if has_digit(word) or tui.display_width(word) <= room { return [word] }
+  if has_digit(word) or tui.display_width(word) <= cells { return [word] }
 
   var pieces = List<Text>(), piece = ""
   for letter in unicode.graphemes(word) {
-    if not piece.is_empty() and tui.display_width("{piece}{letter}-") > room {
+    if not piece.is_empty() and tui.display_width("{piece}{letter}-") > cells {
       pieces.push("{piece}-")
       piece.clear()
     }
@@ -200,7 +207,7 @@ fn split_word(word: Str, room: Size) -> List<Text> {
 
 // Only a piece that's alone on its page may reach past the display's last cell.
 spec fn fits(page: [Text], is_last: Bool, width: Width) -> Bool {
-  page.size == 1 or cells(page) + (if is_last { 0 } else { more_sign.size }) <= width
+  page.size == 1 or width_of(page) + (if is_last { 0 } else { more_sign.size }) <= width
 }
 
 fn pack(pieces: [Text], width: Width) -> List<Page> {
@@ -229,9 +236,9 @@ fn first_page_size(pieces: [Text], width: Width) -> Size {
 
   var fitting = 1
   for count in 2..=pieces.size {
-    used = cells(pieces[..count])
+    used = width_of(pieces[..count])
     if used > width { break }
-    if count == pieces.size or used + more_sign.size <= width { fitting = count }
+    if used <= capacity(width, is_last: count == pieces.size) { fitting = count }
   }
 
   fitting

@@ -61,7 +61,7 @@ pub fn of_notice(
   }
 
   var pages = fit(wording.describe(news), abbreviations, width)
-  if unread > 1 { layout.add_if_room(edit pages, "+{unread - 1}", width) }
+  if unread > 1 { layout.add_if_it_fits(edit pages, "+{unread - 1}", width) }
   pages
 }
 
