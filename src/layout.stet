@@ -24,6 +24,8 @@ pub fn joined(message: [Phrase]) -> Text { message.map(part => copy part.text).j
 // The pieces of text on one page. A piece is never divided.
 type Page = List<Text>
 
+spec fn pieces_of(pages: [Page]) -> List<Text> { pages.flat_map(page => page) }
+
 const more_sign = " >"
 
 // A digit of any script counts. The first test is the common case, and the one that claims rely on.
@@ -40,9 +42,17 @@ pub spec fn is_on_one_line(text: [u8], lines: [Text]) -> Bool {
   any line in lines { line.bytes.contains(text) }
 }
 
-// The number is on one line, with its title or without.
-pub spec fn is_kept_whole(part: Phrase, lines: [Text]) -> Bool {
-  is_on_one_line(part.text, lines) or is_on_one_line(part.without_title(), lines)
+// The phrase's room number, or each of its words that has a digit, is within one piece.
+spec fn has_numbers_whole(pieces: [Text], part: Phrase) -> Bool {
+  if part.kind is :room_number {
+    return pieces.has(part.text) or pieces.has(part.without_title())
+  }
+
+  every word in part.text.word_list() {
+    if is_number(word) {
+      any piece in pieces { piece.contains(word) or piece == part.text }
+    }
+  }
 }
 
 proof fn join_has_each(pieces: [Text]) {
@@ -51,17 +61,10 @@ proof fn join_has_each(pieces: [Text]) {
 
 // Returns the text of each page. All but the last end in a sign that says there's more.
 pub fn lay_out(message: [Phrase], width: Width) -> List<Text> {
-  claim every part in message {
-    if part.kind is :room_number { is_kept_whole(part, result) }
-  }
-
-  claim every part in message {
-    every word in part.text.word_list() {
-      if is_number(word) and part.kind is not :room_number {
-        is_on_one_line(word, result) or is_on_one_line(part.text, result)
-      }
-    }
-  }
+  // Each number is within one piece, and each piece is on one line.
+  spec pieces = pieces_of(paginate(message, width))
+  claim every part in message { has_numbers_whole(pieces, part) }
+  claim every piece in pieces { is_on_one_line(piece, result) }
 
   pages = paginate(message, width)
   var lines = List<Text>()
@@ -89,40 +92,12 @@ pub fn add_if_it_fits(edit pages: List<Text>, word: Str, width: Width) {
 }
 
 fn paginate(message: [Phrase], width: Width) -> List<Page> {
-  claim every part in message {
-    if part.kind is :room_number {
-      any page in result { page.has(part.text) or page.has(part.without_title()) }
-    }
-  }
-
-  claim every part in message {
-    every word in part.text.word_list() {
-      if is_number(word) and part.kind is not :room_number {
-        any page in result {
-          any piece in page { piece.contains(word) or piece == part.text }
-        }
-      }
-    }
-  }
-
+  claim every part in message { has_numbers_whole(pieces_of(result), part) }
   claim every number, page in result { fits(page, number + 1 == result.size, width) }
 
   texts = message.map(part => copy part.text)
   if width_of(texts) <= width { return [texts] }
   pack(split_message(message, width), width)
-}
-
-// The phrase's room number, or each of its words that has a digit, is within one piece.
-spec fn has_numbers_whole(pieces: [Text], part: Phrase) -> Bool {
-  if part.kind is :room_number {
-    return pieces.has(part.text) or pieces.has(part.without_title())
-  }
-
-  every word in part.text.word_list() {
-    if is_number(word) {
-      any piece in pieces { piece.contains(word) or piece == part.text }
-    }
-  }
 }
 
 fn split_message(message: [Phrase], width: Width) -> List<Text> {
@@ -211,8 +186,7 @@ spec fn fits(page: [Text], is_last: Bool, width: Width) -> Bool {
 }
 
 fn pack(pieces: [Text], width: Width) -> List<Page> {
-  claim result.flat_map(page => page) == pieces
-
+  claim pieces_of(result) == pieces
   claim every number, page in result { fits(page, number + 1 == result.size, width) }
 
   var pages = List<Page>(), from = 0

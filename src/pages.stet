@@ -49,6 +49,11 @@ pub fn of(
   fit(message, abbreviations, width)
 }
 
+// The room's title may be on the page before.
+spec fn is_room_on_one_page(room: Phrase, pages: [Text]) -> Bool {
+  layout.is_on_one_line(room.text, pages) or layout.is_on_one_line(room.without_title(), pages)
+}
+
 pub fn of_notice(
   news: Notice,
   unread: Size,
@@ -57,7 +62,7 @@ pub fn of_notice(
 ) -> List<Text> {
   // The room number, as the abbreviations leave it, is on one page.
   claim if news is :update(update) and layout.is_number(update.booking.room) {
-    layout.is_kept_whole(abbreviations.shorten(wording.room(update.booking)), result)
+    is_room_on_one_page(abbreviations.shorten(wording.room(update.booking)), result)
   }
 
   var pages = fit(wording.describe(news), abbreviations, width)
@@ -77,7 +82,7 @@ pub fn of_entry(
 
 fn fit(message: [Phrase], abbreviations: Abbreviations, width: Width) -> List<Text> {
   claim every part in message {
-    if part.kind is :room_number { layout.is_kept_whole(abbreviations.shorten(part), result) }
+    if part.kind is :room_number { is_room_on_one_page(abbreviations.shorten(part), result) }
   }
 
   layout.lay_out(message.map(part => abbreviations.shorten(part)), width)
