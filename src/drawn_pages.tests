@@ -41,7 +41,7 @@ table Shorthand | long: Str | short: Str {
   longer        | "Arrived" | "Hasjustcomethroughthedoor"
 }
 
-type Entry = booked | arrived | started | started_at(Minute) | done | cancelled
+type TypedStatus = booked | arrived | started | started_at(Minute) | done | cancelled
 
 type Visit {
   start: Minute,
@@ -49,7 +49,7 @@ type Visit {
   room: Room,
   therapist: Person,
   client: Person,
-  entry: Entry,
+  status: TypedStatus,
 }
 
 type Visits = List<Visit> where it.size <= 3
@@ -60,10 +60,10 @@ fn clock_text(minute: Minute) -> Text { "{minute / 60}:{(minute % 60).zero_pad(2
 fn rows_of(visits: [Visit]) -> Text {
   var rows = ""
   for id, visit in visits {
-    status = if visit.entry is :started_at(at) {
+    status = if visit.status is :started_at(at) {
       "started {clock_text(at)}"
     } else {
-      "{visit.entry}"
+      "{visit.status}"
     }
 
     rows.add("{id},{clock_text(visit.start)},{visit.length},{visit.room.text},")

@@ -22,13 +22,13 @@ table Start | text: Str | minute: Int {
   later     | "10:09"   | 9
 }
 
-table Entry    | text: Str {
-  booked       | ""
-  arrived      | "arrived"
-  started      | "started"
-  started_late | "started 10:02"
-  done         | "done"
-  cancelled    | "cancelled"
+table TypedStatus | text: Str {
+  booked          | ""
+  arrived         | "arrived"
+  started         | "started"
+  started_late    | "started 10:02"
+  done            | "done"
+  cancelled       | "cancelled"
 }
 
 table Room | text: Str {
@@ -52,7 +52,7 @@ type Visit {
   room: Room,
   therapist: Therapist,
   client: Client,
-  entry: Entry,
+  status: TypedStatus,
   keyed_start: Int? = none,  // only `Day.with_marks` gives this a meaning
 }
 
@@ -66,7 +66,7 @@ type Detail = start | length | room | therapist | client | real_start
 type Step =
   | write(Id, Visit)
   | correct(Id, Detail, Visit)
-  | type_status(Id, Entry)
+  | type_status(Id, TypedStatus)
   | delete(Id)
   | mistype(Id, Typo)
   | spoil(Mishap)
@@ -81,10 +81,10 @@ fn Visit.minutes(self) -> Int {
   if @is_long { 8 } else { 1 }
 }
 
-fn Visit.is_running(self) -> Bool { @entry is :started | :started_late }
+fn Visit.is_running(self) -> Bool { @status is :started | :started_late }
 
 fn Visit.began(self) -> Int {
-  if @entry is :started_late { 2 } else { @keyed_start else @start.minute }
+  if @status is :started_late { 2 } else { @keyed_start else @start.minute }
 }
 
 fn Visit.minutes_left(self, now: Int) -> Int { @began() + @minutes() - now }
@@ -98,12 +98,12 @@ fn Visit.correct(edit self, detail: Detail, right: Visit) {
     :room => @room = right.room
     :therapist => @therapist = right.therapist
     :client => @client = right.client
-    :real_start => @entry = if right.entry is :started_late { :started_late } else { :started }
+    :real_start => @status = if right.status is :started_late { :started_late } else { :started }
   }
 }
 
 fn Visit.row(self, id: Id) -> Text {
-  "{id},{@start.text},{@minutes()},{@room.text},{@therapist.text},{@client.text},{@entry.text}\n"
+  "{id},{@start.text},{@minutes()},{@room.text},{@therapist.text},{@client.text},{@status.text}\n"
 }
 
 fn Visit.booking(self, id: Id) -> Booking {
@@ -119,7 +119,7 @@ fn Visit.booking(self, id: Id) -> Booking {
 
 fn Visit.headline(self, now: Int) -> Text {
   left = @minutes_left(now)
-  match @entry {
+  match @status {
     :booked if left <= 0 => "Missed"
     :booked if now >= @start.minute + 5 => "Late"
     :booked => "Booked"
@@ -135,7 +135,7 @@ fn Visit.headline(self, now: Int) -> Text {
 
 // How a notice about this visit has to begin. "Changed" counts as "Booked".
 fn Visit.news(self, now: Int) -> Text {
-  details = if @is_running() or @entry is :done {
+  details = if @is_running() or @status is :done {
     "Room {@room.text} {@therapist.text}"
   } else {
     "{@therapist.text} {@start.text} Room {@room.text}"
@@ -146,7 +146,7 @@ fn Visit.news(self, now: Int) -> Text {
 
 fn Visit.entry_text(self, now: Int) -> Text {
   end = 600 + @began() + @minutes()
-  standing: Text = match @entry {
+  standing: Text = match @status {
     :arrived => "here"
     _ if @is_overrunning(now) => "{-@minutes_left(now)} min over"
     _ if @is_running() => "ends {end / 60}:{(end % 60).zero_pad(2)}"
@@ -229,7 +229,7 @@ fn Day.act(edit self, step: Step) {
   match step {
     :write(id, visit) => @rows[id] = visit
     :correct(id, detail, right) => if @rows.has(id) { @rows[id].correct(detail, right) }
-    :type_status(id, entry) => if edit @rows.get(id) is some(visit) { visit.entry = entry }
+    :type_status(id, status) => if edit @rows.get(id) is some(visit) { visit.status = status }
     :delete(id) => {
       @rows.swap_remove(id)
       @typos.swap_remove(id)
@@ -311,16 +311,16 @@ fn Day.with_marks(self, id: Id) -> Visit {
   var visit = Visit { ..@filed[id], keyed_start: none }
   if not @marks.has(id) or @is_stranger(id) { return visit }
   for (action, minute) in @marks[id].0 {
-    match (action, visit.entry) {
-      (:arrive, :booked) => visit.entry = :arrived
+    match (action, visit.status) {
+      (:arrive, :booked) => visit.status = :arrived
 
       // Sessions that began at the same minute have to be equal.
       (:start, :booked | :arrived | :started) => {
-        visit.entry = if minute == 2 { :started_late } else { :started }
+        visit.status = if minute == 2 { :started_late } else { :started }
         if visit.began() != minute { visit.keyed_start = minute }
       }
-      (:finish, _) if visit.entry is not :cancelled =>
-        (visit.entry, visit.keyed_start) = (:done, none)
+      (:finish, _) if visit.status is not :cancelled =>
+        (visit.status, visit.keyed_start) = (:done, none)
       else => {}
     }
   }
@@ -396,7 +396,7 @@ fn Day.press_mark(edit self, action: Action) -> Bool {
 fn Day.follow_marks(edit self, id: Id, visit: Visit) {
   (made, last) = @marks.get(id) else return
   changes = [visit.client != last.client, visit.start != last.start].count(differs => differs)
-  was_done = last.entry is :done or made.any(((action, _)) => action is :finish)
+  was_done = last.status is :done or made.any(((action, _)) => action is :finish)
   if changes >= if was_done { 1 } else { 2 } {
     @marks.swap_remove(id)
   } else {
@@ -446,7 +446,7 @@ fn Day.take_in_rows(edit self) {
       }
       (some(:id_taken(other)), some(last)) if last.is_running() => if other.booking(id)
             == last.booking(id)
-          and other.entry is not :booked | :arrived {
+          and other.status is not :booked | :arrived {
         @filed[id] = other
       }
       (some(:id_taken(other)), _) => @filed[id] = other
@@ -606,7 +606,7 @@ fn random_visit(edit rng: random.Rng) -> Visit {
     room: Room.all[rng.below(2)],
     therapist: Therapist.all[rng.below(2)],
     client: Client.all[rng.below(2)],
-    entry: Entry.all[rng.below(6)],
+    status: TypedStatus.all[rng.below(6)],
   }
 }
 
@@ -617,7 +617,7 @@ fn random_step(edit rng: random.Rng) -> Step {
   visit = random_visit(edit rng)
   match rng.below(20) {
     0..=2 => :write(id, visit)
-    3..=5 => :type_status(id, visit.entry)
+    3..=5 => :type_status(id, visit.status)
     6 => :delete(id)
     7 => :mistype(
       id,
@@ -658,7 +658,11 @@ test "and on a day when sessions overrun while the desk keeps correcting them" (
   var rng = random.new(seed), steps: List<Step> = [:wait(240)]
   for _ in 0..50 {
     id = rng.below(3)
-    visit = Visit { ..random_visit(edit rng), entry: [Entry.started, :started_late][rng.below(2)] }
+    visit = Visit {
+      ..random_visit(edit rng),
+      status: [TypedStatus.started, :started_late][rng.below(2)],
+    }
+
     detail = Detail.all[rng.below(6)]
     steps.push(if rng.below(4) == 0 { :write(id, visit) } else { :correct(id, detail, visit) })
     steps.push(random_step(edit rng))

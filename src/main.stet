@@ -152,8 +152,8 @@ fn show_board(edit state: State, cells: Width, clock: BoardClock) -> ui.Ending {
   })
 }
 
-fn print_unread_overruns(desk: Board) {
-  for news in desk.newsroom.inbox.ranked() {
+fn print_unread_overruns(board: Board) {
+  for news in board.newsroom.inbox.ranked() {
     if news.is_overrun() {
       Console.print("Unread: {layout.joined(wording.describe(news))}")
     }

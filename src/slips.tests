@@ -164,19 +164,19 @@ fn row_of(cells: [Text], order: [Int], separator: Str) -> Text {
 }
 
 fn marked_day(edit rng: random.Rng, sheet: Sheet) -> Newsroom {
-  var desk = Newsroom.new(day_file.parse(sheet.text()), at("11:00"))
-  expect desk.problem is none and desk.appointments.size == 4
-  for row in copy desk.rows.value {
+  var newsroom = Newsroom.new(day_file.parse(sheet.text()), at("11:00"))
+  expect newsroom.problem is none and newsroom.appointments.size == 4
+  for row in copy newsroom.rows.value {
     for action in [Action.arrive, :start, :finish] {
-      if rng.below(2) == 0 and desk.marks.allows(action, row) { desk.mark(action, row) }
+      if rng.below(2) == 0 and newsroom.marks.allows(action, row) { newsroom.mark(action, row) }
     }
   }
 
-  desk
+  newsroom
 }
 
-fn by_id(desk: Newsroom) -> List<Appointment> {
-  desk.appointments.sorted_by(current => copy current.booking.id)
+fn by_id(newsroom: Newsroom) -> List<Appointment> {
+  newsroom.appointments.sorted_by(current => copy current.booking.id)
 }
 
 // A slip in a cell with a line break can leave a first line that's a good row, but not the same
@@ -200,17 +200,17 @@ fn expect_slips_cost_nothing(seed: u64, slips_of: fn(Str, Str) -> List<Text>) {
   right.follow(day_file.parse(after.text()), at("11:30"))
 
   for slip in slips_of(after.rows[place], after.separator) {
-    var desk = copy start, slipped = copy after
+    var newsroom = copy start, slipped = copy after
     slipped.rows[place] = slip
-    desk.follow(day_file.parse(slipped.text()), at("11:30"))
-    problem = desk.problem else panic("nothing is reported for '{slip}'")
+    newsroom.follow(day_file.parse(slipped.text()), at("11:30"))
+    problem = newsroom.problem else panic("nothing is reported for '{slip}'")
     reported = slipped.lines_of(place).count(line => problem.contains("line {line}: "))
     expect reported > 0 and reported == problem.count("line ")
     if begins_with_other_row(slip, after.rows[place], after.rows[0]) { continue }
 
-    expect by_id(desk) == by_id(right)
-    desk.follow(day_file.parse(after.text()), at("11:30"))
-    expect by_id(desk) == by_id(right) and desk.marks == right.marks
+    expect by_id(newsroom) == by_id(right)
+    newsroom.follow(day_file.parse(after.text()), at("11:30"))
+    expect by_id(newsroom) == by_id(right) and newsroom.marks == right.marks
   }
 }
 

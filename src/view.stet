@@ -39,17 +39,17 @@ table fixed_command(key: tui.Key) -> Command? {
 }
 
 // This runs again after every key or timer, so change the state only inside a handler.
-pub fn show(edit desk: Board, now: Duration) {
+pub fn show(edit board: Board, now: Duration) {
   if ui.is_pressed(:char('q')) { ui.quit() }
   ui.on_event(event => {
     :key(key, :plain) = event else return false
     command = command_for(key) else return false
-    if not desk.obey(command, now) { ring_bell() }
+    if not board.obey(command, now) { ring_bell() }
     true
   })
 
-  if desk.is_hiding_overrun() and ui.every("reminder", reminder_interval) { ring_bell() }
-  ui.canvas((edit frame) => draw(edit frame, desk.line.text()))
+  if board.is_hiding_overrun() and ui.every("reminder", reminder_interval) { ring_bell() }
+  ui.canvas((edit frame) => draw(edit frame, board.line.text()))
 }
 
 // The bell is the only way to answer without changing the line.
