@@ -1,7 +1,5 @@
 import ./front_desk { open, told }
-import ./samples { example_day, piled_up_day }
-
-const lee = "1,10:00,60,2,Ana,Mrs Lee"
+import ./samples { DisplayWidth, example_day, lee, piled_up_day }
 
 test "with no news, the line shows the timers" {
   var desk = open("{lee},started", "10:20")
@@ -327,9 +325,7 @@ test "abbreviations don't rename the keys in the help" {
   expect help_pages(80, short_forms) == help_pages(80, "")
 }
 
-type Cells = Size where 12 <= it <= 80
-
-test "the help reads the same, even if all its words have abbreviations" (width: Cells) {
+test "the help reads the same, even if all its words have abbreviations" (width: DisplayWidth) {
   words = help_pages(1000, "")[0].split_in(ascii_set(" :,")).filter(word => not word.is_empty())
   short_forms = Set.of(words.map(word => "{word.lower_ascii()} = #")).keys().join("\n")
   expect help_pages(width, short_forms) == help_pages(width, "")

@@ -1,14 +1,13 @@
 // The key that clears the notices.
 import ./front_desk { Desk, open, told }
 import ./layout { Width }
-import ./samples { example_day, piled_up_day }
+import ./samples { diaz_arrival, example_day, lee_overrun, piled_up_day }
 
 const timers = "Room 1: 4 min"
-const arrival = "Arrived Carla 11:00 Room 3 Mr Diaz"
 
 const pile: List<Text> = [
   "4 min left Room 1 Ben Ms Varga",
-  arrival,
+  diaz_arrival,
   "Late Ana 11:10 Room 2 Dr Shah",
 ]
 
@@ -63,14 +62,14 @@ test "u takes back the mark from before, and not the clearing" {
   var desk = piled_up()
   expect desk.keys("ns") == "Carla 11:00 Room 3 Mr Diaz ends 11:46"
   expect desk.keys("c") == "Room 1: 4 min, Room 3: 30 min" and desk.keys("u") == "bell"
-  expect desk.keys("Cju") == "Carla 11:00 Room 3 Mr Diaz here" and told(desk) == [arrival]
+  expect desk.keys("Cju") == "Carla 11:00 Room 3 Mr Diaz here" and told(desk) == [diaz_arrival]
 }
 
 test "c is refused in the line's first second, and C is still an initial" {
   var desk = piled_up()
   desk.keys("n")
   desk.now += 500ms
-  expect not desk.press(:clear) and desk.text() == "{arrival} +2"
+  expect not desk.press(:clear) and desk.text() == "{diaz_arrival} +2"
   expect desk.keys("C") == "Carla: 11:00 Room 3 Mr Diaz here" and told(desk) == pile
 }
 
@@ -147,12 +146,11 @@ test "the help has c after r" {
   expect desk.keys("?").contains(" r: mark read, c: clear, ")
 }
 
-const overrun = "Overrun 2 min Room 2 Ana Mrs Lee"
-
 test "an overrun that isn't on the line stays, and is the news" {
   var desk = open(example_day, "11:02", 80)
-  expect desk.keys(each("nc", "tc", "jc", "Ac", "?c")) == overrun and told(desk) == [overrun]
-  expect desk.keys("tc") == "bell" and told(desk) == [overrun]
+  expect desk.keys(each("nc", "tc", "jc", "Ac", "?c")) == lee_overrun
+    and told(desk) == [lee_overrun]
+  expect desk.keys("tc") == "bell" and told(desk) == [lee_overrun]
 }
 
 test "so does one that has ended" {
@@ -163,8 +161,8 @@ test "so does one that has ended" {
 
 test "the overrun on the line goes only from its last page, and is back at its fifth minute" {
   var desk = open(example_day, "11:02", 20)
-  expect desk.keys("c") == "Overrun 2 min >" and told(desk) == [overrun]
-  expect desk.keys("c") == "bell" and told(desk) == [overrun]
+  expect desk.keys("c") == "Overrun 2 min >" and told(desk) == [lee_overrun]
+  expect desk.keys("c") == "bell" and told(desk) == [lee_overrun]
   expect desk.keys(".c") != "bell" and told(desk).is_empty()
   desk.wait(3m)
   expect told(desk) == ["Overrun 5 min Room 2 Ana Mrs Lee"]

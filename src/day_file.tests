@@ -1,9 +1,9 @@
 import csv
 import random
-import ./samples { at, header, lee }
+import ./samples { at, header, lee, lee_booking }
 
 fn only(status: Status, has_real_start: Bool = false) -> Reading {
-  Reading { appointments: [Appointment { booking: lee(), status, has_real_start }] }
+  Reading { appointments: [Appointment { booking: lee_booking(), status, has_real_start }] }
 }
 
 test "each status is read" {
@@ -80,10 +80,9 @@ test "a file that can't be followed to its end says why" {
 const both_unclosed = "line 2: a quote isn't closed, line 3: a quote isn't closed"
 
 test "a cell with another row in it is a stray quote, even in a column that's ignored" {
-  lee_row = "1,10:00,60,2,Ana,Mrs Lee,done"
   for text in [
-    "{header.trim()},notes\n{lee_row},\"\n2,11:00,30,1,Ben,Bo,,\"\n",
-    "notes,{header}\",{lee_row}\r\n\",2,11:00,30,1,Ben,Bo,\r\n",
+    "{header.trim()},notes\n{lee},done,\"\n2,11:00,30,1,Ben,Bo,,\"\n",
+    "notes,{header}\",{lee},done\r\n\",2,11:00,30,1,Ben,Bo,\r\n",
     "{header}1,10:00,60,2,Ana,\"Mrs Lee\n,0:00,6\",\n",
   ] {
     expect parse(text) == Reading { problem: both_unclosed }
@@ -221,7 +220,7 @@ test "a byte-order mark isn't taken for Windows-1252" {
 
 test "an appointment is only taken away by a file with no problems" {
   before = only(:started(at("10:00"))).appointments
-  running = Set.of([lee()])
+  running = Set.of([lee_booking()])
   expect parse(each("", "{header}1,10:00,60,2,Ana,Mrs Lee,dnoe")).applied_to(before, running)
     == before
   expect parse("{header}1,10:00,60,2,Ana,Mrs Lee,done\n2").applied_to(before, running)

@@ -5,6 +5,8 @@ import extra/tui
 import ./appointment { Length, Minute }
 import ./board { Command }
 import ./front_desk { open }
+import ./readout { letters_of, without_count, without_sign }
+import ./samples { DisplayWidth }
 
 table Room  | text: Str {
   short     | "2"
@@ -53,7 +55,7 @@ type Visit {
 }
 
 type Visits = List<Visit> where it.size <= 3
-type Cells = Size where 12 <= it <= 44
+type NarrowWidth = DisplayWidth where it <= 44
 
 fn clock_text(minute: Minute) -> Text { "{minute / 60}:{(minute % 60).zero_pad(2)}" }
 
@@ -84,11 +86,6 @@ fn numbers_in(text: Str) -> List<Text> {
   text.words().filter(word => word.chars.any(char => unicode.is_digit(char))).map(word => "{word}")
 }
 
-fn letters_of(text: Str) -> Text { text.replace(" ", "").replace("-", "") }
-
-// A notice's count of the others is left out where there's no room.
-fn without_count(text: Str) -> Text { text.cut_text(" +").0 }
-
 fn count_room(room: Str, text: Str) -> Int { " {text.replace(":", "")} ".count(" {room} ") }
 
 // Each length of time, such as "12 min".
@@ -103,7 +100,7 @@ fn durations_in(text: Str) -> List<Text> {
 }
 
 // A room's name needs two more cells for the >, unless it ends the message.
-fn expect_whole_if_it_fits(name: Str, contents: [Text], message: Str, width: Cells) {
+fn expect_whole_if_it_fits(name: Str, contents: [Text], message: Str, width: NarrowWidth) {
   if tui.display_width("{name} >") <= width {
     expect contents.sum(page => " {page} ".count(" {name} ")) == " {message} ".count(" {name} ")
   } else if tui.display_width(name) <= width and message.ends_with(name) {
@@ -112,9 +109,9 @@ fn expect_whole_if_it_fits(name: Str, contents: [Text], message: Str, width: Cel
 }
 
 // `whole` is the message as one unshortened line.
-fn expect_nothing_split(pages: [Text], whole: Str, shorthands: [Shorthand], width: Cells) {
+fn expect_nothing_split(pages: [Text], whole: Str, shorthands: [Shorthand], width: NarrowWidth) {
   expected = without_count(shortened(whole, shorthands))
-  contents = pages.map(page => without_count(page.trim_suffix(" >")))
+  contents = pages.map(page => without_count(without_sign(page)))
   expect letters_of(contents.join("")) == letters_of(expected)
   expect numbers_in(contents.join(" ")) == numbers_in(expected)
   expect contents.flat_map(page => durations_in(page)) == durations_in(expected)
@@ -137,7 +134,7 @@ fn expect_nothing_split(pages: [Text], whole: Str, shorthands: [Shorthand], widt
 
     // Only a number that's too wide by itself may run past the display.
     if tui.display_width(page) > width {
-      alone = page.trim_suffix(" >").trim_chars(ascii_set(":,"))
+      alone = without_sign(page).trim_chars(ascii_set(":,"))
       expect (rooms.has(alone) and not numbers_in(alone).is_empty()) or numbers_in(alone) == [alone]
     }
   }
@@ -147,7 +144,7 @@ test "no notice or report loses a letter, or splits a time, a room number or a r
   before: Visits,
   after: Visits,
   now: Minute,
-  width: Cells,
+  width: NarrowWidth,
   chosen: Set<Shorthand>,
 ) {
   shorthands = chosen.keys()

@@ -2,11 +2,12 @@
 import ./abbreviations
 import ./appointment { Minute }
 import ./board { Board, Command }
+import ./day_file
 import ./layout { Width }
 import ./newsroom { Newsroom }
-import ./samples { at, file_of }
+import ./readout { unread_words, without_count }
+import ./samples { at, file_of, header }
 import ./view
-import ./wording
 
 // A board with a clock, which is followed every second.
 pub data Desk { board: Board, opened: Minute, now: Duration = 0s }
@@ -19,16 +20,17 @@ pub fn open(rows: Str, time: Str, width: Width = 40, short_forms: Str = "") -> D
   }
 }
 
-// The unread notices, in order.
-pub fn told(desk: Desk) -> List<Text> {
-  desk.board.newsroom.inbox.ranked().map(news => layout.joined(wording.describe(news)))
-}
+pub fn told(desk: Desk) -> List<Text> { unread_words(desk.board.newsroom) }
 
 pub fn Desk.text(self) -> Str { @board.line.text() }
 
 pub fn Desk.time_of_day(self) -> Minute { (@opened + @now.seconds() / 60) % 1440 }
 
-pub fn Desk.save(edit self, rows: Str) { @board.follow(file_of(rows), @time_of_day(), @now) }
+pub fn Desk.save(edit self, rows: Str) { @save_file("{header}{rows}") }
+
+pub fn Desk.save_file(edit self, contents: [u8]) {
+  @board.follow(day_file.parse(contents), @time_of_day(), @now)
+}
 
 pub fn Desk.wait(edit self, time: Duration) {
   for _ in 0..time.seconds() {
@@ -47,7 +49,7 @@ pub fn Desk.keys(edit self, keys: Str) -> ignorable Text {
     @wait(2s)
     command = view.command_for(if key == '\r' { :enter } else { :char(key) })
     is_obeyed = @press(command else panic("{key} isn't a key"))
-    answer = if is_obeyed { @text().cut_text(" +").0 } else { "bell" }
+    answer = if is_obeyed { without_count(@text()) } else { "bell" }
   }
 
   answer

@@ -5,15 +5,13 @@ import ./appointment { Booking }
 import ./board { Command }
 import ./follower { Follower, Look }
 import ./front_desk { Desk, open }
-import ./layout
 import ./marks { Action }
 import ./notice { Notice }
-import ./samples { header }
-import ./wording
+import ./readout { unread_words, without_count, without_sign, words_of }
+import ./samples { DisplayWidth, header }
 
 type Id = Size where it < 3
 type Seconds = Size where it <= 400
-type Cells = Size where 12 <= it <= 80
 
 // The day opens at 10:00.
 table Start | text: Str | minute: Int {
@@ -75,7 +73,7 @@ type Step =
   | press(Command)
   | find_and_press(Id, Action)
   | read_it
-  | resize(Cells)
+  | resize(DisplayWidth)
 
 fn Visit.minutes(self) -> Int {
   if @is_long { 8 } else { 1 }
@@ -182,13 +180,11 @@ fn urgency(text: Str) -> Int {
   }
 }
 
-fn words_of(news: Notice) -> Text { layout.joined(wording.describe(news)) }
-
 fn unread(desk: Desk) -> List<Notice> { desk.board.newsroom.inbox.ranked() }
 
 // All the pages of what's on the line, without the count of other notices.
 fn whole_line(desk: Desk) -> Text {
-  desk.board.line.pages.map(page => page.trim_suffix(" >")).join(" ").cut_text(" +").0
+  without_count(desk.board.line.pages.map(page => without_sign(page)).join(" "))
 }
 
 fn is_about(news: Notice, id: Id) -> Bool { news is :update(told) and told.booking.id == "{id}" }
@@ -466,7 +462,7 @@ fn Day.expect_problem_told(edit self) {
 
   @is_problem_owed = mistakes > 0 and (@is_problem_owed or mistakes > @mistakes)
   @mistakes = mistakes
-  told = unread(@desk).map(news => words_of(news)).filter(text => text.starts_with("File problem:"))
+  told = unread_words(@desk.board.newsroom).filter(text => text.starts_with("File problem:"))
   expect if told.is_empty() { not @is_problem_owed } else { @has_problem() }
   if @can_read_rows() { expect told.all(text => text.count(" line ") == mistakes) }
 }
@@ -563,7 +559,7 @@ fn Day.follow_correction(edit self, id: Id, last: Visit, then: Int) {
 
 // Rule 5.
 fn Day.expect_most_urgent(self) {
-  told = unread(@desk).map(news => words_of(news))
+  told = unread_words(@desk.board.newsroom)
   line = whole_line(@desk)
   expect @desk.board.line.page == 0
   if not told.is_empty() {
@@ -582,7 +578,7 @@ fn Day.expect_most_urgent(self) {
   }
 }
 
-fn play(steps: [Step], width: Cells) {
+fn play(steps: [Step], width: DisplayWidth) {
   var day = Day { desk: open("", "10:00", width) }
   for step in steps {
     (was_held, before) = (day.is_held, "{day.desk.text()}")
@@ -594,7 +590,7 @@ fn play(steps: [Step], width: Cells) {
 
 test "on any day, holds hold, no notice is stale and no overrun goes unread" (
   steps: List<Step>,
-  width: Cells,
+  width: DisplayWidth,
 ) {
   play(steps.first_items(100), width)
 }
@@ -671,7 +667,7 @@ test "and on a day when sessions overrun while the desk keeps correcting them" (
   play(steps, 80)
 }
 
-test "and on a day when the therapists mark while the desk edits" (seed: u64, width: Cells) {
+test "and on a day when the therapists mark while the desk edits" (seed: u64, width: DisplayWidth) {
   var rng = random.new(seed), steps = List<Step>()
   for _ in 0..30 {
     (id, action) = (rng.below(3), Action.all[rng.below(4)])
@@ -689,7 +685,7 @@ test "and on a day when the therapists mark while the desk edits" (seed: u64, wi
   play(steps, width)
 }
 
-test "and on a day when they keep clearing the notices" (seed: u64, width: Cells) {
+test "and on a day when they keep clearing the notices" (seed: u64, width: DisplayWidth) {
   var rng = random.new(seed), steps = List<Step>()
   for _ in 0..30 {
     for _ in 0..3 { steps.push(random_step(edit rng)) }

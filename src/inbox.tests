@@ -1,16 +1,16 @@
 import ./appointment { Booking }
 import ./notice { Stage }
-import ./samples { lee }
+import ./samples { lee_booking }
 
 fn about(id: Str, stage: Stage) -> Notice {
-  :update(Update { stage, booking: Booking { ..lee(), id } })
+  :update(Update { stage, booking: Booking { ..lee_booking(), id } })
 }
 
 fn moved(from: Str, to: Str) -> Notice {
   :update(Update {
     stage: :booked,
-    booking: Booking { ..lee(), room: to },
-    was: Booking { ..lee(), room: from },
+    booking: Booking { ..lee_booking(), room: to },
+    was: Booking { ..lee_booking(), room: from },
   })
 }
 

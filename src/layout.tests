@@ -1,3 +1,6 @@
+import ./readout { letters_of, without_sign }
+import ./samples { DisplayWidth }
+
 fn whole(text: Str) -> Phrase { Phrase { text, kind: :room_number } }
 
 fn arrival() -> List<Phrase> {
@@ -36,7 +39,6 @@ test "accents take no cells, and wide characters take two" {
 type Sample = name(letters: Letters) | time(hour: Hour) | room(number: u16)
 type Letters = Size where 1 <= it <= 50
 type Hour = Size where it < 24
-type SmallWidth = Size where 12 <= it <= 80
 
 fn Sample.to_phrase(self) -> Phrase {
   match self {
@@ -46,13 +48,12 @@ fn Sample.to_phrase(self) -> Phrase {
   }
 }
 
-fn letters_of(text: Str) -> Text { text.replace(" ", "").replace("-", "").replace(">", "") }
-
-test "every page fits, and nothing is lost or split" (samples: List<Sample>, width: SmallWidth) {
+test "every page fits, and nothing is lost or split" (samples: List<Sample>, width: DisplayWidth) {
   message = samples.map(sample => sample.to_phrase())
   lines = lay_out(message, width)
   expect lines.all(line => line.size <= width)
-  expect letters_of(lines.join("")) == letters_of(message.map(part => copy part.text).join(""))
+  expect letters_of(lines.map(line => without_sign(line)).join(""))
+    == letters_of(message.map(part => copy part.text).join(""))
   for sample in samples {
     match sample {
       :name(_) => {}

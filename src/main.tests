@@ -3,9 +3,9 @@ import time
 import extra/tui
 import server/scenarios { HostProcess, becomes_true, consistently, remove_file, run_command }
 import server/scenarios { move_clock, read_file, set_disk_fault, start_command, wait, write_file }
-import ./samples { example_day, header, piled_up_day }
+import ./readout { without_count }
+import ./samples { example_day, header, lee, lee_overrun, piled_up_day }
 
-const lee = "1,10:00,60,2,Ana,Mrs Lee"
 const example_file: [u8] = embed "../example/day.csv"
 const example_abbreviations: [u8] = embed "../example/abbreviations.txt"
 
@@ -380,7 +380,6 @@ test "every kind of line is plain text on the first row, whatever the files hold
   })
 }
 
-const overrun = "Overrun 2 min Room 2 Ana Mrs Lee"
 const diaz_started = "Carla 11:00 Room 3 Mr Diaz ends 11:32"
 
 fn start_marking(clock: Str = "11:02") -> HostProcess {
@@ -396,7 +395,7 @@ fn keys(app: HostProcess, typed: Str) -> ignorable Text {
   }
 
   wait(10ms)
-  screen(app).cut_text(" +").0
+  without_count(screen(app))
 }
 
 fn kill(app: HostProcess) {
@@ -435,7 +434,7 @@ test "the example day reads as README.md shows, in full and abbreviated" with sc
     write_file("day.csv", example_file)
     write_file("short.txt", example_abbreviations)
     var app = start("--clock 11:02")
-    expect_line(app, "{overrun} +1")
+    expect_line(app, "{lee_overrun} +1")
     quit(app)
     app = start("--clock 11:02 --width 20 --abbreviations short.txt")
     expect_line(app, "ovr 2 m r 2 Ana Lee")
@@ -563,8 +562,8 @@ test "while saving fails or hangs, the board says so, goes on and keeps trying" 
     keys(app, "n")
     set_disk_fault(each(:full, :error, :stalled("own")))
     expect keys(app, "s") == diaz_started
-    expect keys(app, "n") == overrun and keys(app, "n") == "Marks not saved"
-    expect keys(app, "n") == overrun
+    expect keys(app, "n") == lee_overrun and keys(app, "n") == "Marks not saved"
+    expect keys(app, "n") == lee_overrun
     expect keys(app, "Ajja") == "Ana 11:15 Room 2 Dr Shah here"
     wait(1m)
     expect keys(app, "t") == "Room 2: 3 min over, Room 1: 17 min, Room 3: 29 min"
@@ -606,7 +605,7 @@ test "however it's stopped, it saves what's waiting" with scenarios {
     set_disk_fault(:ok)
     (typed, exit_code) = each((some("q"), 0), (some("\x03"), 130), (none, 143))
     if typed is some(key) { app.type_text(key) } else { app.signal(:term) }
-    expect app.wait_for_exit(1s) == exit_code and screen(app) == "Unread: {overrun}"
+    expect app.wait_for_exit(1s) == exit_code and screen(app) == "Unread: {lee_overrun}"
     app = start_marking()
     expect keys(app, "Cj") == diaz_started
     quit(app)
@@ -620,7 +619,7 @@ test "or says that it couldn't" with scenarios {
     keys(app, "n")
     set_disk_fault(each(:full, :stalled("own")))
     keys(app, "sq")
-    expect app.wait_for_exit(4s) == 0 and screen(app) == "Marks not saved\nUnread: {overrun}"
+    expect app.wait_for_exit(4s) == 0 and screen(app) == "Marks not saved\nUnread: {lee_overrun}"
   })
 }
 

@@ -1,11 +1,9 @@
 // The marking keys, on the example day.
 import ./front_desk { Desk, open, told }
 import ./layout { Width }
-import ./samples { example_day, piled_up_day }
+import ./samples { diaz_arrival, example_day, lee_overrun, piled_up_day }
 
-const overrun = "Overrun 2 min Room 2 Ana Mrs Lee"
 const overran = "Overran 2 min Room 2 Ana Mrs Lee"
-const arrival = "Arrived Carla 11:00 Room 3 Mr Diaz"
 const diaz = "4,11:00,30,3,Carla,Mr Diaz,arrived"
 
 fn example(width: Width = 80) -> Desk { open(example_day, "11:02", width) }
@@ -13,10 +11,10 @@ fn example(width: Width = 80) -> Desk { open(example_day, "11:02", width) }
 test "an arrival is marked, and taken back" {
   var desk = example()
   expect desk.keys("Ajja") == "Ana 11:15 Room 2 Dr Shah here"
-  expect told(desk) == [overrun, arrival, "Arrived Ana 11:15 Room 2 Dr Shah"]
+  expect told(desk) == [lee_overrun, diaz_arrival, "Arrived Ana 11:15 Room 2 Dr Shah"]
   expect desk.keys("a") == "bell" and desk.keys("d") == "bell"
   expect desk.keys("u") == "Ana 11:15 Room 2 Dr Shah booked"
-  expect told(desk) == [overrun, arrival, "Booked Ana 11:15 Room 2 Dr Shah"]
+  expect told(desk) == [lee_overrun, diaz_arrival, "Booked Ana 11:15 Room 2 Dr Shah"]
   expect desk.keys("u") == "bell"
 
   // It still keeps to Ana.
@@ -26,7 +24,7 @@ test "an arrival is marked, and taken back" {
 test "a session is started from its client's arrival" {
   var desk = example()
   expect desk.keys("ns") == "Carla 11:00 Room 3 Mr Diaz ends 11:32"
-  expect told(desk) == [overrun]
+  expect told(desk) == [lee_overrun]
   expect desk.keys("C") == "Carla: Room 3 ends 11:32"
 }
 
@@ -38,17 +36,17 @@ test "a client who's late or has missed it can still arrive, and gets the full l
 
 test "d on an overrun's last page dismisses it" {
   var desk = example()
-  expect desk.keys("d") == "Ana 10:00 Room 2 Mrs Lee done" and told(desk) == [arrival]
+  expect desk.keys("d") == "Ana 10:00 Room 2 Mrs Lee done" and told(desk) == [diaz_arrival]
   desk.keys("u")
-  expect told(desk) == [overrun, arrival]
+  expect told(desk) == [lee_overrun, diaz_arrival]
 }
 
 test "d on its entry leaves it unread" {
   var desk = example(each(80, 20))
   desk.keys("jd")
-  expect told(desk) == [overran, arrival]
+  expect told(desk) == [overran, diaz_arrival]
   desk.keys("u")
-  expect told(desk) == [overrun, arrival]
+  expect told(desk) == [lee_overrun, diaz_arrival]
 }
 
 test "and so does d on wording from before its fifth minute" {
@@ -56,7 +54,7 @@ test "and so does d on wording from before its fifth minute" {
   desk.keys(" ")
   desk.wait(3m)
   expect desk.keys("\rd") == "Ana 10:00 Room 2 Mrs Lee done"
-  expect told(desk) == ["Overran 5 min Room 2 Ana Mrs Lee", arrival]
+  expect told(desk) == ["Overran 5 min Room 2 Ana Mrs Lee", diaz_arrival]
 }
 
 test "a marked start lasts through corrections, until the desk gives a real one" {
@@ -194,6 +192,6 @@ test "a notice is marked from its last page, and an entry from any" {
 
 test "a key that's refused on an earlier page doesn't start the guarding second again" {
   var desk = example(20)
-  expect desk.keys("d") == "bell" and told(desk) == [overrun, arrival]
+  expect desk.keys("d") == "bell" and told(desk) == [lee_overrun, diaz_arrival]
   expect desk.press(:turn_page(:forward)) and desk.press(:mark(:finish))
 }

@@ -1,6 +1,4 @@
-import ./samples { at, file_of }
-
-const lee = "1,10:00,60,2,Ana,Mrs Lee"
+import ./samples { at, file_of, lee }
 
 fn row_of(text: Str) -> Appointment { file_of(text).appointments[0] }
 

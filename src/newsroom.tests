@@ -1,14 +1,11 @@
 import random
 import ./appointment { Booking }
-import ./layout { joined }
-import ./samples { at, file_of }
-import ./wording
-
-const lee = "1,10:00,60,2,Ana,Mrs Lee"
+import ./readout { unread_words }
+import ./samples { at, file_of, lee }
 
 fn opened(rows: Str, now: Str) -> Newsroom { Newsroom.new(file_of(rows), at(now)) }
 
-fn Newsroom.told(self) -> List<Text> { @inbox.ranked().map(news => joined(wording.describe(news))) }
+fn Newsroom.told(self) -> List<Text> { unread_words(self) }
 
 fn Newsroom.save(edit self, rows: Str) { @follow(file_of(rows), @now) }
 

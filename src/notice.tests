@@ -1,8 +1,8 @@
 import ./appointment { Status }
-import ./samples { at, lee }
+import ./samples { at, lee_booking }
 
 fn stage(status: Status, now: Str) -> Stage {
-  stage_of(Appointment { booking: lee(), status }, at(now))
+  stage_of(Appointment { booking: lee_booking(), status }, at(now))
 }
 
 test "a client is late after five minutes, and has missed it when it would have ended" {
@@ -28,7 +28,7 @@ test "a timer runs through midnight" {
   expect stage(started, "0:33") == :overrun(3)
 }
 
-fn about(current: Stage) -> Notice { :update(Update { stage: current, booking: lee() }) }
+fn about(current: Stage) -> Notice { :update(Update { stage: current, booking: lee_booking() }) }
 
 test "overruns come first, and routine news last" {
   notices = [
@@ -51,7 +51,7 @@ test "every other stage ranks with one of those" {
   expect about(:removed).rank() == about(:cancelled).rank()
 
   routine = each(Stage.missed, Stage.started(at("11:00")), Stage.done)
-  changed = Notice.update(Update { stage: routine, booking: lee(), was: lee() })
+  changed = Notice.update(Update { stage: routine, booking: lee_booking(), was: lee_booking() })
   expect about(routine).rank() == about(:done).rank() and changed.rank() == about(:booked).rank()
 }
 

@@ -8,8 +8,13 @@ pub fn at(time: Str) -> Minute {
   appointment.parse_time(time) else panic("{time} isn't a time")
 }
 
-// The booking in the row "1,10:00,60,2,Ana,Mrs Lee".
-pub fn lee() -> Booking {
+// The widths that generated tests draw.
+pub type DisplayWidth = Size where 12 <= it <= 80
+
+// Mrs Lee's row, up to the comma before its status.
+pub const lee = "1,10:00,60,2,Ana,Mrs Lee"
+
+pub fn lee_booking() -> Booking {
   Booking { id: "1", start: 600, length: 60, room: "2", therapist: "Ana", client: "Mrs Lee" }
 }
 
@@ -33,3 +38,7 @@ pub const example_day = """
   5,11:15,60,2,Ana,Dr Shah,
   6,13:00,90,1,Ben,Mrs Novak,
   """
+
+// The example day's two notices at 11:02.
+pub const lee_overrun = "Overrun 2 min Room 2 Ana Mrs Lee"
+pub const diaz_arrival = "Arrived Carla 11:00 Room 3 Mr Diaz"

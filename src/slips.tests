@@ -56,7 +56,7 @@ test "a second room column, or a save as UTF-16, is reported and stops no timer"
   two_rooms = concat(["{header.trim()},Room\n{piled_up_day.replace("\n", ",9\n")},9"])
   in_utf16 = concat([[0xff, 0xfe], concat([header, piled_up_day]).flat_map(byte => [byte, 0])])
   for (contents, column) in [(two_rooms, "room"), (in_utf16, "id")] {
-    desk.board.follow(day_file.parse(contents), desk.time_of_day(), desk.now)
+    desk.save_file(contents)
     expect told(desk) == ["File problem: needs one {column} column"]
     expect desk.keys("t") == "Check file. Room 1: 4 min"
   }
@@ -107,7 +107,7 @@ test "saving the same rows as Windows-1252 erases no mark, and hides no therapis
   desk.keys("dc")
   in_utf8 = concat([header, rows])
   for contents in [in_utf8.replace("ü", [0xfc]).replace("É", [0xc9]), in_utf8] {
-    desk.board.follow(day_file.parse(contents), desk.time_of_day(), desk.now)
+    desk.save_file(contents)
     expect told(desk).is_empty() and desk.keys("t") == "No sessions running"
     expect desk.keys("E") == "Émile: 11:00 Room 3 Mr Diaz here"
   }

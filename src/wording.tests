@@ -1,9 +1,9 @@
 import ./notice { Stage }
-import ./layout { joined }
-import ./samples { at, lee }
+import ./readout { words_of }
+import ./samples { at, lee_booking }
 
 fn said(stage: Stage, was: Booking? = none) -> Text {
-  joined(describe(:update(Update { stage, booking: lee(), was })))
+  words_of(:update(Update { stage, booking: lee_booking(), was }))
 }
 
 test "each stage has its words" {
@@ -22,19 +22,19 @@ test "each stage has its words" {
 }
 
 test "a change gives the old value of just what changed" {
-  expect said(:booked, Booking { ..lee(), start: at("9:30"), room: "1" })
+  expect said(:booked, Booking { ..lee_booking(), start: at("9:30"), room: "1" })
     == "Changed Ana 10:00 Room 2 Mrs Lee was at 9:30 Room 1"
-  expect said(:arrived, Booking { ..lee(), therapist: "Ben", client: "Mr Lee" })
+  expect said(:arrived, Booking { ..lee_booking(), therapist: "Ben", client: "Mr Lee" })
     == "Arrived Ana 10:00 Room 2 Mrs Lee was Ben Mr Lee"
-  expect said(:booked, Booking { ..lee(), length: 30 })
+  expect said(:booked, Booking { ..lee_booking(), length: 30 })
     == "Changed Ana 10:00 Room 2 Mrs Lee 60 min was 30 min"
 }
 
 test "a room number of several words stays on one page, but a name that's too wide is divided" {
-  expect layout.lay_out([room(Booking { ..lee(), room: "East 12 B" })], 12)
+  expect layout.lay_out([room(Booking { ..lee_booking(), room: "East 12 B" })], 12)
     == ["Room >", "East 12 B"]
-  expect layout.lay_out([room(Booking { ..lee(), room: "１２０４５" })], 12)
+  expect layout.lay_out([room(Booking { ..lee_booking(), room: "１２０４５" })], 12)
     == ["Room >", "１２０４５"]
-  expect layout.lay_out([room(Booking { ..lee(), room: "Lotus Gardens" })], 12)
+  expect layout.lay_out([room(Booking { ..lee_booking(), room: "Lotus Gardens" })], 12)
     == ["Room Lotus >", "Gardens"]
 }
