@@ -69,7 +69,7 @@ test "a room's name that ends a notice needs no cells for the >" {
   expect desk.read_pages().last_items(2) == ["was Room >", room]
 }
 
-test "one that's too wide is divided between its words" {
+test "a room's name that's too wide for a page is divided between its words" {
   var desk = open("1,11:00,60,Lavender Garden Suite,Ana,Bo,arrived", "11:16", 12)
   expect desk.read_pages()[2..] == ["Room >", "Lavender >", "Garden >", "Suite Bo"]
 }
@@ -205,7 +205,7 @@ test "at midnight, a late session's timer runs on, and a morning one's starts ag
   expect desk.keys("t") == "Room 1: 30 min, Room 2: 660 min"
 }
 
-test "asking again goes round the therapists who share an initial" {
+test "pressing an initial again goes round the therapists who share it" {
   var desk = open("{lee},arrived\n2,12:00,30,1,Ben,Bo,\n3,9:00,30,3,Amir,Cy,done", "9:55")
   for text in [
     "Amir: nothing more today",

@@ -20,12 +20,12 @@ test "c clears the notices, and is refused once there are none" {
   expect desk.keys("c") == "bell" and desk.text() == "No unread notices"
 }
 
-test "it works from any line" {
+test "c works from any line" {
   var desk = piled_up()
   expect desk.keys(each("nnc", "tc", "jc", "Bc", "?c")) == timers and told(desk).is_empty()
 }
 
-test "and from any page" {
+test "c works from any page" {
   var desk = piled_up(20)
   expect desk.text() == "4 min left Room 1 >"
   expect desk.keys(each("c", ".c")) == timers and told(desk).is_empty()
@@ -40,7 +40,7 @@ test "a cleared notice doesn't come back as its timer ticks, but its successor i
   expect desk.text() == "Time up Room 1 Ben Ms Varga" and told(desk) == [desk.text()]
 }
 
-test "the next change tells only of what has changed since" {
+test "a change after clearing tells only of what has changed since" {
   var desk = piled_up()
   desk.save(piled_up_day.replace("13:00,90,1", "13:30,90,1"))
   expect told(desk).size == 4 and desk.keys("c") == timers
@@ -58,7 +58,7 @@ test "a cleared notice doesn't keep its place in the order" {
     == ["Arrived Ana 11:10 Room 2 Dr Shah", "Arrived Carla 11:00 Room 4 Mr Diaz was Room 3"]
 }
 
-test "u takes back the mark from before, and not the clearing" {
+test "u after c takes back the last mark, and not the clearing" {
   var desk = piled_up()
   expect desk.keys("ns") == "Carla 11:00 Room 3 Mr Diaz ends 11:46"
   expect desk.keys("c") == "Room 1: 4 min, Room 3: 30 min" and desk.keys("u") == "bell"
@@ -73,7 +73,7 @@ test "c is refused in the line's first second, and C is still an initial" {
   expect desk.keys("C") == "Carla: 11:00 Room 3 Mr Diaz here" and told(desk) == pile
 }
 
-test "and on a held line" {
+test "c is refused on a held line" {
   var desk = piled_up()
   expect desk.keys(" c") == "bell" and told(desk) == pile
 }
@@ -118,14 +118,14 @@ test "c leaves a file problem and a missed booking until each is on the line" {
   expect desk.keys("c") == "Check file. {timers}" and told(desk).is_empty()
 }
 
-test "and a failure to save" {
+test "c leaves a failure to save until it's on the line" {
   var desk = piled_up()
   expect desk.keys("ns") == "Carla 11:00 Room 3 Mr Diaz ends 11:46"
   desk.board.follow_saving(true)
   expect desk.keys("c") == "Marks not saved" and told(desk) == [desk.text()]
 }
 
-test "and one that has replaced the notice on the line" {
+test "c leaves a problem or a missed booking that has replaced the notice on the line" {
   (row, changed, latest) = each(
     ("1,9:50,11,1,Ben,Bo,", "1,9:50,10,1,Ben,Bo,", "Missed"),
     ("1,9:00,30,1,Ben,Bo,", "1,9:00,30,2,Ben,Bo,", "Missed"),
@@ -136,7 +136,7 @@ test "and one that has replaced the notice on the line" {
   expect desk.keys("c") == "bell" and told(desk)[0].starts_with(latest)
 }
 
-test "like r, it takes a file problem or a missed booking from any of its pages" {
+test "like r, c takes a file problem or a missed booking from any of its pages" {
   var desk = open(each("1,oops,30,1,Ben,Bo,", "1,9:00,30,1,Ben,Bo,"), "10:00", 12)
   expect desk.keys(each("c", ".c")) != "bell" and told(desk).is_empty()
 }
@@ -146,20 +146,20 @@ test "the help has c after r" {
   expect desk.keys("?").contains(" r: mark read, c: clear, ")
 }
 
-test "an overrun that isn't on the line stays, and is the news" {
+test "c leaves an overrun that isn't on the line, and that's then the news" {
   var desk = open(example_day, "11:02", 80)
   expect desk.keys(each("nc", "tc", "jc", "Ac", "?c")) == lee_overrun
     and told(desk) == [lee_overrun]
   expect desk.keys("tc") == "bell" and told(desk) == [lee_overrun]
 }
 
-test "so does one that has ended" {
+test "c leaves an Overran until it's on the line" {
   var desk = open(example_day, "11:02", 80)
   expect desk.keys("jdc") == "Overran 2 min Room 2 Ana Mrs Lee" and told(desk) == [desk.text()]
   expect desk.keys("c") == "Room 1: 18 min" and told(desk).is_empty()
 }
 
-test "the overrun on the line goes only from its last page, and is back at its fifth minute" {
+test "c takes an overrun only from its last page, and it's back at its fifth minute" {
   var desk = open(example_day, "11:02", 20)
   expect desk.keys("c") == "Overrun 2 min >" and told(desk) == [lee_overrun]
   expect desk.keys("c") == "bell" and told(desk) == [lee_overrun]
@@ -168,7 +168,7 @@ test "the overrun on the line goes only from its last page, and is back at its f
   expect told(desk) == ["Overrun 5 min Room 2 Ana Mrs Lee"]
 }
 
-test "it takes no other overrun with it, even if c is held down" {
+test "c takes no overrun but the one on the line, even if it's held down" {
   var desk = open("{example_day}\n7,10:00,60,4,Di,Bo,started", "11:02", 80)
   expect desk.keys("c") == "Overrun 2 min Room 4 Di Bo"
   for _ in 0..30 {

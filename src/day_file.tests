@@ -100,7 +100,7 @@ test "a whole row between two stray quotes counts" {
   expect reading.appointments == only(:booked).appointments
 }
 
-test "a quote is stray too if it's only closed by the end of a quoted cell" {
+test "a quote is stray if it's only closed by the end of a quoted cell" {
   names = "start,therapist,client,room,status,id,notes,minutes\n"
   expect parse("{names}9:00,Ben,Bo,1,,2,\",30\n10:00,Ana,Lee,2,started,1,\"\"oil, warm\",60\n")
     == Reading { problem: both_unclosed }

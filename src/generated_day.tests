@@ -644,13 +644,13 @@ fn random_step(edit rng: random.Rng) -> Step {
   }
 }
 
-test "and so on a long day" (seed: u64) {
+test "the board follows the model on a long day" (seed: u64) {
   var rng = random.new(seed), steps = List<Step>()
   for _ in 0..150 { steps.push(random_step(edit rng)) }
   play(steps, 40)
 }
 
-test "and on a day when sessions overrun while the desk keeps correcting them" (seed: u64) {
+test "the board follows the model while the desk keeps correcting overruns" (seed: u64) {
   var rng = random.new(seed), steps: List<Step> = [:wait(240)]
   for _ in 0..50 {
     id = rng.below(3)
@@ -667,7 +667,10 @@ test "and on a day when sessions overrun while the desk keeps correcting them" (
   play(steps, 80)
 }
 
-test "and on a day when the therapists mark while the desk edits" (seed: u64, width: DisplayWidth) {
+test "the board follows the model while the therapists mark and the desk edits" (
+  seed: u64,
+  width: DisplayWidth,
+) {
   var rng = random.new(seed), steps = List<Step>()
   for _ in 0..30 {
     (id, action) = (rng.below(3), Action.all[rng.below(4)])
@@ -685,7 +688,10 @@ test "and on a day when the therapists mark while the desk edits" (seed: u64, wi
   play(steps, width)
 }
 
-test "and on a day when they keep clearing the notices" (seed: u64, width: DisplayWidth) {
+test "the board follows the model while the therapists keep clearing" (
+  seed: u64,
+  width: DisplayWidth,
+) {
   var rng = random.new(seed), steps = List<Step>()
   for _ in 0..30 {
     for _ in 0..3 { steps.push(random_step(edit rng)) }

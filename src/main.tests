@@ -176,7 +176,7 @@ test "Ctrl-C isn't a success" with scenarios {
   })
 }
 
-test "it says why it can't start" with scenarios {
+test "the board says why it can't start" with scenarios {
   scenarios.run(main, autostart: false, () => {
     save("{lee},")
     write_file("short.txt", "Room = R\n10:30 = half")
@@ -595,7 +595,7 @@ test "a mark that's made during a save is saved too" with scenarios {
   })
 }
 
-test "however it's stopped, it saves what's waiting" with scenarios {
+test "however the board is stopped, it saves the marks that are waiting" with scenarios {
   scenarios.run(main, autostart: false, () => {
     save(example_day)
     var app = start_marking()
@@ -612,7 +612,7 @@ test "however it's stopped, it saves what's waiting" with scenarios {
   })
 }
 
-test "or says that it couldn't" with scenarios {
+test "quitting says so if the waiting marks can't be saved" with scenarios {
   scenarios.run(main, autostart: false, () => {
     save(example_day)
     app = start_marking()
@@ -623,7 +623,7 @@ test "or says that it couldn't" with scenarios {
   })
 }
 
-test "it won't start with a marks file that it can't use, or write the desk's" with scenarios {
+test "the board won't start with an unusable marks file, or write the desk's" with scenarios {
   scenarios.run(main, autostart: false, () => {
     contents: Text = each("{header}{example_day}", "")
     write_file("day.csv", contents)

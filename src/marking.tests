@@ -41,7 +41,7 @@ test "d on an overrun's last page dismisses it" {
   expect told(desk) == [lee_overrun, diaz_arrival]
 }
 
-test "d on its entry leaves it unread" {
+test "d on an overrunning session's entry leaves its overrun unread" {
   var desk = example(each(80, 20))
   desk.keys("jd")
   expect told(desk) == [overran, diaz_arrival]
@@ -49,7 +49,7 @@ test "d on its entry leaves it unread" {
   expect told(desk) == [lee_overrun, diaz_arrival]
 }
 
-test "and so does d on wording from before its fifth minute" {
+test "d on an overrun's wording from before its fifth minute leaves it unread" {
   var desk = example()
   desk.keys(" ")
   desk.wait(3m)
@@ -106,7 +106,7 @@ test "a key doesn't mark a held line, or wording that a save has overtaken" {
   expect desk.keys("Ajj") == "Ana 11:15 Room 2 Mr Ito booked"
 }
 
-test "nor a row that has gone or has another status, even if it's put back" {
+test "a key doesn't mark a row that has gone or has another status, even if it's put back" {
   var desk = example()
   desk.keys(each("n", "Cj"))
   desk.save(example_day.replace(diaz, each("", "4,11:00,30,3,Carla,Mr Diaz,")))
@@ -114,7 +114,7 @@ test "nor a row that has gone or has another status, even if it's put back" {
   expect desk.keys("s") == "bell"
 }
 
-test "a change to another row doesn't get in the way" {
+test "a change to another row doesn't stop a marking key" {
   var desk = example()
   desk.keys("n")
   desk.save("0,8:00,30,3,Carla,Al,\n{example_day}")
@@ -156,7 +156,7 @@ test "u that's held down takes back only one mark" {
   expect desk.press(:mark(:undo))
 }
 
-test "the help lists the keys" {
+test "the help lists the keys that browse and mark" {
   var desk = example(300)
   expect desk.keys("?").contains(" {each("j", "k", "a", "s", "d", "u")}: ")
 }
@@ -173,7 +173,7 @@ test "d on a first page doesn't end the session of a colleague whose notice begi
   expect desk.board.newsroom.appointments.all(current => current.status is :started(_))
 }
 
-test "nor does s start the wrong client" {
+test "s on a first page doesn't start another client whose notice begins alike" {
   var desk = open(overruns_alike.replace("started", "arrived"), "10:00", 12)
   expect desk.keys("n.,") == "Arrived >"
   desk.wait(15s)

@@ -57,7 +57,7 @@ test "marks stay through corrections, even of the client and then the start" {
   expect marks.save("1,12:00,30,3,Ben,Bo,") == :arrived
 }
 
-test "they end for good when both change at once, even while the row is absent" {
+test "marks end for good when the client and the start change at once, even after an absence" {
   var marks = marked([:arrive])
   if each(true, false) { marks.follow(file_of("")) }
   expect marks == marked([:arrive])
@@ -65,7 +65,7 @@ test "they end for good when both change at once, even while the row is absent" 
   expect marks.save("{lee},") == :booked
 }
 
-test "or when either does, if it was done by a mark or by its row" {
+test "a done appointment's marks end when its client or its start changes" {
   typed = each("done", "", "cancelled")
   var marks = if typed == "done" { marked([:start]) } else { marked([:start, :finish]) }
   marks.save("1,10:00,30,3,Ben,Mrs Lee,{typed}")

@@ -26,7 +26,7 @@ test "a missing file is created, and an empty one has no marks" {
   }
 }
 
-test "a file that holds anything else is refused, and left as it is" {
+test "a file that holds anything but marks is refused, and left as it is" {
   whole = json.encode(sample())
   for contents in ["{header}{example_day}", "\{}", whole.trim_suffix("}"), "{whole}\nhello"] {
     io.save("marks", contents)
@@ -35,7 +35,7 @@ test "a file that holds anything else is refused, and left as it is" {
   }
 }
 
-test "so is a folder, and a file that can't be created" {
+test "a folder, or a file that can't be created, is refused as the marks file" {
   io.make_folders("folder")
   expect open("folder", january(7)) fails NotMarks {}
   expect open("nowhere/marks", january(7)) fails io.Error { reason: :missing, .. }

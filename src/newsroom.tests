@@ -63,7 +63,7 @@ test "an unread overrun outlasts whatever happens to its row" {
   expect newsroom.told() == ["Overran 7 min Room 2 Ana Mrs Lee", successor]
 }
 
-test "another session's overrun under the same id doesn't replace it" {
+test "another session's overrun under the same id doesn't replace an unread one" {
   var newsroom = opened("{lee},started", "11:07")
   newsroom.save("{lee},done")
   (row, other) = each(
@@ -77,7 +77,7 @@ test "another session's overrun under the same id doesn't replace it" {
   expect newsroom.told() == [other, "Overran 7 min Room 2 Ana Mrs Lee"]
 }
 
-test "nor does it when one save gives the row another client and another booked start" {
+test "an overrun isn't replaced when one save changes both its client and its booked start" {
   var newsroom = opened("{lee},started", "11:07")
   newsroom.save("1,10:30,30,2,Ana,Dr Shah,started 10:35")
   expect newsroom.told() == [
@@ -86,7 +86,7 @@ test "nor does it when one save gives the row another client and another booked 
   ]
 }
 
-test "a row that's rewritten in any other way is the same session" {
+test "a row that keeps its client or its booked start at each save is the same session" {
   var newsroom = opened("{lee},started", "11:07")
   newsroom.save("1,10:00,60,3,Ben,Mrs Lee,started")
   expect newsroom.told() == ["Overrun 7 min Room 3 Ben Mrs Lee was Ana Room 2"]
@@ -219,7 +219,7 @@ test "a booking that's typed in the past is told, unless it's done or cancelled"
   expect newsroom.told() == ["Changed Ana 14:00 Room 1 Dr Shah was at 2:00"]
 }
 
-test "so is one that's there at the start, and only again if its row changes" {
+test "a booking that's missed at the start is told, and only again if its row changes" {
   rows = "1,2:00,60,1,Ana,Dr Shah,\n2,8:45,60,2,Ben,Bo,arrived"
   var newsroom = opened(rows, "8:30")
   expect newsroom.told() == ["Arrived Ben 8:45 Room 2 Bo", "Missed Ana 2:00 Room 1 Dr Shah"]
@@ -256,7 +256,7 @@ test "a row that repeats a running session's id doesn't stop its timer" {
   expect first == "Overrun 1 min Room 2 Ana Mrs Lee" and second.starts_with("File problem: line 3")
 }
 
-test "even if the session's own row has lost a comma or has a stray quote" {
+test "a repeated id doesn't stop a timer whose own row has lost a comma or has a stray quote" {
   var newsroom = opened("{lee},started", "10:30")
   other = "1,9:00,30,1,Ben,Bo,done"
   own = each("{lee} started", "\"{lee},started", "{lee},\"start\"ed")
@@ -265,7 +265,7 @@ test "even if the session's own row has lost a comma or has a stray quote" {
   expect newsroom.told()[0] == "Overrun 1 min Room 2 Ana Mrs Lee"
 }
 
-test "but its own row can still end it" {
+test "a running session's own row can end it while its id is repeated" {
   var newsroom = opened("{lee},started", "10:30")
   newsroom.save("{lee},done\n1,12:00,30,1,Ben,Bo,")
   expect newsroom.told() == ["File problem: line 3: id used twice", "Done Room 2 Ana Mrs Lee"]
@@ -307,7 +307,7 @@ test "a mark makes the file's notices, but its own Started and Done count as rea
   expect newsroom.told() == ["Overran 1 min Room 2 Ana Mrs Lee", "Arrived Ana 10:00 Room 2 Mrs Lee"]
 }
 
-test "they stay unread if they tell of a change" {
+test "a mark's own Started and Done stay unread if they tell of a change" {
   var newsroom = opened("{lee},", "10:00")
   newsroom.save("1,10:00,60,3,Ana,Mrs Lee,")
   newsroom.mark_first(:start)
@@ -316,7 +316,7 @@ test "they stay unread if they tell of a change" {
   expect newsroom.told() == ["Done Room 3 Ana Mrs Lee was Room 2"]
 }
 
-test "so does the warning for a session that's nearly over as it starts" {
+test "s leaves the warning unread for a session that's nearly over as it starts" {
   var newsroom = opened("1,10:00,5,2,Ana,Mrs Lee,", "10:00")
   newsroom.mark_first(:start)
   expect newsroom.told() == ["5 min left Room 2 Ana Mrs Lee"]
@@ -413,7 +413,9 @@ test "a notice says what its appointment was when its news was last read" (seed:
   }
 }
 
-test "so does the one notice of an overrun that's corrected again and again" (seed: u64) {
+test "an overrun that's corrected again and again has one notice, which says what was last read" (
+  seed: u64,
+) {
   var rng = random.new(seed), newsroom = opened("{lee},started", "12:00")
   var believed = newsroom.appointments[0].booking
   for _ in 0..30 {

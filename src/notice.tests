@@ -45,7 +45,7 @@ test "overruns come first, and routine news last" {
   for i in 1..notices.size { expect notices[i - 1].rank() < notices[i].rank() }
 }
 
-test "every other stage ranks with one of those" {
+test "time up, unsaved marks, a removal and routine news each rank with their like" {
   expect about(:time_up).rank() == about(:ending(5)).rank()
   expect Notice.unsaved.rank() == Notice.trouble("it's empty").rank()
   expect about(:removed).rank() == about(:cancelled).rank()

@@ -26,7 +26,7 @@ test "a lost comma is reported, and doesn't stop its row's timer" {
   expect told(desk)[0] == "Overrun 1 min Room 1 Ben Ms Varga"
 }
 
-test "nor erase its mark" {
+test "a lost comma doesn't erase its row's mark" {
   var desk = open(piled_up_day, "11:26", 80)
   desk.keys("d")
   desk.save(with_lost_comma())
@@ -83,7 +83,7 @@ test "a misplaced quote doesn't hide the rows below it" {
   ]
 }
 
-test "nor does a properly quoted cell further down close it" {
+test "a properly quoted cell further down doesn't close an unclosed quote" {
   rows = piled_up_day.replace("Mrs Lee", `"Mrs Lee`).replace("Dr Shah", `"Shah, Dr"`)
   expect told(open(rows, "11:26", 80)) == [
     "Overrun 6 min Room 1 Ben Ms Varga",
@@ -229,7 +229,9 @@ test "whichever separator a row loses, that's reported and costs nothing" (seed:
   )
 }
 
-test "and so wherever it's cut short before its last cell" (seed: u64) {
+test "wherever a row is cut short before its last cell, that's reported and costs nothing" (
+  seed: u64,
+) {
   expect_slips_cost_nothing(seed, (row, separator) => {
     cuts = List.filled_by(between_cells(separator, row).max() else 0, at => "{row[..at + 1]}")
 
@@ -238,7 +240,7 @@ test "and so wherever it's cut short before its last cell" (seed: u64) {
   })
 }
 
-test "and wherever it gains or loses a quote" (seed: u64) {
+test "wherever a row gains or loses a quote, that's reported and costs nothing" (seed: u64) {
   expect_slips_cost_nothing(seed, (row, _) => {
     gained = List.filled_by(row.size + 1, at => "{row[..at]}\"{row[at..]}")
     gained + places_of("\"", row).map(at => "{row[..at]}{row[at + 1..]}")

@@ -13,7 +13,7 @@ test "a terminal that's too narrow doesn't cut a time" {
   expect drawn("Room 2 ends 10:30", 15).text().trim_end() == "Room 2 ends\n10:30"
 }
 
-test "nor a room number where a paragraph could be broken" {
+test "a terminal that's too narrow doesn't cut a room number where a paragraph could be broken" {
   expect drawn("Done Room 12号室", 12).text().trim_end() == "Done Room\n12号室"
 }
 
