@@ -45,14 +45,14 @@
 - A last line that has accents in UTF-8, and stops in the middle of a letter, is still read as UTF-8. Otherwise a save that stalled there could change a name, and erase a mark.
 - The header decides whether commas, semicolons, tabs or bars separate the cells.
 - The board won't start if it can't open the appointment file, or if the abbreviations have a mistake.
-- Outside the help, abbreviations are always used, even where the long form would fit, so that a word always feels the same.
+- An abbreviation is used even where the long form would fit, so that a word always feels the same.
 - The count of other notices is left out if the last page has no room for it.
 - A word that's too long for a page is hyphenated. A room number or a word with a digit, of any script, never is, and gets a page of its own even if that's wider than the display. The word "Room", or its abbreviation, stays with its number unless the two are too wide for a page.
 - A room with no digit stays whole if it fits on a page with any `>`, and with the colon that follows it in a timer. A wider one is divided like any other words.
 - In a terminal that's narrower than `--width`, pages fit the terminal, down to 12 columns. Text that's still too wide, as when a held line's terminal shrinks, continues on the next row. It breaks at a space, even one in a room number, unless a single word is wider than the terminal.
 - A next hour has the therapist's running sessions, late clients, and appointments that start within 60 minutes.
 - Times are today's, by the wall clock. A running session whose start is more than 12 hours ahead is taken to have begun yesterday. At midnight, a morning session's unread overrun stays as "Overran".
-- A key with Alt does nothing, and nor does Escape when another key follows within 50 ms, since a terminal sends those alike.
+- Apart from Escape, a key with Alt does nothing. Nor does Escape when such a key follows within 50 ms, since a terminal sends those alike.
 - A number of minutes stays on the same page as "min", or its abbreviation, if the two fit.
 - `j` and `k` are refused if there's no appointment to step to. They begin afresh if the entry's row has gone, or has left the therapist that they keep to. Marking doesn't end that keeping. Among equal starts, a row that can't be read comes last.
 - A marking key that comes too soon starts the guarding second again, as `r` does, but one that's only on the wrong page doesn't. No refusal changes the line.
