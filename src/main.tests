@@ -435,6 +435,8 @@ test "the example day reads as README.md shows, in full and abbreviated" with sc
     write_file("short.txt", example_abbreviations)
     var app = start("--clock 11:02")
     expect_line(app, "{lee_overrun} +1")
+    expect keys(app, "n") == "Arrived Carla 11:00 Room 3 Mr Diaz" and screen(app).ends_with(" +1")
+    expect keys(app, "t") == "Room 2: 2 min over, Room 1: 18 min"
     quit(app)
     app = start("--clock 11:02 --width 20 --abbreviations short.txt")
     expect_line(app, "ovr 2 m r 2 Ana Lee")
