@@ -114,8 +114,9 @@ fn must_be_seen(news: Notice) -> Bool {
   words_of(news).cut(' ').0 is "Overrun" | "Overran" | "File" | "Missed"
 }
 
-// Rules 2 and 16: c takes every other notice, but one of those only if its words are on the line.
-// The look that follows checks rules 14 and 15, since the model's rows and marks stay as they were.
+// Rules 2 and 12: c takes every other notice, but one of those only if its words are on the line.
+// The look that follows checks the rest of rule 12, since the model's rows and marks stay as they
+// were.
 fn Day.press_clear(edit self) {
   before = unread(@desk)
   (line, page) = (whole_line(@desk), "{@desk.text()}")
@@ -154,7 +155,7 @@ fn Day.find_and_press(edit self, id: Id, action: Action) {
   expect @press_mark(action) == is_allowed or has_twin
 }
 
-// Rules 10 and 12: only the appointment whose words are on the line is marked, by a notice only at
+// Rules 2 and 9: only the appointment whose words are on the line is marked, by a notice only at
 // its end, and an overrun is only read by d.
 fn Day.press_mark(edit self, action: Action) -> Bool {
   (before, marks_before) = (unread(@desk), copy @desk.board.newsroom.marks.by_id)
@@ -257,7 +258,7 @@ fn Day.expect_news(edit self, id: Id, before: Visit?, then: Int) {
     expect told.size == 1
   }
 
-  // Rule 9: a missed booking is unread until someone reads it, and then only if its row changes.
+  // Rule 8: a missed booking is unread until someone reads it, and then only if its row changes.
   if visit.headline(@model.now) == "Missed" {
     if is_news or before != visit { @owed_missed.add(id) }
     expect (told.size == 1) == @owed_missed.has(id)

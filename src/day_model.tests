@@ -222,7 +222,7 @@ pub fn Model.allows(self, id: Id, action: Action) -> Bool {
   }
 }
 
-// Rule 11: marks only end when their own row is reused.
+// Rule 10: marks only end when their own row is reused.
 fn Model.follow_marks(edit self, id: Id, visit: Visit) {
   (made, last) = @marks.get(id) else return
   changes = [visit.client != last.client, visit.start != last.start].count(differs => differs)
